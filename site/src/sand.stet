@@ -1,0 +1,111 @@
+// The sand and the pellets that are made of it, counted in whole grains. The beach is a list of
+// cells, each about as wide as a pellet. Other modules can only move grains by `roll` and `wash`,
+// so the rules here hold whatever the crabs and the tide do.
+
+pub const grains_per_cell = 200
+const nobody = 65535
+
+pub type Cell = Size
+pub type CrabId = Int where 0 <= it < nobody
+pub type Mouthful = Int where 1 <= it <= grains_per_cell
+
+// A pellet's grains were sifted out of the cell `from`, and it lies on the cell `at`.
+pub data Pellet { from: Cell, at: Cell, grains: Mouthful }
+
+// Each crab has a pattern, which is the pellets that it has made since the last tide. `sifted_by`
+// and `covered_by` index the patterns by cell, so that nobody has to search a million pellets.
+pub type Sand {
+  pub readonly loose: List<u8>,
+  pub readonly patterns: List<List<Pellet>>,
+  pub readonly grains_on_beach: Int,
+  pub readonly grains_in_pellets: Int = 0,
+  sifted_by: List<u16>,
+  covered_by: List<u16>,
+} where sifted_by.size == loose.size and covered_by.size == loose.size
+  // Grains in pellets and grains on the beach always make the same total.
+  claim @grains_on_beach + @grains_in_pellets == @loose.size * grains_per_cell
+  claim @grains_on_beach == @loose.sum(grains => Int(grains))
+  claim @grains_in_pellets == @patterns.sum(pattern => pattern.sum(pellet => pellet.grains))
+  claim every crab, pattern in @patterns {
+    every pellet in pattern {
+      pellet.from < @loose.size
+        and @sifted_by[pellet.from] == crab
+        and pellet.at < @loose.size
+        and @covered_by[pellet.at] == crab
+        and crab != nobody
+    }
+  }
+
+pub fn Sand.new(cell_count: Size, crab_count: Size) -> Sand {
+  claim result.loose.size == cell_count and result.patterns.size == crab_count
+  claim every cell in 0..cell_count { result.is_fresh(cell) and result.is_clear(cell) }
+
+  Sand {
+    loose: List.filled(cell_count, grains_per_cell),
+    patterns: List.filled(crab_count, List<Pellet>()),
+    grains_on_beach: cell_count * grains_per_cell,
+    sifted_by: List.filled(cell_count, nobody),
+    covered_by: List.filled(cell_count, nobody),
+  }
+}
+
+// Whether this cell is on the beach, and hasn't been sifted since the last tide.
+pub fn Sand.is_fresh(self, cell: Cell) -> Bool {
+  claim if result {
+    every pattern in @patterns {
+      every pellet in pattern { pellet.from != cell }
+    }
+  }
+
+  cell < @loose.size and @sifted_by[cell] == nobody
+}
+
+// Whether this cell is on the beach, and has no pellet on it.
+pub fn Sand.is_clear(self, cell: Cell) -> Bool {
+  claim if result {
+    every pattern in @patterns {
+      every pellet in pattern { pellet.at != cell }
+    }
+  }
+
+  cell < @loose.size and @covered_by[cell] == nobody
+}
+
+// Takes a pellet's grains out of fresh sand, and leaves it on a clear cell.
+pub fn Sand.roll(edit self, crab: CrabId, pellet: Pellet) {
+  proved require @is_fresh(pellet.from) and @is_clear(pellet.at)
+  claim @loose.size == old @loose.size and @patterns.size == old @patterns.size
+  claim @patterns[crab] == old @patterns[crab] + [pellet]
+  claim every cell: Cell {
+    @is_fresh(cell) == ((old self).is_fresh(cell) and cell != pellet.from)
+  }
+
+  claim every cell: Cell {
+    @is_clear(cell) == ((old self).is_clear(cell) and cell != pellet.at)
+  }
+
+  @loose[pellet.from] -= u8(pellet.grains)
+  @grains_on_beach -= pellet.grains
+  @patterns[crab].push(pellet)
+  @grains_in_pellets += pellet.grains
+  @sifted_by[pellet.from] = u16(crab)
+  @covered_by[pellet.at] = u16(crab)
+}
+
+// The tide melts one crab's pellets back into the hollows that they came from.
+pub fn Sand.wash(edit self, crab: CrabId) {
+  claim @loose.size == old @loose.size and @patterns.size == old @patterns.size
+  claim @patterns[crab].is_empty()
+  claim every other, pattern in old @patterns { other == crab or @patterns[other] == pattern }
+  claim every cell: Cell {
+    if (old self).is_clear(cell) { @is_clear(cell) }
+  }
+
+  for pellet in replace(edit @patterns[crab], []) {
+    @grains_in_pellets -= pellet.grains
+    @loose[pellet.from] += u8(pellet.grains)
+    @grains_on_beach += pellet.grains
+    @sifted_by[pellet.from] = nobody
+    @covered_by[pellet.at] = nobody
+  }
+}
