@@ -3,7 +3,9 @@
 // so the rules here hold whatever the crabs and the tide do.
 
 pub const grains_per_cell = 200
-const nobody = 65535
+
+// A list that names a crab for each cell has this where there is none.
+pub const nobody = 65535
 
 pub type Cell = Size
 pub type CrabId = Int where 0 <= it < nobody

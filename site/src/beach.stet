@@ -1,0 +1,121 @@
+// The sand, and the lanes that crabs hold on it. A crab that's out has a lane from its burrow to
+// the far end of the spoke that it's working, and that lane is its way home.
+import ./sand { Cell, CrabId, Mouthful, Pellet, Sand, nobody }
+
+// `cells` run outward from the burrow. The crab walks over those before `next`, and the rest are
+// the part of its spoke that it has yet to sift.
+pub data Lane { cells: List<Cell> = [], next: Size = 0 } where next <= cells.size
+
+pub fn Lane.is_finished(self) -> Bool { @next == @cells.size }
+
+pub fn Lane.crosses_itself(self) -> Bool {
+  claim result == any later in 0..@cells.size {
+    any earlier in 0..later { @cells[earlier] == @cells[later] }
+  }
+
+  for later, cell in @cells {
+    for earlier in 0..later {
+      if @cells[earlier] == cell { return true }
+    }
+  }
+
+  false
+}
+
+// Each crab has a lane, which is empty while it's at home. `held_by` indexes the lanes by cell.
+pub type Beach { pub readonly sand: Sand, pub readonly lanes: List<Lane>, held_by: List<u16> }
+  claim @held_by.size == @sand.loose.size
+  // No pellet ever lies in a crab's way home, whoever dropped it.
+  claim every lane in @lanes {
+    every cell in lane.cells { @sand.is_clear(cell) }
+  }
+  // The sand ahead of a crab stays fresh until that crab sifts it.
+  claim every lane in @lanes {
+    every step in lane.next..lane.cells.size { @sand.is_fresh(lane.cells[step]) }
+  }
+  claim every lane in @lanes { not lane.crosses_itself() }
+  // A cell has one holder, so two crabs' lanes never meet.
+  claim every crab, lane in @lanes {
+    every cell in lane.cells { @held_by[cell] == crab and crab != nobody }
+  }
+
+pub fn Beach.new(cell_count: Size, crab_count: Size) -> Beach {
+  Beach {
+    sand: Sand(cell_count, crab_count),
+    lanes: List.filled(crab_count, Lane {}),
+    held_by: List.filled(cell_count, nobody),
+  }
+}
+
+// Whether this cell has no pellet on it, and isn't in anyone's lane.
+pub fn Beach.is_open(self, cell: Cell) -> Bool {
+  claim if result {
+    every lane in @lanes { not lane.cells.has(cell) }
+  }
+
+  @sand.is_clear(cell) and @held_by[cell] == nobody
+}
+
+// Gives a lane to a crab that has none, if all of it is open and its spoke is on fresh sand.
+pub fn Beach.start_spoke(edit self, crab: CrabId, lane: Lane) -> Bool {
+  spec is_usable = not lane.is_finished() and not lane.crosses_itself()
+  spec is_open = every cell in lane.cells { (old self).is_open(cell) }
+  spec is_fresh = every step in lane.next..lane.cells.size {
+    (old @sand).is_fresh(lane.cells[step])
+  }
+
+  claim result == (old @lanes[crab].cells.is_empty() and is_usable and is_open and is_fresh)
+  claim if result { @lanes[crab] == lane } else { identical(self, old self) }
+  claim identical(@sand, old @sand)
+
+  if not @lanes[crab].cells.is_empty() or lane.is_finished() or lane.crosses_itself() {
+    return false
+  }
+
+  for step, cell in lane.cells {
+    if not @is_open(cell) or (step >= lane.next and not @sand.is_fresh(cell)) { return false }
+  }
+
+  for cell in lane.cells { @held_by[cell] = u16(crab) }
+  @lanes[crab] = lane
+  true
+}
+
+// Sifts the next cell of a crab's spoke, and drops the pellet on the cell `at`. If that isn't open,
+// or the spoke is finished, it does nothing and returns false.
+pub fn Beach.sift(edit self, crab: CrabId, at: Cell, grains: Mouthful) -> Bool {
+  spec lane = old @lanes[crab]
+
+  claim result == (not lane.is_finished() and old @is_open(at))
+  claim if result {
+    @sand.patterns[crab]
+      == old @sand.patterns[crab] + [Pellet { from: lane.cells[lane.next], at, grains }]
+  } else {
+    identical(self, old self)
+  }
+
+  from = @lanes[crab].cells.get(@lanes[crab].next) else return false
+  if not @is_open(at) { return false }
+  @sand.roll(crab, Pellet { from, at, grains })
+  @lanes[crab].next += 1
+  true
+}
+
+// Steps over the next cell of a spoke, as a crab does when it has nowhere to put the pellet.
+pub fn Beach.skip(edit self, crab: CrabId) {
+  require not @lanes[crab].is_finished()
+
+  @lanes[crab].next += 1
+}
+
+// Frees the lane of a crab that has reached its burrow.
+pub fn Beach.release(edit self, crab: CrabId) {
+  claim @lanes[crab].cells.is_empty() and identical(@sand, old @sand)
+  claim every cell in old @lanes[crab].cells { @is_open(cell) }
+
+  for cell in @lanes[crab].cells { @held_by[cell] = nobody }
+  @lanes[crab] = Lane {}
+}
+
+// The tide smooths one crab's pattern away.
+pub fn Beach.wash(edit self, crab: CrabId) { @sand.wash(crab) }

@@ -1,0 +1,40 @@
+fn beach_with_a_spoke() -> Beach {
+  var beach = Beach(10, 2)
+  expect beach.start_spoke(0, Lane { cells: [0, 1, 2, 3], next: 2 })
+  beach
+}
+
+test "a pellet can't be dropped in the crab's own lane, or in a rival's" {
+  var beach = beach_with_a_spoke()
+  expect beach.start_spoke(1, Lane { cells: [9, 8], next: 1 })
+  for cell in [0, 1, 2, 3, 8, 9] { expect not beach.sift(0, cell, 50) }
+  expect beach.sift(0, 5, 50)
+  expect beach.sand.patterns[0] == [Pellet { from: 2, at: 5, grains: 50 }]
+}
+
+test "a lane can't cross a rival's until the rival is home" {
+  var beach = beach_with_a_spoke()
+  expect not beach.start_spoke(1, Lane { cells: [4, 3], next: 1 })
+  beach.release(0)
+  expect beach.start_spoke(1, Lane { cells: [4, 3], next: 1 })
+}
+
+test "sifted sand can be walked over, but takes no new spoke until the tide has been" {
+  var beach = beach_with_a_spoke()
+  expect beach.sift(0, 5, 50)
+  beach.release(0)
+  expect not beach.start_spoke(0, Lane { cells: [0, 1, 2, 3], next: 2 })
+  expect beach.start_spoke(0, Lane { cells: [0, 1, 2, 3], next: 3 })
+
+  beach.release(0)
+  beach.wash(0)
+  expect beach.start_spoke(0, Lane { cells: [0, 1, 2, 3], next: 2 })
+}
+
+test "a cell that's stepped over stays fresh" {
+  var beach = beach_with_a_spoke()
+  beach.skip(0)
+  expect beach.sift(0, 5, 50)
+  expect beach.sand.is_fresh(2) and not beach.sand.is_fresh(3)
+  expect beach.lanes[0].is_finished() and not beach.sift(0, 6, 50)
+}
