@@ -1,0 +1,29 @@
+// The lie of the land. Places are measured in cells, with the sea along the top. The crabs and the
+// shaders call the same functions here, so they agree about where the water is.
+import shading { Vec2, noise, sin, smoothstep, vec2 }
+import ./sand { Cell }
+
+pub data Shore { columns: Size, rows: Size }
+
+pub fn Shore.size(self) -> Vec2 { vec2(F32(@columns), F32(@rows)) }
+
+pub fn Shore.cell_count(self) -> Size { @columns * @rows }
+
+pub fn Shore.cell_at(self, at: Vec2) -> Cell? {
+  (column, row) = (at.x.floor().to_int_clamped(), at.y.floor().to_int_clamped())
+  if 0 <= column < @columns and 0 <= row < @rows { row * @columns + column } else { none }
+}
+
+// The ground rises by about one unit for each row, apart from its sandbars and runnels.
+pub fn height(at: Vec2) -> F32 {
+  bays = sin(at.x * 0.0043 + 1) * 38 + sin(at.x * 0.0117 + at.y * 0.004) * 14
+  bars = sin(at.y * 0.0105 + sin(at.x * 0.0031) * 2.2 + at.x * 0.002) * 70
+  at.y + bays + bars * smoothstep(100, 500, at.y)
+}
+
+// The depth of the pools that the tide leaves behind. It's negative on dry sand, where it's roughly
+// the distance to the nearest of them.
+pub fn pool_depth(at: Vec2) -> F32 {
+  along_runnels = vec2(at.x * 0.0034 + 3.3, height(at) * 0.0075 + 0.2)
+  (noise(along_runnels) + noise(at * 0.017) * 0.16 - 0.9) * 110
+}

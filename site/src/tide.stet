@@ -1,0 +1,54 @@
+// The tide, which goes out, stays out, comes in and turns every six minutes.
+import shading { mix, smoothstep }
+import ./shore { Shore }
+
+pub table Stage | seconds: F32 {
+  ebbing        | 40
+  low           | 230
+  flooding      | 80
+  high          | 10
+}
+
+const low_level = 90
+
+// How far the tide rises past the last row, so that it covers the highest bar there.
+const overshoot = 330
+
+// A tide that has been called makes its clock run this much faster, until it starts to flood.
+const hurry = 40
+
+// `elapsed` is the time in seconds since this stage began.
+pub type Tide {
+  pub readonly stage: Stage = :ebbing,
+  pub readonly is_called: Bool = false,
+  elapsed: F32 = 0,
+  high_level: F32,
+}
+
+pub fn Tide.new(shore: Shore) -> Tide { Tide { high_level: F32(shore.rows) + overshoot } }
+
+pub fn Tide.step(edit self, seconds: F32) {
+  @elapsed += if @is_called { seconds * hurry } else { seconds }
+  if @elapsed < @stage.seconds { return }
+
+  @stage = Stage.all[(Int(@stage) + 1) % Stage.all.size]
+  (@elapsed, @is_called) = (0, false)
+}
+
+// Cuts a low tide short. It does nothing at any other stage.
+pub fn Tide.call(edit self) { @is_called = @stage == :low }
+
+pub fn Tide.seconds_left(self) -> F32 { @stage.seconds - @elapsed }
+
+// How much of this stage has passed, from 0 to 1.
+pub fn Tide.progress(self) -> F32 { @elapsed / @stage.seconds }
+
+// The height of the ground at the water's edge.
+pub fn Tide.level(self) -> F32 {
+  match @stage {
+    :ebbing => mix(@high_level, low_level, smoothstep(0, 1, @progress()))
+    :low => low_level
+    :flooding => mix(low_level, @high_level, smoothstep(0, 1, @progress()))
+    :high => @high_level
+  }
+}
