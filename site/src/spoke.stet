@@ -1,0 +1,41 @@
+// A straight line out from a burrow, and the search along it for sand that's worth sifting.
+import shading { Vec2, direction }
+import ./beach { Beach, Lane }
+import ./sand { Cell }
+import ./shore { Shore }
+
+// A crab leaves the sand within this many cells of its burrow alone.
+pub const doorstep: F32 = 4
+
+// `stride` is the length of a step. Each moves by a whole row or a whole column, so that no two
+// steps land on the same cell.
+pub data Spoke { burrow: Vec2, outward: Vec2, stride: F32 }
+
+pub fn Spoke.new(burrow: Vec2, angle: F32) -> Spoke {
+  outward = direction(angle)
+  Spoke { burrow, outward, stride: 1 / outward.max_abs_component() }
+}
+
+pub fn Spoke.point(self, distance: F32) -> Vec2 { @burrow + @outward * distance }
+
+pub fn Spoke.distance_of(self, step: Int) -> F32 { F32(step) * @stride }
+
+// Looks along the spoke as far as `reach`, or the first pellet or rival's lane. Returns the lane
+// that leads to the longest stretch of fresh sand there, which is empty if there's none.
+pub fn Spoke.survey(self, reach: F32, beach: Beach, shore: Shore) -> Lane {
+  var cells = List<Cell>(), fresh_from = 0, best_from = 0, best_to = 0
+  while @distance_of(cells.size) < reach {
+    distance = @distance_of(cells.size)
+    cell = shore.cell_at(@point(distance)) else break
+    if not beach.is_open(cell) { break }
+
+    cells.push(cell)
+    if distance < doorstep or not beach.sand.is_fresh(cell) { fresh_from = cells.size }
+    if cells.size - fresh_from > best_to - best_from {
+      (best_from, best_to) = (fresh_from, cells.size)
+    }
+  }
+
+  cells.truncate(best_to)
+  Lane { cells, next: best_from }
+}
