@@ -6,6 +6,8 @@ import ./sand { Cell, CrabId, Mouthful, Pellet, Sand, nobody }
 // the part of its spoke that it has yet to sift.
 pub data Lane { cells: List<Cell> = [], next: Size = 0 } where next <= cells.size
 
+pub fn Lane.left_to_sift(self) -> Size { @cells.size - @next }
+
 pub fn Lane.is_finished(self) -> Bool { @next == @cells.size }
 
 pub fn Lane.crosses_itself(self) -> Bool {

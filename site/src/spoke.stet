@@ -20,13 +20,20 @@ pub fn Spoke.point(self, distance: F32) -> Vec2 { @burrow + @outward * distance 
 
 pub fn Spoke.distance_of(self, step: Int) -> F32 { F32(step) * @stride }
 
+// Shortens a length until the spoke ends clear of any pool.
+pub fn Spoke.dry_length(self, wanted: F32) -> F32 {
+  var length = wanted
+  while length > doorstep and shore.pool_depth(@point(length)) > -3 { length -= 3 }
+  length
+}
+
 // Looks along the spoke as far as `reach`, or the first pellet or rival's lane. Returns the lane
 // that leads to the longest stretch of fresh sand there, which is empty if there's none.
-pub fn Spoke.survey(self, reach: F32, beach: Beach, shore: Shore) -> Lane {
+pub fn Spoke.survey(self, reach: F32, beach: Beach, land: Shore) -> Lane {
   var cells = List<Cell>(), fresh_from = 0, best_from = 0, best_to = 0
   while @distance_of(cells.size) < reach {
     distance = @distance_of(cells.size)
-    cell = shore.cell_at(@point(distance)) else break
+    cell = land.cell_at(@point(distance)) else break
     if not beach.is_open(cell) { break }
 
     cells.push(cell)

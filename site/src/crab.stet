@@ -1,0 +1,167 @@
+// A sand bubbler crab. It works round its burrow like the hand of a clock: out along a spoke, home
+// by the same lane, and out again a little farther round. It faces the fresh sand, and kicks each
+// pellet behind it, to the side that it has finished with.
+import math { tau }
+import random { Rng }
+import shading { Vec2, mix }
+import ./beach { Beach, Lane }
+import ./sand { CrabId }
+import ./shore { Shore }
+import ./spoke { Spoke }
+import ./territory { Territories, longest_reach }
+
+// A crab keeps to this many directions, so that it can find an old lane again and go farther.
+const bearing_count = 120
+const bearings_per_look = 8
+
+const fewest_mouthfuls = 4
+const mouthful_seconds = 0.3
+
+// Speeds are in cells a second.
+const walking_speed = 16
+const running_speed = 60
+
+pub type Activity = hiding | watching | walking_out | sifting | walking_home | fleeing
+
+// What a mouthful leaves to be seen: a scrape between two places, and a pellet beside it.
+pub data Mark { from: Vec2, to: Vec2, pellet: Vec2, grains: F32 }
+
+// `hand` is 1 if the crab works clockwise, and -1 if not. It's `distance` along its spoke, and does
+// nothing more until `pause` has run out.
+pub type Crab {
+  pub readonly id: CrabId,
+  pub readonly size: F32,
+  pub readonly hand: Int,
+  pub readonly spoke: Spoke,
+  pub readonly activity: Activity = :hiding,
+  pub readonly distance: F32 = 0,
+  first_angle: F32,
+  bearing: Int = 0,
+  pause: F32 = 0,
+}
+
+pub fn Crab.new(id: CrabId, burrow: Vec2, edit rng: Rng) -> Crab {
+  first_angle = between(0, tau, edit rng)
+  size = between(0.7, 1, edit rng)
+  hand = if rng.chance(0.5) { 1 } else { -1 }
+  Crab { id, size, hand, spoke: Spoke(burrow, first_angle), first_angle }
+}
+
+fn between(low: F32, high: F32, edit rng: Rng) -> F32 { mix(low, high, F32(rng.float())) }
+
+pub fn Crab.at(self) -> Vec2 { @spoke.point(@distance) }
+
+// Crabs walk sideways, so this is across the spoke.
+pub fn Crab.facing(self) -> Vec2 { @spoke.outward.perpendicular() * F32(@hand) }
+
+// ## Choosing a spoke
+
+pub fn Crab.wants_spoke(self) -> Bool { @activity == :watching and @pause <= 0 }
+
+// How far from home it's willing to go.
+pub fn Crab.reach(self) -> F32 { longest_reach * @size }
+
+// The spoke that's some bearings round from the next one that it would try.
+pub fn Crab.spoke_ahead(self, turns: Int) -> Spoke {
+  bearing = ((@bearing + turns) * @hand).floor_mod(bearing_count)
+  Spoke(@spoke.burrow, @first_angle + F32(bearing) * tau / bearing_count)
+}
+
+// Looks over the next few bearings, and sets out along the best. If none is worth the walk, it
+// waits a little and looks farther round.
+pub fn Crab.choose_spoke(
+  edit self,
+  edit beach: Beach,
+  claims: Territories,
+  land: Shore,
+  edit rng: Rng,
+) {
+  wanted = @reach() * between(0.8, 1, edit rng)
+  var best = Lane {}, best_turns = 0
+  for turns in 0..bearings_per_look {
+    spoke = @spoke_ahead(turns)
+    (allowed, _) = claims.limit(@id, spoke.outward, wanted)
+    lane = spoke.survey(spoke.dry_length(allowed), beach, land)
+
+    // A later bearing has to be much better, or fans would be full of gaps.
+    if lane.left_to_sift() > best.left_to_sift() * 2 { (best, best_turns) = (lane, turns) }
+    if spoke.distance_of(best.left_to_sift()) > wanted / 2 { break }
+  }
+
+  if best.left_to_sift() >= fewest_mouthfuls and beach.start_spoke(@id, best) {
+    (@spoke, @activity) = (@spoke_ahead(best_turns), :walking_out)
+    @bearing += best_turns + 4
+  } else {
+    @bearing += bearings_per_look
+    @pause = between(0.4, 1.2, edit rng)
+  }
+}
+
+// ## Working
+
+pub fn Crab.step(edit self, seconds: F32, edit beach: Beach, land: Shore, edit rng: Rng) -> Mark? {
+  @pause = max(@pause - seconds, 0)
+  match @activity {
+    :hiding => if @pause <= 0 {
+      (@activity, @pause) = (:watching, between(0.6, 1.4, edit rng))
+    }
+    :watching => {}
+    :walking_out => {
+      start = @spoke.distance_of(beach.lanes[@id].next - 1)
+      if @move_to(start, walking_speed * seconds) { @activity = :sifting }
+    }
+    :sifting => {
+      next = @spoke.distance_of(beach.lanes[@id].next)
+      if @move_to(next, @spoke.stride * seconds / mouthful_seconds) {
+        return @sift(edit beach, land, edit rng)
+      }
+    }
+    :walking_home => if @move_to(0, walking_speed * seconds) {
+      beach.release(@id)
+      (@activity, @pause) = (:watching, between(0.1, 0.7, edit rng))
+    }
+    :fleeing => if @move_to(0, running_speed * seconds) {
+      beach.release(@id)
+      @activity = :hiding
+    }
+  }
+
+  none
+}
+
+// Goes along the spoke by at most `length`, and returns whether it has arrived.
+fn Crab.move_to(edit self, goal: F32, length: F32) -> Bool {
+  @distance = goal.clamp(@distance - length, @distance + length)
+  @distance == goal
+}
+
+fn Crab.sift(edit self, edit beach: Beach, land: Shore, edit rng: Rng) -> Mark? {
+  mark = @roll_pellet(edit beach, land, edit rng)
+  if mark is none { beach.skip(@id) }
+  if beach.lanes[@id].is_finished() { @activity = :walking_home }
+  mark
+}
+
+// Kicks the pellet a little harder each time that the place where it would land is taken.
+fn Crab.roll_pellet(self, edit beach: Beach, land: Shore, edit rng: Rng) -> Mark? {
+  grains = (@size * between(70, 130, edit rng)).to_int_clamped()
+  for kick in 0..3 {
+    pellet = @at() - @facing() * (between(1.2, 1.6, edit rng) + F32(kick) * 0.7)
+    if land.cell_at(pellet) is some(cell) and beach.sift(@id, cell, grains) {
+      return Mark {
+        from: @spoke.point(@distance - @spoke.stride),
+        to: @at(),
+        pellet,
+        grains: F32(grains),
+      }
+    }
+  }
+
+  none
+}
+
+// Runs home, and stays there until at least this long from now.
+pub fn Crab.take_cover(edit self, seconds: F32) {
+  if @activity != :hiding { @activity = :fleeing }
+  @pause = max(@pause, seconds)
+}
