@@ -16,6 +16,7 @@ const bearings_per_look = 8
 
 const fewest_mouthfuls = 4
 const mouthful_seconds = 0.3
+pub const wave_seconds = 1.6
 
 // Speeds are in cells a second.
 const walking_speed = 16
@@ -27,7 +28,7 @@ pub type Activity = hiding | watching | walking_out | sifting | walking_home | f
 pub data Mark { from: Vec2, to: Vec2, pellet: Vec2, grains: F32 }
 
 // `hand` is 1 if the crab works clockwise, and -1 if not. It's `distance` along its spoke, and does
-// nothing more until `pause` has run out.
+// nothing more until `pause` has run out. That and `waving` count down in seconds.
 pub type Crab {
   pub readonly id: CrabId,
   pub readonly size: F32,
@@ -35,6 +36,8 @@ pub type Crab {
   pub readonly spoke: Spoke,
   pub readonly activity: Activity = :hiding,
   pub readonly distance: F32 = 0,
+  pub readonly waving: F32 = 0,
+  pub readonly bargains: Int = 0,
   first_angle: F32,
   bearing: Int = 0,
   pause: F32 = 0,
@@ -97,10 +100,17 @@ pub fn Crab.choose_spoke(
   }
 }
 
+// Both crabs seal a bargain by waving their claws.
+pub fn Crab.strike_bargain(edit self) {
+  @waving = wave_seconds
+  @bargains += 1
+}
+
 // ## Working
 
 pub fn Crab.step(edit self, seconds: F32, edit beach: Beach, land: Shore, edit rng: Rng) -> Mark? {
   @pause = max(@pause - seconds, 0)
+  @waving = max(@waving - seconds, 0)
   match @activity {
     :hiding => if @pause <= 0 {
       (@activity, @pause) = (:watching, between(0.6, 1.4, edit rng))

@@ -1,0 +1,90 @@
+// All the crabs on a beach, their dealings with each other, and what the tide does to them.
+import random { Rng }
+import shading { Vec2 }
+import ./beach { Beach }
+import ./crab { Crab, Mark }
+import ./sand { CrabId }
+import ./shore { Shore }
+import ./territory { Territories }
+import ./tide { Tide }
+
+// Crabs go to ground when the flood is this far below them.
+const flood_warning = 160
+
+// When a burrow is this deep, even the uphill end of its pattern is under water.
+const washing_depth = 110
+
+// `marks` are those that have been made since they were last taken.
+pub type Colony {
+  pub readonly land: Shore,
+  pub readonly beach: Beach,
+  pub readonly crabs: List<Crab>,
+  pub readonly territories: Territories,
+  pub tide: Tide,
+  burrow_heights: List<F32>,
+  marks: List<Mark> = [],
+  rng: Rng,
+}
+
+// A colony begins under water, as the tide starts to ebb.
+pub fn Colony.new(land: Shore, seed: Int) -> Colony {
+  var rng = random.new(seed), crabs = List<Crab>()
+  burrows = territory.dig_burrows(land, edit rng)
+  for id, burrow in burrows { crabs.push(Crab(id, burrow, edit rng)) }
+
+  Colony {
+    land,
+    beach: Beach(land.cell_count(), burrows.size),
+    crabs,
+    territories: Territories(burrows),
+    tide: Tide(land),
+    burrow_heights: burrows.map(shore.height),
+    rng,
+  }
+}
+
+pub fn Colony.take_marks(edit self) -> List<Mark> { replace(edit @marks, []) }
+
+// A crab takes at most one mouthful in a step, so keep steps to a quarter of a second or less.
+pub fn Colony.step(edit self, seconds: F32) {
+  @tide.step(seconds)
+  if @tide.stage != :low { @meet_tide() }
+
+  for id in 0..@crabs.size {
+    if @crabs[id].wants_spoke() {
+      @ask_for_room(id)
+      @crabs[id].choose_spoke(edit @beach, @territories, @land, edit @rng)
+    }
+
+    if @crabs[id].step(seconds, edit @beach, @land, edit @rng) is some(mark) { @marks.push(mark) }
+  }
+}
+
+fn Colony.meet_tide(edit self) {
+  level = @tide.level()
+  warning: F32 = if @tide.stage == :flooding { flood_warning } else { 0 }
+  for id, height in @burrow_heights {
+    // Some crabs sleep in, so new patterns go on appearing long after the water has left.
+    if level + warning > height { @crabs[id].take_cover(3 + shading.random(id).powi(3) * 70) }
+    if level - washing_depth > height { @beach.wash(id) }
+  }
+}
+
+// If a border cuts a crab's next spoke short, it bargains with the neighbor on the other side.
+fn Colony.ask_for_room(edit self, id: CrabId) {
+  (outward, reach) = (@crabs[id].spoke_ahead(0).outward, @crabs[id].reach())
+  (_, some(neighbor)) = @territories.limit(id, outward, reach) else return
+
+  // A rival cares less for the sand on this side while it's working the other way.
+  rival = @crabs[neighbor.crab]
+  rival_wants = rival.reach() * (0.75 - rival.spoke.outward.dot(neighbor.toward) * 0.25)
+  if @territories.bargain(neighbor, outward * reach, rival_wants, @lane_span(rival)) {
+    @crabs[id].strike_bargain()
+    @crabs[neighbor.crab].strike_bargain()
+  }
+}
+
+// From a crab's burrow to the far end of its lane.
+pub fn Colony.lane_span(self, crab: Crab) -> Vec2 {
+  crab.spoke.outward * crab.spoke.distance_of(max(@beach.lanes[crab.id].cells.size - 1, 0))
+}
