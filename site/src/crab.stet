@@ -15,11 +15,11 @@ const bearing_count = 120
 const bearings_per_look = 8
 
 const fewest_mouthfuls = 4
-const mouthful_seconds = 0.3
+const mouthful_seconds = 0.24
 pub const wave_seconds = 1.6
 
 // Speeds are in cells a second.
-const walking_speed = 16
+const walking_speed = 22
 const running_speed = 60
 
 pub type Activity = hiding | watching | walking_out | sifting | walking_home | fleeing
@@ -93,7 +93,7 @@ pub fn Crab.choose_spoke(
 
   if best.left_to_sift() >= fewest_mouthfuls and beach.start_spoke(@id, best) {
     (@spoke, @activity) = (@spoke_ahead(best_turns), :walking_out)
-    @bearing += best_turns + 4
+    @bearing += best_turns + 5
   } else {
     @bearing += bearings_per_look
     @pause = between(0.4, 1.2, edit rng)
@@ -154,9 +154,10 @@ fn Crab.sift(edit self, edit beach: Beach, land: Shore, edit rng: Rng) -> Mark? 
 
 // Kicks the pellet a little harder each time that the place where it would land is taken.
 fn Crab.roll_pellet(self, edit beach: Beach, land: Shore, edit rng: Rng) -> Mark? {
-  grains = (@size * between(70, 130, edit rng)).to_int_clamped()
+  grains = (@size * between(60, 170, edit rng)).to_int_clamped()
+  scatter = 1.5 + @distance * 0.05
   for kick in 0..3 {
-    pellet = @at() - @facing() * (between(1.2, 1.6, edit rng) + F32(kick) * 0.7)
+    pellet = @at() - @facing() * (between(1.1, scatter, edit rng) + F32(kick) * 0.7)
     if land.cell_at(pellet) is some(cell) and beach.sift(@id, cell, grains) {
       return Mark {
         from: @spoke.point(@distance - @spoke.stride),

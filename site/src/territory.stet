@@ -18,11 +18,11 @@ const margin: F32 = 1.5
 // the beach are more crowded than others.
 pub fn dig_burrows(land: Shore, edit rng: Rng) -> List<Vec2> {
   var burrows = List<Vec2>()
-  for _ in 0..land.cell_count() / 600 {
+  for _ in 0..land.cell_count() / 450 {
     at = vec2(F32(rng.below(land.columns)), F32(rng.below(land.rows))) + 0.5
     if shore.height(at) < lowest_burrow or shore.pool_depth(at) > -12 { continue }
 
-    spacing = 27 + noise(at * 0.003) * 20
+    spacing = 30 + noise(at * 0.003) * 14
     if burrows.all(other => (other - at).length_squared() > spacing * spacing) { burrows.push(at) }
   }
 
