@@ -2,14 +2,12 @@
 import browser
 import gpu
 import graphics
-import shading { Camera2d, vec2 }
-import ./shore { Shore }
+import extra/zoomable/buttons
+import ./controls
+import ./viewpoint
 import ./world { World }
 
-const full_beach = Shore { columns: 3360, rows: 2100 }
-
-// An address that ends in "?small" gets this one, which is easier on a slow machine.
-const small_beach = Shore { columns: 960, rows: 600 }
+const most_pixels = 2_600_000
 
 var screen: HTMLCanvasElement? = none
 var has_gpu: Bool? = none
@@ -30,27 +28,38 @@ task find_gpu {
 task play {
   run while @has_gpu == true and @screen is some(canvas)
 
-  var world = World(if Window.address().ends_with("?small") { small_beach } else { full_beach })
+  var world = World(controls.land), camera = controls.sight.camera()
   var last_frame = await Window.next_frame()
   loop {
     now = await Window.next_frame()
 
     // A hidden tab gets no frames, so the gap is limited.
-    world.step(F32(min(now - last_frame, 250.0) / 1000.0))
+    seconds = F32(min(now - last_frame, 250.0) / 1000.0)
     last_frame = now
-    graphics.resize_to_display(canvas)
-    aspect = F32(canvas.width) / F32(max(canvas.height, 1))
-    world.draw(canvas, Camera2d { top_left: vec2(300, 120), size: vec2(aspect, 1) * 260 })
+    world.step(seconds)
+    viewpoint.glide(edit camera, controls.sight.camera(), seconds)
+    graphics.resize_to_display(canvas, most_pixels)
+    world.draw(canvas, camera)
   }
 }
 
 view Page() {
-  <main>
+  <main on.keydown={controls.press_key(event)}>
     <canvas
       role="img"
       aria-label="A beach at low tide, where tiny crabs are rolling the sand into starbursts of pellets."
       on.mount={@screen = element}
+      on.pointerdown={controls.press(event)}
+      on.pointermove={controls.move(event)}
+      on.pointerup={controls.lift(event)}
+      on.pointercancel={controls.cancel(event)}
+      on.wheel.prevent={controls.turn_wheel(event)}
     ></canvas>
+    <buttons.Buttons
+      can_zoom_in={controls.sight.can_zoom_in()}
+      can_zoom_out={controls.sight.can_zoom_out()}
+      on.zoom={controls.zoom_by(value)}
+    />
     if @has_gpu == false { <p>"This page needs WebGPU."</p> }
   </main>
 }

@@ -1,18 +1,18 @@
-import test_tabs { css, open_blank_tab, wait }
+import shading { vec2 }
+import test_tabs { wait }
+import ./visit { Visit }
 
-test "pellets are drawn where the crabs dropped them" with test_tabs {
+with test_tabs
+
+test "pellets are drawn where the crabs dropped them, before and after zooming in" {
   set_time_limit(2m)
-  tab = open_blank_tab()
-  tab.add_gpu()
-  tab.resize(780, 780)
-  tab.visit("/?small")
-  wait(50ms)
-
-  var twin = world.colony_on_arrival(small_beach)
-  spots = twin.take_marks().map(mark => ((mark.pellet - vec2(300, 120)) * 3).to_f64())
-  for spot in spots.filter(at => 0 < at.x < 780 and 0 < at.y < 780)[..10] {
-    expect tab.color_at(css("canvas"), spot.x, spot.y).r > 200
+  var visit = Visit()
+  pellets = visit.twin.take_marks().filter(mark => mark.grains > 120).map(mark => mark.pellet)
+  expect visit.color_at(vec2(500, 150)).r < 200
+  for _ in 0..2 {
+    expect pellets.filter(at => visit.shows(at))[..12].count(at => visit.color_at(at).r > 200) >= 10
+    visit.tab.click("Zoom in")
+    visit.sight.zoom_by(2.0)
+    wait(1s)
   }
-
-  expect tab.color_at(css("canvas"), 700.0, 2.0).r < 200
 }

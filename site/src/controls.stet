@@ -1,0 +1,43 @@
+// What the viewer has asked for, by pointer, finger, key or button.
+import shading { Vec2, vec2 }
+import extra/gestures
+import ./shore { Shore }
+import ./viewpoint { Viewpoint }
+
+pub const full_beach = Shore { columns: 3360, rows: 2100 }
+
+// An address that ends in "?small" gets this one, which is easier on a slow machine.
+pub const small_beach = Shore { columns: 960, rows: 600 }
+
+pub var land = if Window.address().ends_with("?small") { small_beach } else { full_beach }
+pub var sight = Viewpoint(@land, window_size())
+
+var pointers = gestures.Pointers()
+
+fn window_size() -> Vec2 {
+  (width, height) = Window.size()
+  vec2(F32(width), F32(height))
+}
+
+task follow_window {
+  loop {
+    await Window.wait_for(["resize"])
+    @sight.resize(window_size())
+  }
+}
+
+pub fn press(event: PointerEvent) { @pointers.press(event) }
+
+pub fn move(event: PointerEvent) {
+  if @pointers.move(event) is some(motion) { @sight.follow(motion) }
+}
+
+pub fn lift(event: PointerEvent) { @pointers.lift(event) }
+
+pub fn cancel(event: PointerEvent) { @pointers.cancel(event) }
+
+pub fn turn_wheel(event: PointerEvent) { @sight.follow(gestures.wheel(event, always_zooms: true)) }
+
+pub fn press_key(event: KeyEvent) { @sight.press(event) }
+
+pub fn zoom_by(factor: F64) { @sight.zoom_by(factor) }

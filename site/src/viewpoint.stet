@@ -1,0 +1,73 @@
+// The part of the beach that the window shows.
+import shading { Camera2d, Vec2, vec2 }
+import extra/gestures { Motion }
+import extra/zoomable/zoom { Extent, Zoom }
+import ./shore { Shore }
+
+// These are how many cells fit along the side of a square that has the window's area.
+const opening_span = 270
+const closest_span = 45
+
+const opening_middle = vec2(520, 215)
+
+// `window` is in CSS pixels. At a scale of 1 the beach just covers it.
+pub type Viewpoint { land: Vec2, window: Vec2, zoom: Zoom = Zoom() }
+
+pub fn Viewpoint.new(land: Shore, window: Vec2) -> Viewpoint {
+  var viewpoint = Viewpoint { land: land.size(), window }
+  viewpoint.resize(window)
+  viewpoint.look_at(opening_middle, opening_span)
+  viewpoint
+}
+
+pub fn Viewpoint.resize(edit self, window: Vec2) {
+  @window = window.max(vec2(1, 1))
+  @zoom_by(1.0)
+}
+
+pub fn Viewpoint.look_at(edit self, at: Vec2, span: F32) {
+  @zoom = Zoom(@scale_for(span), at.x / @land.x, at.y / @land.y)
+  @zoom_by(1.0)
+}
+
+pub fn Viewpoint.follow(edit self, motion: Motion) {
+  picture = @land * @pixels_per_cell()
+  (across, down) = (Extent(@window.x, picture.x), Extent(@window.y, picture.y))
+  @zoom.follow(motion, across, down, @scale_for(closest_span))
+}
+
+// Even a factor of 1 brings the window back inside the beach.
+pub fn Viewpoint.zoom_by(edit self, factor: F64) {
+  @follow(Motion { x: @window.x / 2, y: @window.y / 2, scale: factor })
+}
+
+pub fn Viewpoint.press(edit self, event: KeyEvent) {
+  if gestures.key(event, @window.x, @window.y) is some(motion) { @follow(motion) }
+}
+
+pub fn Viewpoint.can_zoom_in(self) -> Bool { @zoom.scale < @scale_for(closest_span) }
+
+pub fn Viewpoint.can_zoom_out(self) -> Bool { @zoom.scale > 1.0 }
+
+pub fn Viewpoint.camera(self) -> Camera2d {
+  size = @window / (@pixels_per_cell() * F32(@zoom.scale))
+  Camera2d { top_left: vec2(F32(@zoom.x), F32(@zoom.y)) * @land - size / 2, size }
+}
+
+pub fn Viewpoint.place_under(self, pixel: Vec2) -> Vec2 {
+  camera = @camera()
+  camera.top_left + camera.size * pixel / @window
+}
+
+fn Viewpoint.pixels_per_cell(self) -> F32 { (@window / @land).max_abs_component() }
+
+fn Viewpoint.scale_for(self, span: F32) -> F64 {
+  (@window.x * @window.y).sqrt() / (span * @pixels_per_cell())
+}
+
+// Moves a camera toward its goal, by as much as suits this many seconds.
+pub fn glide(edit camera: Camera2d, goal: Camera2d, seconds: F32) {
+  amount = 1 - (seconds * -12).exp()
+  camera.top_left = camera.top_left.mix(goal.top_left, amount)
+  camera.size = camera.size.mix(goal.size, amount)
+}
