@@ -16,3 +16,21 @@ test "pellets are drawn where the crabs dropped them, before and after zooming i
     wait(1s)
   }
 }
+
+test "a crab has a blue back, and leaves a dark burrow behind it" {
+  set_time_limit(2m)
+  var visit = Visit()
+  visit.catch_up()
+  crabs = visit.twin.crabs.filter(
+    crab => crab.activity == :sifting
+      and crab.distance > 9
+      and visit.shows(crab.at())
+      and visit.shows(crab.spoke.burrow)
+  )
+  expect crabs.size > 5
+  for crab in crabs[..5] {
+    back = visit.color_at(crab.at())
+    expect back.b > back.r
+    expect visit.color_at(crab.spoke.burrow).r < 70
+  }
+}

@@ -3,7 +3,7 @@
 // pellet behind it, to the side that it has finished with.
 import math { tau }
 import random { Rng }
-import shading { Vec2, mix }
+import shading { Vec2, mix, saturate }
 import ./beach { Beach, Lane }
 import ./sand { CrabId }
 import ./shore { Shore }
@@ -28,7 +28,8 @@ pub type Activity = hiding | watching | walking_out | sifting | walking_home | f
 pub data Mark { from: Vec2, to: Vec2, pellet: Vec2, grains: F32 }
 
 // `hand` is 1 if the crab works clockwise, and -1 if not. It's `distance` along its spoke, and does
-// nothing more until `pause` has run out. That and `waving` count down in seconds.
+// nothing more until `pause` has run out. That and `waving` count down in seconds. `emergence` goes
+// from 0 underground to 1 on the surface.
 pub type Crab {
   pub readonly id: CrabId,
   pub readonly size: F32,
@@ -36,6 +37,7 @@ pub type Crab {
   pub readonly spoke: Spoke,
   pub readonly activity: Activity = :hiding,
   pub readonly distance: F32 = 0,
+  pub readonly emergence: F32 = 0,
   pub readonly waving: F32 = 0,
   pub readonly bargains: Int = 0,
   first_angle: F32,
@@ -111,6 +113,8 @@ pub fn Crab.strike_bargain(edit self) {
 pub fn Crab.step(edit self, seconds: F32, edit beach: Beach, land: Shore, edit rng: Rng) -> Mark? {
   @pause = max(@pause - seconds, 0)
   @waving = max(@waving - seconds, 0)
+  @emergence =
+    saturate(@emergence + if @activity == :hiding { seconds * -6 } else { seconds * 1.7 })
   match @activity {
     :hiding => if @pause <= 0 {
       (@activity, @pause) = (:watching, between(0.6, 1.4, edit rng))

@@ -1,5 +1,5 @@
 // What every shader needs to know about this frame.
-import shading { Rgb, Vec2, smoothstep }
+import shading { Rgb, Rgba, Vec2, smoothstep }
 
 // `pixel` is the width of one of the picture's pixels, in cells. `sunward` points toward the sun,
 // and a shadow is `shadow_length` times as long as its maker is tall.
@@ -29,4 +29,9 @@ pub fn Scene.detail(self, feature_size: F32) -> F32 {
 pub fn Scene.on_ball(self, place: Vec2) -> F32 {
   upward = max(1 - place.length_squared(), 0).sqrt()
   max(upward * 0.95 + place.dot(@sunward) * (0.5 + @shadow_length * 0.25), 0)
+}
+
+// A shadow of this strength, as a premultiplied color to lay over sunlit sand.
+pub fn Scene.shadow(self, strength: F32) -> Rgba {
+  (@skylight * 0.04).with_alpha(@sunlight.g / (@sunlight.g + @skylight.g)) * strength
 }

@@ -71,3 +71,9 @@ pub fn glide(edit camera: Camera2d, goal: Camera2d, seconds: F32) {
   camera.top_left = camera.top_left.mix(goal.top_left, amount)
   camera.size = camera.size.mix(goal.size, amount)
 }
+
+// Whether a place is in the picture, or within `margin` of it.
+pub fn is_near(camera: Camera2d, at: Vec2, margin: F32) -> Bool {
+  (x, y) = (at.x - camera.top_left.x, at.y - camera.top_left.y)
+  -margin < x < camera.size.x + margin and -margin < y < camera.size.y + margin
+}

@@ -39,3 +39,6 @@ pub fn Visit.color_at(self, at: Vec2) -> TestColor {
   (x, y) = @pixel_of(at)
   @tab.color_at(css("canvas"), x, y)
 }
+
+// Gives the twin the steps that the page has taken since it opened.
+pub fn Visit.catch_up(edit self) { @twin.step(0.25) }

@@ -2,6 +2,9 @@
 import browser
 import graphics { Frame }
 import shading { Camera2d, black, rgb, vec2 }
+import ./burrows
+import ./figures
+import ./viewpoint
 import ./colony { Colony }
 import ./ground
 import ./scene { Scene }
@@ -49,5 +52,9 @@ pub fn World.draw(edit self, canvas: HTMLCanvasElement, camera: Camera2d) {
       surface = @traces.over(ground.surface_at(at, scene), at, scene)
       scene.lit(surface.color, surface.sunniness)
     })
+
+    in_view = @colony.crabs.filter(crab => viewpoint.is_near(camera, crab.spoke.burrow, 50))
+    burrows.draw(edit pass, in_view, scene)
+    figures.draw(edit pass, in_view, scene)
   })
 }
