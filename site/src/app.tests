@@ -4,11 +4,16 @@ import ./visit { Visit }
 
 with test_tabs
 
+// These are in the opening view.
+const bare_sand = vec2(400, 180)
+const open_sea = vec2(660, 116)
+const pool = vec2(660, 330)
+
 test "pellets are drawn where the crabs dropped them, before and after zooming in" {
   set_time_limit(2m)
   var visit = Visit()
   pellets = visit.twin.take_marks().filter(mark => mark.grains > 120).map(mark => mark.pellet)
-  expect visit.color_at(vec2(500, 150)).r < 200
+  expect visit.color_at(bare_sand).r < 200
   for _ in 0..2 {
     expect pellets.filter(at => visit.shows(at))[..12].count(at => visit.color_at(at).r > 200) >= 10
     visit.tab.click("Zoom in")
@@ -33,4 +38,12 @@ test "a crab has a blue back, and leaves a dark burrow behind it" {
     expect back.b > back.r
     expect visit.color_at(crab.spoke.burrow).r < 70
   }
+}
+
+test "the sea and the pools are blue-green, and there's white foam where the sea meets the sand" {
+  set_time_limit(2m)
+  visit = Visit()
+  (sea, still, sand) = (visit.color_at(open_sea), visit.color_at(pool), visit.color_at(bare_sand))
+  expect sea.g > sea.r + 15 and still.g > still.r + 15 and sand.r > sand.g + 15
+  expect List.filled_by(20, k => vec2(500, 130 + F32(k) * 2)).any(at => visit.color_at(at).b > 220)
 }

@@ -3,9 +3,9 @@ import shading { Rgb, Vec2, cos, noise, smoothstep, srgb, vec2 }
 import ./scene { Scene }
 import ./shore
 
-const drained_sand = srgb(0xbfa078)
-const damp_sand = srgb(0x96805f)
-const soaked_sand = srgb(0x7f7660)
+const drained_sand = srgb(0xcbab7c)
+const damp_sand = srgb(0xab8d66)
+const soaked_sand = srgb(0x98876a)
 
 // A spot on the beach before it's lit.
 pub data Surface { color: Rgb, sunniness: F32 }
@@ -19,7 +19,7 @@ pub fn surface_at(at: Vec2, scene: Scene) -> Surface {
   color = damp_sand.mix(drained_sand, patches).mix(soaked_sand, seepage * 0.8)
   Surface {
     color: color * (1 + grain(at, scene)),
-    sunniness: 1 + ripples(at, scene) * (0.05 + seepage * 0.16) * scene.shadow_length,
+    sunniness: 1 + ripples(at, scene) * (0.07 + seepage * 0.16) * scene.shadow_length,
   }
 }
 
@@ -32,6 +32,6 @@ pub fn grain(at: Vec2, scene: Scene) -> F32 {
 
 // The slope of the ridges that the last tide left.
 fn ripples(at: Vec2, scene: Scene) -> F32 {
-  phase = at.y * 0.3 + at.x * 0.07 + noise(at * vec2(0.022, 0.015)) * 11
+  phase = at.y * 0.42 + at.x * 0.1 + noise(at * vec2(0.022, 0.015)) * 14
   cos(phase + cos(phase) * 0.5) * scene.detail(6)
 }

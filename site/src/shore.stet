@@ -18,12 +18,12 @@ pub fn Shore.cell_at(self, at: Vec2) -> Cell? {
 pub fn height(at: Vec2) -> F32 {
   bays = sin(at.x * 0.0043 + 1) * 38 + sin(at.x * 0.0117 + at.y * 0.004) * 14
   bars = sin(at.y * 0.0105 + sin(at.x * 0.0031) * 2.2 + at.x * 0.002) * 70
-  at.y + bays + bars * smoothstep(100, 500, at.y)
+  at.y - 50 + bays + bars * smoothstep(100, 500, at.y)
 }
 
 // The depth of the pools that the tide leaves behind. It's negative on dry sand, where it's roughly
 // the distance to the nearest of them.
 pub fn pool_depth(at: Vec2) -> F32 {
-  along_runnels = vec2(at.x * 0.0034 + 3.3, height(at) * 0.0075 + 0.2)
+  along_runnels = vec2(at.x * 0.0028 + 4.9, (height(at) + at.y) * 0.0042).rotate(vec2(0.8, 0.6))
   (noise(along_runnels) + noise(at * 0.017) * 0.16 - 0.9) * 110
 }

@@ -9,7 +9,7 @@ pub table Stage | seconds: F32 {
   high          | 10
 }
 
-const low_level = 90
+const low_level = 106
 
 // How far the tide rises past the last row, so that it covers the highest bar there.
 const overshoot = 330
@@ -50,5 +50,15 @@ pub fn Tide.level(self) -> F32 {
     :low => low_level
     :flooding => mix(low_level, @high_level, smoothstep(0, 1, @progress()))
     :high => @high_level
+  }
+}
+
+// How much the level rises in a second.
+pub fn Tide.speed(self) -> F32 {
+  rate = (@high_level - low_level) * 6 * @progress() * (1 - @progress()) / @stage.seconds
+  match @stage {
+    :ebbing => -rate
+    :flooding => rate
+    :low | :high => 0
   }
 }

@@ -12,6 +12,7 @@ test "the tide goes out and comes back in six minutes, without a jump" {
     before = tide
     tide.step(0.25)
     expect (tide.level() - before.level()).abs() < 12
+    expect (tide.level() - before.level() - tide.speed() / 4).abs() < 0.2
     if tide.stage != before.stage { stages.push(tide.stage) }
   }
 

@@ -13,7 +13,7 @@ import ./scene { Scene }
 import ./shapes
 import ./shore { Shore }
 
-const pellet_color = srgb(0xf2dfbc)
+const pellet_color = srgb(0xfae6c0)
 const scrape_radius = 1.25
 const as_data = Sampler { repeats: false, srgb: false, mipmaps: false }
 
@@ -103,7 +103,7 @@ fn Traces.scraped(self, bare: Surface, at: Vec2, scene: Scene) -> Surface {
   shady_side = @scrapes.sample((at - scene.sunward * 0.5) / @size).r
   Surface {
     color: bare.color * (1 - (sunny_side + shady_side) * 0.2),
-    sunniness: bare.sunniness + (sunny_side - shady_side) * 0.35 * scene.detail(1),
+    sunniness: bare.sunniness + (sunny_side - shady_side) * 0.45 * scene.detail(1),
   }
 }
 

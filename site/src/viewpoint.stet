@@ -5,10 +5,10 @@ import extra/zoomable/zoom { Extent, Zoom }
 import ./shore { Shore }
 
 // These are how many cells fit along the side of a square that has the window's area.
-const opening_span = 270
+const opening_span = 300
 const closest_span = 45
 
-const opening_middle = vec2(520, 215)
+const opening_middle = vec2(510, 232)
 
 // `window` is in CSS pixels. At a scale of 1 the beach just covers it.
 pub type Viewpoint { land: Vec2, window: Vec2, zoom: Zoom = Zoom() }

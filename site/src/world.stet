@@ -10,6 +10,7 @@ import ./ground
 import ./scene { Scene }
 import ./shore { Shore }
 import ./traces { Traces }
+import ./water { Sea }
 
 // The viewer arrives this many seconds after high water, when there are already patterns to see.
 const head_start = 125
@@ -45,16 +46,19 @@ pub fn World.draw(edit self, canvas: HTMLCanvasElement, camera: Camera2d) {
     skylight: rgb(0.27, 0.32, 0.45),
   }
 
+  sea = Sea(@colony.tide)
   frame.render_to_screen(black, (edit pass) => {
     pass.camera = camera
     pass.fill(pixel => {
       at = pixel.position_2d()
-      surface = @traces.over(ground.surface_at(at, scene), at, scene)
-      scene.lit(surface.color, surface.sunniness)
+      water = sea.water_at(at, scene)
+      bottom = water.bottom_under(at, scene)
+      bare = ground.surface_at(bottom, scene)
+      water.over(@traces.over(bare, bottom, scene).mix(bare, water.smoothed), at, scene)
     })
 
     in_view = @colony.crabs.filter(crab => viewpoint.is_near(camera, crab.spoke.burrow, 50))
-    burrows.draw(edit pass, in_view, scene)
+    burrows.draw(edit pass, in_view, sea, scene)
     figures.draw(edit pass, in_view, scene)
   })
 }
