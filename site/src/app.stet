@@ -36,6 +36,7 @@ task play {
     // A hidden tab gets no frames, so the gap is limited.
     seconds = F32(min(now - last_frame, 250.0) / 1000.0)
     last_frame = now
+    world.move_hand(controls.place_pointed_at(), camera, seconds)
     world.step(seconds)
     viewpoint.glide(edit camera, controls.sight.camera(), seconds)
     graphics.resize_to_display(canvas, most_pixels)
@@ -53,6 +54,7 @@ view Page() {
       on.pointermove={controls.move(event)}
       on.pointerup={controls.lift(event)}
       on.pointercancel={controls.cancel(event)}
+      on.pointerleave={controls.leave()}
       on.wheel.prevent={controls.turn_wheel(event)}
     ></canvas>
     <buttons.Buttons

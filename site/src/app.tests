@@ -1,6 +1,6 @@
 import shading { vec2 }
 import test_tabs { wait }
-import ./visit { Visit }
+import ./visit { Visit, happens_within }
 
 with test_tabs
 
@@ -12,7 +12,8 @@ const pool = vec2(660, 330)
 test "pellets are drawn where the crabs dropped them, before and after zooming in" {
   set_time_limit(2m)
   var visit = Visit()
-  pellets = visit.twin.take_marks().filter(mark => mark.grains > 120).map(mark => mark.pellet)
+  pellets =
+    visit.twin.take_marks()[..3000].filter(mark => mark.grains > 120).map(mark => mark.pellet)
   expect visit.color_at(bare_sand).r < 200
   for _ in 0..2 {
     expect pellets.filter(at => visit.shows(at))[..12].count(at => visit.color_at(at).r > 200) >= 10
@@ -24,18 +25,11 @@ test "pellets are drawn where the crabs dropped them, before and after zooming i
 
 test "a crab has a blue back, and leaves a dark burrow behind it" {
   set_time_limit(2m)
-  var visit = Visit()
-  visit.catch_up()
-  crabs = visit.twin.crabs.filter(
-    crab => crab.activity == :sifting
-      and crab.distance > 9
-      and visit.shows(crab.at())
-      and visit.shows(crab.spoke.burrow)
-  )
+  visit = Visit()
+  crabs = visit.crabs_at_work()
   expect crabs.size > 5
   for crab in crabs[..5] {
-    back = visit.color_at(crab.at())
-    expect back.b > back.r
+    expect visit.has_crab_at(crab.at())
     expect visit.color_at(crab.spoke.burrow).r < 70
   }
 }
@@ -46,4 +40,19 @@ test "the sea and the pools are blue-green, and there's white foam where the sea
   (sea, still, sand) = (visit.color_at(open_sea), visit.color_at(pool), visit.color_at(bare_sand))
   expect sea.g > sea.r + 15 and still.g > still.r + 15 and sand.r > sand.g + 15
   expect List.filled_by(20, k => vec2(500, 130 + F32(k) * 2)).any(at => visit.color_at(at).b > 220)
+}
+
+test "the pointer casts a shadow that sends a crab home, and it comes out if the shadow holds still" {
+  set_time_limit(2m)
+  visit = Visit()
+  crab = visit.crabs_at_work()[0]
+  sunlit = visit.color_at(bare_sand)
+  visit.point_at(crab.at())
+  wait(1250ms)
+  expect not visit.has_crab_between(crab.spoke.burrow, crab.spoke.point(crab.distance + 6))
+  expect happens_within(16, () => visit.has_crab_at(crab.spoke.burrow))
+
+  visit.point_at(bare_sand)
+  wait(500ms)
+  expect visit.color_at(bare_sand).r < sunlit.r - 40
 }

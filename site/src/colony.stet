@@ -4,6 +4,7 @@ import shading { Vec2 }
 import ./beach { Beach }
 import ./crab { Crab, Mark }
 import ./sand { CrabId }
+import ./shadow { Shadow }
 import ./shore { Shore }
 import ./territory { Territories }
 import ./tide { Tide }
@@ -60,12 +61,17 @@ pub fn Colony.step(edit self, seconds: F32) {
   }
 }
 
+pub fn Colony.startle(edit self, shadow: Shadow) {
+  for edit crab in @crabs {
+    if shadow.covers(crab.at()) { crab.startle() }
+  }
+}
+
 fn Colony.meet_tide(edit self) {
   level = @tide.level()
   warning: F32 = if @tide.stage == :flooding { flood_warning } else { 0 }
   for id, height in @burrow_heights {
-    // Some crabs sleep in, so new patterns go on appearing long after the water has left.
-    if level + warning > height { @crabs[id].take_cover(3 + shading.random(id).powi(3) * 70) }
+    if level + warning > height { @crabs[id].sit_out_tide() }
     if level - washing_depth > height { @beach.wash(id) }
   }
 }

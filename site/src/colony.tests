@@ -31,7 +31,7 @@ test "the flood catches no crab out, and washes no pellet that it hasn't reached
   var colony = Colony(cove, seed)
   run_for(edit colony, 270)
   tops = colony.beach.sand.patterns.map(
-    pattern => pattern.map(pellet => height_of(pellet.at)).max() else 0
+    pattern => pattern.map(pellet => shore.height(place_of(pellet.at))).max() else 0
   )
   while colony.tide.stage == :flooding {
     colony.step(0.25)
@@ -42,8 +42,8 @@ test "the flood catches no crab out, and washes no pellet that it hasn't reached
   }
 }
 
-fn height_of(cell: Int) -> F32 {
-  shore.height(shading.vec2(F32(cell % cove.columns), F32(cell / cove.columns)))
+fn place_of(cell: Int) -> Vec2 {
+  shading.vec2(F32(cell % cove.columns), F32(cell / cove.columns))
 }
 
 test "borders move, and no crab is ever left on the wrong side of one" (seed: u8) {
@@ -61,4 +61,46 @@ test "borders move, and no crab is ever left on the wrong side of one" (seed: u8
 
   expect colony.territories != first_borders
   expect colony.crabs.sum(crab => crab.bargains) > colony.crabs.size
+}
+
+// The mean radius of the patterns, when all the crabs are startled at this interval.
+fn pattern_radius(seed: u8, seconds_between_frights: Int?) -> F32 {
+  var colony = Colony(cove, seed)
+  for second in 0..260 {
+    if seconds_between_frights is some(gap) and second % gap == 0 {
+      colony.startle(Shadow { at: shading.vec2(120, 300), ahead: shading.vec2(0, -1), size: 900 })
+    }
+
+    run_for(edit colony, 1)
+  }
+
+  expect colony.beach.sand.patterns.all(pattern => pattern.size > 15)
+  radii = colony.crabs.map(crab => {
+    colony.beach.sand.patterns[crab.id]
+        .map(pellet => (place_of(pellet.at) - crab.spoke.burrow).length())
+        .max()
+      else 0
+  })
+
+  radii.sum() / F32(radii.size)
+}
+
+test "crabs that are often startled make tight rosettes, and undisturbed ones broad fans" (
+  seed: u8,
+) {
+  expect pattern_radius(seed, 7) < 16
+  expect pattern_radius(seed, none) > 28
+}
+
+test "a shadow sends home the crabs that are under it, and only those" {
+  var colony = Colony(cove, 1)
+  run_for(edit colony, 150)
+  shadow = Shadow { at: colony.crabs[3].at(), ahead: shading.vec2(0, -1), size: 3 }
+  for _ in 0..4 {
+    colony.startle(shadow)
+    colony.step(0.25)
+  }
+
+  expect colony.crabs.filter(crab => crab.activity == :hiding).map(crab => (crab.id, crab.frights))
+    == [(3, 1)]
 }

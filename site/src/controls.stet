@@ -13,6 +13,7 @@ pub var land = if Window.address().ends_with("?small") { small_beach } else { fu
 pub var sight = Viewpoint(@land, window_size())
 
 var pointers = gestures.Pointers()
+var pointer: Vec2? = none
 
 fn window_size() -> Vec2 {
   (width, height) = Window.size()
@@ -26,13 +27,28 @@ task follow_window {
   }
 }
 
-pub fn press(event: PointerEvent) { @pointers.press(event) }
+pub fn place_pointed_at() -> Vec2? { @sight.place_under(try @pointer) }
 
+// Two fingers are moving the view, and cast no shadow.
+fn point(event: PointerEvent) {
+  @pointer = if @pointers.count() < 2 { vec2(F32(event.x), F32(event.y)) } else { none }
+}
+
+pub fn press(event: PointerEvent) {
+  @pointers.press(event)
+  point(event)
+}
+
+// A finger can't hover, so dragging one moves the shadow and not the view.
 pub fn move(event: PointerEvent) {
-  if @pointers.move(event) is some(motion) { @sight.follow(motion) }
+  point(event)
+  motion = @pointers.move(event) else return
+  if not event.touch or motion.pointer_count > 1 { @sight.follow(motion) }
 }
 
 pub fn lift(event: PointerEvent) { @pointers.lift(event) }
+
+pub fn leave() { @pointer = none }
 
 pub fn cancel(event: PointerEvent) { @pointers.cancel(event) }
 

@@ -3,7 +3,7 @@
 // pellet behind it, to the side that it has finished with.
 import math { tau }
 import random { Rng }
-import shading { Vec2, mix, saturate }
+import shading { Vec2, mix, saturate, smoothstep }
 import ./beach { Beach, Lane }
 import ./sand { CrabId }
 import ./shore { Shore }
@@ -14,9 +14,14 @@ import ./territory { Territories, longest_reach }
 const bearing_count = 120
 const bearings_per_look = 8
 
+const shortest_reach = 12
 const fewest_mouthfuls = 4
 const mouthful_seconds = 0.24
 pub const wave_seconds = 1.6
+
+// A fright adds this much to a crab's nerves, and the worst nerves take this long to wear off.
+const fright = 0.45
+const calming_seconds = 150
 
 // Speeds are in cells a second.
 const walking_speed = 22
@@ -29,7 +34,7 @@ pub data Mark { from: Vec2, to: Vec2, pellet: Vec2, grains: F32 }
 
 // `hand` is 1 if the crab works clockwise, and -1 if not. It's `distance` along its spoke, and does
 // nothing more until `pause` has run out. That and `waving` count down in seconds. `emergence` goes
-// from 0 underground to 1 on the surface.
+// from 0 underground to 1 on the surface, and `nerves` from 0 for bold to 1 for terrified.
 pub type Crab {
   pub readonly id: CrabId,
   pub readonly size: F32,
@@ -39,6 +44,8 @@ pub type Crab {
   pub readonly distance: F32 = 0,
   pub readonly emergence: F32 = 0,
   pub readonly waving: F32 = 0,
+  pub readonly nerves: F32 = 0,
+  pub readonly frights: Int = 0,
   pub readonly bargains: Int = 0,
   first_angle: F32,
   bearing: Int = 0,
@@ -64,7 +71,9 @@ pub fn Crab.facing(self) -> Vec2 { @spoke.outward.perpendicular() * F32(@hand) }
 pub fn Crab.wants_spoke(self) -> Bool { @activity == :watching and @pause <= 0 }
 
 // How far from home it's willing to go.
-pub fn Crab.reach(self) -> F32 { longest_reach * @size }
+pub fn Crab.reach(self) -> F32 {
+  mix(longest_reach * @size, shortest_reach, smoothstep(0, 0.8, @nerves))
+}
 
 // The spoke that's some bearings round from the next one that it would try.
 pub fn Crab.spoke_ahead(self, turns: Int) -> Spoke {
@@ -95,7 +104,9 @@ pub fn Crab.choose_spoke(
 
   if best.left_to_sift() >= fewest_mouthfuls and beach.start_spoke(@id, best) {
     (@spoke, @activity) = (@spoke_ahead(best_turns), :walking_out)
-    @bearing += best_turns + 5
+
+    // A nervous crab takes wider turns, so it soon has a ring of short spokes all the way round.
+    @bearing += best_turns + mix(5, 11.9, @nerves).to_int_clamped()
   } else {
     @bearing += bearings_per_look
     @pause = between(0.4, 1.2, edit rng)
@@ -112,6 +123,7 @@ pub fn Crab.strike_bargain(edit self) {
 
 pub fn Crab.step(edit self, seconds: F32, edit beach: Beach, land: Shore, edit rng: Rng) -> Mark? {
   @pause = max(@pause - seconds, 0)
+  if @activity != :hiding { @nerves = max(@nerves - seconds / calming_seconds, 0) }
   @waving = max(@waving - seconds, 0)
   @emergence =
     saturate(@emergence + if @activity == :hiding { seconds * -6 } else { seconds * 1.7 })
@@ -175,8 +187,27 @@ fn Crab.roll_pellet(self, edit beach: Beach, land: Shore, edit rng: Rng) -> Mark
   none
 }
 
+// ## Danger
+
+// A crab that's already on its way home, or underground, only stays down for longer.
+pub fn Crab.startle(edit self) {
+  if @activity is not :hiding | :fleeing {
+    @nerves = min(@nerves + fright, 1)
+    @frights += 1
+  }
+
+  @take_cover(1.5 + shading.random(@id + @frights) * 2)
+}
+
+// A crab comes up from the tide a little wary. Some sleep in, so new patterns go on appearing long
+// after the water has left.
+pub fn Crab.sit_out_tide(edit self) {
+  @nerves = max(@nerves, 0.25)
+  @take_cover(3 + shading.random(@id).powi(3) * 90)
+}
+
 // Runs home, and stays there until at least this long from now.
-pub fn Crab.take_cover(edit self, seconds: F32) {
+fn Crab.take_cover(edit self, seconds: F32) {
   if @activity != :hiding { @activity = :fleeing }
   @pause = max(@pause, seconds)
 }

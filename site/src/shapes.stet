@@ -25,3 +25,8 @@ pub fn scatter(square: Vec2) -> Vec2 {
   stirred = seed + seed.dot(vec2(seed.y, seed.x) + 33.33)
   (stirred * (stirred.x + stirred.y)).map(fract)
 }
+
+// The distance to two shapes that are joined, with a fillet of this size where they meet.
+pub fn blend(first: F32, second: F32, fillet: F32) -> F32 {
+  min(first, second) - max(fillet - (first - second).abs(), 0).powi(2) / (fillet * 4)
+}

@@ -1,12 +1,14 @@
 // The beach as the page sees it: something to step and to draw.
 import browser
 import graphics { Frame }
-import shading { Camera2d, black, rgb, vec2 }
+import shading { Camera2d, Vec2, black, rgb, vec2 }
 import ./burrows
 import ./figures
 import ./viewpoint
 import ./colony { Colony }
 import ./ground
+import ./hand { Hand }
+import ./shadow
 import ./scene { Scene }
 import ./shore { Shore }
 import ./traces { Traces }
@@ -15,7 +17,7 @@ import ./water { Sea }
 // The viewer arrives this many seconds after high water, when there are already patterns to see.
 const head_start = 125
 
-pub type World { pub readonly colony: Colony, traces: Traces, time: F64 = 0.0 }
+pub type World { pub readonly colony: Colony, traces: Traces, hand: Hand = Hand(), time: F64 = 0.0 }
 
 pub fn World.new(land: Shore) -> World {
   World { colony: colony_on_arrival(land), traces: Traces(land) }
@@ -29,7 +31,13 @@ pub fn colony_on_arrival(land: Shore) -> Colony {
 
 pub fn World.step(edit self, seconds: F32) {
   @time += seconds
+  if @hand.is_passing() { @colony.startle(@hand.shadow()) }
   @colony.step(seconds)
+}
+
+// The hand is smaller on the sand when the viewer leans closer, though not quite in proportion.
+pub fn World.move_hand(edit self, pointer: Vec2?, camera: Camera2d, seconds: F32) {
+  @hand.follow(pointer, 6 + camera.size.length() * 0.052, seconds)
 }
 
 pub fn World.draw(edit self, canvas: HTMLCanvasElement, camera: Camera2d) {
@@ -60,5 +68,6 @@ pub fn World.draw(edit self, canvas: HTMLCanvasElement, camera: Camera2d) {
     in_view = @colony.crabs.filter(crab => viewpoint.is_near(camera, crab.spoke.burrow, 50))
     burrows.draw(edit pass, in_view, sea, scene)
     figures.draw(edit pass, in_view, scene)
+    shadow.draw(edit pass, [@hand.shadow()], scene)
   })
 }

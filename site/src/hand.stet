@@ -1,0 +1,38 @@
+// The viewer's hand, whose shadow follows the pointer. Crabs only notice it while it's passing, so
+// a patient viewer can hold still, or creep up on them.
+import shading { Vec2, exp, saturate, vec2 }
+import ./shadow { Shadow }
+
+// This is in the hand's own sizes each second.
+const creeping_speed = 0.7
+
+// `presence` fades from 0 to 1 when the pointer comes over the beach.
+pub type Hand {
+  at: Vec2 = Vec2.zero(),
+  velocity: Vec2 = Vec2.zero(),
+  size: F32 = 1,
+  presence: F32 = 0,
+}
+
+pub fn Hand.new() -> Hand { Hand {} }
+
+// `pointer` is a place on the beach, or none if the pointer is elsewhere.
+pub fn Hand.follow(edit self, pointer: Vec2?, size: F32, seconds: F32) {
+  if seconds <= 0 { return }
+
+  // A hand that comes down somewhere new hasn't swept over the sand on its way there.
+  goal = pointer else @at
+  if @presence < 1 { @at = goal }
+
+  move = (goal - @at) * (1 - exp(seconds * -20))
+  (@at, @velocity, @size) = (@at + move, move / (seconds * size), size)
+  @presence = saturate(@presence + if pointer is none { seconds * -4 } else { seconds * 3 })
+}
+
+pub fn Hand.is_passing(self) -> Bool { 0 < @presence < 1 or @velocity.length() > creeping_speed }
+
+// It leans a little toward the side that it's moving to.
+pub fn Hand.shadow(self) -> Shadow {
+  ahead = vec2((@velocity.x * 0.08).tanh() * 0.35 - 0.3, -1).normalize_or_zero()
+  Shadow { at: @at, ahead, size: @size, darkness: @presence * 0.85 }
+}
