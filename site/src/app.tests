@@ -56,3 +56,18 @@ test "the pointer casts a shadow that sends a crab home, and it comes out if the
   wait(500ms)
   expect visit.color_at(bare_sand).r < sunlit.r - 40
 }
+
+test "a gull's shadow darkens the sand as it passes" {
+  set_time_limit(2m)
+  var visit = Visit()
+  var later = copy visit.twin, frames = 0
+  while not visit.shows(later.gull_shadows()[0].at - vec2(30, 0)) {
+    later.step(0.25)
+    frames += 1
+  }
+
+  at = later.gull_shadows()[0].at
+  sunlit = visit.color_at(at)
+  visit.play(frames)
+  expect visit.color_at(at).r < sunlit.r - 25
+}

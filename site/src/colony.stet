@@ -3,6 +3,7 @@ import random { Rng }
 import shading { Vec2 }
 import ./beach { Beach }
 import ./crab { Crab, Mark }
+import ./gulls
 import ./sand { CrabId }
 import ./shadow { Shadow }
 import ./shore { Shore }
@@ -22,6 +23,7 @@ pub type Colony {
   pub readonly crabs: List<Crab>,
   pub readonly territories: Territories,
   pub tide: Tide,
+  seconds_lived: F64 = 0.0,
   burrow_heights: List<F32>,
   marks: List<Mark> = [],
   rng: Rng,
@@ -44,12 +46,19 @@ pub fn Colony.new(land: Shore, seed: Int) -> Colony {
   }
 }
 
+// This starts over each hour, so that an F32 can always tell one frame from the next.
+pub fn Colony.time(self) -> F32 { F32(@seconds_lived % 3600.0) }
+
+pub fn Colony.gull_shadows(self) -> List<Shadow> { gulls.shadows_over(@land, @time()) }
+
 pub fn Colony.take_marks(edit self) -> List<Mark> { replace(edit @marks, []) }
 
 // A crab takes at most one mouthful in a step, so keep steps to a quarter of a second or less.
 pub fn Colony.step(edit self, seconds: F32) {
+  @seconds_lived += seconds
   @tide.step(seconds)
   if @tide.stage != :low { @meet_tide() }
+  for gull in @gull_shadows() { @startle(gull) }
 
   for id in 0..@crabs.size {
     if @crabs[id].wants_spoke() {

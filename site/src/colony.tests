@@ -104,3 +104,13 @@ test "a shadow sends home the crabs that are under it, and only those" {
   expect colony.crabs.filter(crab => crab.activity == :hiding).map(crab => (crab.id, crab.frights))
     == [(3, 1)]
 }
+
+test "the crabs under a gull's circle are nervous, and those inside it are left in peace" {
+  var colony = Colony(Shore { columns: 480, rows: 500 }, 1)
+  run_for(edit colony, 200)
+  under =
+    colony.crabs.filter(crab => 185 < (crab.spoke.burrow - shading.vec2(210, 440)).length() < 215)
+  inside = colony.crabs.filter(crab => (crab.spoke.burrow - shading.vec2(210, 440)).length() < 90)
+  expect under.size > 3 and under.all(crab => crab.nerves > 0.5)
+  expect inside.size > 3 and inside.all(crab => crab.frights == 0)
+}

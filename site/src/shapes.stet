@@ -1,9 +1,13 @@
 // Distances to simple outlines, from which the shaders cut their shapes.
-import shading { Vec2, floor, fract, saturate, vec2 }
+import shading { Vec2, floor, fract, mix, saturate, vec2 }
 
-pub fn to_segment(at: Vec2, from: Vec2, to: Vec2) -> F32 {
+pub fn to_segment(at: Vec2, from: Vec2, to: Vec2) -> F32 { to_taper(at, from, to, 0, 0) }
+
+// A stroke with round ends, which have radii of their own.
+pub fn to_taper(at: Vec2, from: Vec2, to: Vec2, from_radius: F32, to_radius: F32) -> F32 {
   span = to - from
-  (at - from - span * saturate((at - from).dot(span) / max(span.length_squared(), 0.0001))).length()
+  along = saturate((at - from).dot(span) / max(span.length_squared(), 0.0001))
+  (at - from - span * along).length() - mix(from_radius, to_radius, along)
 }
 
 // Roughly the distance to the nearest strand of an uneven net, whose holes are about 1 apart.

@@ -17,7 +17,7 @@ import ./water { Sea }
 // The viewer arrives this many seconds after high water, when there are already patterns to see.
 const head_start = 125
 
-pub type World { pub readonly colony: Colony, traces: Traces, hand: Hand = Hand(), time: F64 = 0.0 }
+pub type World { pub readonly colony: Colony, traces: Traces, hand: Hand = Hand() }
 
 pub fn World.new(land: Shore) -> World {
   World { colony: colony_on_arrival(land), traces: Traces(land) }
@@ -30,7 +30,6 @@ pub fn colony_on_arrival(land: Shore) -> Colony {
 }
 
 pub fn World.step(edit self, seconds: F32) {
-  @time += seconds
   if @hand.is_passing() { @colony.startle(@hand.shadow()) }
   @colony.step(seconds)
 }
@@ -47,7 +46,7 @@ pub fn World.draw(edit self, canvas: HTMLCanvasElement, camera: Camera2d) {
   frame = Frame.new(canvas)
   scene = Scene {
     pixel: camera.size.y / F32(frame.height),
-    time: F32(@time),
+    time: @colony.time(),
     sunward: vec2(-0.6, -0.8),
     shadow_length: 1.2,
     sunlight: rgb(0.78, 0.7, 0.56),
@@ -68,6 +67,6 @@ pub fn World.draw(edit self, canvas: HTMLCanvasElement, camera: Camera2d) {
     in_view = @colony.crabs.filter(crab => viewpoint.is_near(camera, crab.spoke.burrow, 50))
     burrows.draw(edit pass, in_view, sea, scene)
     figures.draw(edit pass, in_view, scene)
-    shadow.draw(edit pass, [@hand.shadow()], scene)
+    shadow.draw(edit pass, @colony.gull_shadows() + [@hand.shadow()], scene)
   })
 }
