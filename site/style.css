@@ -4,3 +4,28 @@
 html, body { margin: 0; height: 100%; overflow: hidden; background: #b09670; }
 main { position: fixed; inset: 0; }
 canvas { position: absolute; width: 100%; height: 100%; touch-action: none; }
+
+.panel {
+  position: absolute;
+  border-radius: 12px;
+  color: #3a2d1c;
+  background: #fff8eae8;
+  box-shadow: 0 2px 12px #2b1d0a40;
+  font-size: 0.875rem;
+  font-variant-numeric: tabular-nums;
+}
+.panel :is(h1, h2) { margin: 0; font: italic 600 1.15rem/1.4 Georgia, serif; }
+.panel p { margin: 0; }
+.panel details, .panel summary { margin: 0; padding: 0; border: 0; font-weight: inherit; }
+.panel dl { display: grid; grid-template-columns: 1fr auto; gap: 0; margin: 0.4rem 0 0; }
+.panel dd { margin: 0; text-align: end; }
+.panel .total { border-top: 1px solid #3a2d1c40; font-weight: 600; }
+
+.heading { top: 0.75rem; left: 0.75rem; width: 18.5rem; padding: 0.6rem 0.9rem; }
+
+.toolbar { bottom: 0.5rem; left: 50%; translate: -50%; display: flex; gap: 2px; padding: 4px; white-space: nowrap; }
+.toolbar [aria-pressed="true"] { color: white; background: #17727a; }
+
+@media (max-width: 40rem) {
+  .toolbar { bottom: 3.75rem; }
+}

@@ -2,8 +2,9 @@
 import browser
 import gpu
 import graphics
-import extra/zoomable/buttons
 import ./controls
+import ./panels
+import ./report { Report }
 import ./viewpoint
 import ./world { World }
 
@@ -11,6 +12,7 @@ const most_pixels = 2_600_000
 
 var screen: HTMLCanvasElement? = none
 var has_gpu: Bool? = none
+var report: Report? = none
 
 // A browser may take its GPU away, as after a long sleep, and then have none for a while.
 task find_gpu {
@@ -37,7 +39,10 @@ task play {
     seconds = F32(min(now - last_frame, 250.0) / 1000.0)
     last_frame = now
     world.move_hand(controls.place_pointed_at(), camera, seconds)
-    world.step(seconds)
+    if controls.take_tide_call() { world.call_tide() }
+    world.step(seconds * controls.pace.rate)
+    @report = Report(world.colony)
+
     viewpoint.glide(edit camera, controls.sight.camera(), seconds)
     graphics.resize_to_display(canvas, most_pixels)
     world.draw(canvas, camera)
@@ -45,7 +50,7 @@ task play {
 }
 
 view Page() {
-  <main on.keydown={controls.press_key(event)}>
+  <main class="light" on.keydown={controls.press_key(event)}>
     <canvas
       role="img"
       aria-label="A beach at low tide, where tiny crabs are rolling the sand into starbursts of pellets."
@@ -57,11 +62,18 @@ view Page() {
       on.pointerleave={controls.leave()}
       on.wheel.prevent={controls.turn_wheel(event)}
     ></canvas>
-    <buttons.Buttons
-      can_zoom_in={controls.sight.can_zoom_in()}
-      can_zoom_out={controls.sight.can_zoom_out()}
-      on.zoom={controls.zoom_by(value)}
-    />
-    if @has_gpu == false { <p>"This page needs WebGPU."</p> }
+    <header class="panel heading">
+      <h1>"Sand Pellets at Low Tide"</h1>
+      if @has_gpu == false {
+        <p>"This page needs WebGPU."</p>
+      } else if @report is some(report) {
+        <panels.Ledger report={report}/>
+      } else {
+        <p>"Waiting for the tide to go out…"</p>
+      }
+    </header>
+    if @has_gpu == true {
+      <panels.Toolbar can_call_tide={@report?.can_call_tide == true}/>
+    }
   </main>
 }

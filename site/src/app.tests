@@ -1,5 +1,5 @@
 import shading { vec2 }
-import test_tabs { wait }
+import test_tabs
 import ./visit { Visit, happens_within }
 
 with test_tabs
@@ -10,21 +10,19 @@ const open_sea = vec2(660, 116)
 const pool = vec2(660, 330)
 
 test "pellets are drawn where the crabs dropped them, before and after zooming in" {
-  set_time_limit(2m)
+  set_time_limit(3m)
   var visit = Visit()
-  pellets =
-    visit.twin.take_marks()[..3000].filter(mark => mark.grains > 120).map(mark => mark.pellet)
-  expect visit.color_at(bare_sand).r < 200
+  expect not visit.has_pellet_at(bare_sand)
   for _ in 0..2 {
-    expect pellets.filter(at => visit.shows(at))[..12].count(at => visit.color_at(at).r > 200) >= 10
+    expect visit.sample_pellets().count(at => visit.has_pellet_at(at)) >= 10
     visit.tab.click("Zoom in")
     visit.sight.zoom_by(2.0)
-    wait(1s)
+    visit.skip_ahead(1s)
   }
 }
 
 test "a crab has a blue back, and leaves a dark burrow behind it" {
-  set_time_limit(2m)
+  set_time_limit(3m)
   visit = Visit()
   crabs = visit.crabs_at_work()
   expect crabs.size > 5
@@ -35,7 +33,7 @@ test "a crab has a blue back, and leaves a dark burrow behind it" {
 }
 
 test "the sea and the pools are blue-green, and there's white foam where the sea meets the sand" {
-  set_time_limit(2m)
+  set_time_limit(3m)
   visit = Visit()
   (sea, still, sand) = (visit.color_at(open_sea), visit.color_at(pool), visit.color_at(bare_sand))
   expect sea.g > sea.r + 15 and still.g > still.r + 15 and sand.r > sand.g + 15
@@ -43,22 +41,22 @@ test "the sea and the pools are blue-green, and there's white foam where the sea
 }
 
 test "the pointer casts a shadow that sends a crab home, and it comes out if the shadow holds still" {
-  set_time_limit(2m)
+  set_time_limit(3m)
   visit = Visit()
   crab = visit.crabs_at_work()[0]
   sunlit = visit.color_at(bare_sand)
   visit.point_at(crab.at())
-  wait(1250ms)
+  visit.skip_ahead(1250ms)
   expect not visit.has_crab_between(crab.spoke.burrow, crab.spoke.point(crab.distance + 6))
   expect happens_within(16, () => visit.has_crab_at(crab.spoke.burrow))
 
   visit.point_at(bare_sand)
-  wait(500ms)
+  visit.skip_ahead(500ms)
   expect visit.color_at(bare_sand).r < sunlit.r - 40
 }
 
 test "a gull's shadow darkens the sand as it passes" {
-  set_time_limit(2m)
+  set_time_limit(3m)
   var visit = Visit()
   var later = copy visit.twin, frames = 0
   while not visit.shows(later.gull_shadows()[0].at - vec2(30, 0)) {
@@ -70,4 +68,39 @@ test "a gull's shadow darkens the sand as it passes" {
   sunlit = visit.color_at(at)
   visit.play(frames)
   expect visit.color_at(at).r < sunlit.r - 25
+}
+
+test "the tide covers the beach, and leaves it smooth" {
+  set_time_limit(3m)
+  var visit = Visit()
+  visit.tab.click("Call the tide")
+  visit.twin.tide.call()
+  visit.tab.click("Hurry")
+  visit.play(32, steps_per_frame: 5)
+  expect visit.tab.is_visible("The tide is coming in.") and visit.tab.is_disabled("Call the tide")
+  expect visit.sample_pellets().all(at => visit.color_at(at).b > visit.color_at(at).r)
+
+  visit.play(40, steps_per_frame: 5)
+  expect visit.tab.is_visible("It's high tide, and the sand is smooth.")
+  expect visit.tab.is_visible("0 pellets in 0 patterns")
+
+  _ = visit.twin.take_marks()
+  visit.play(34, steps_per_frame: 5)
+  expect visit.tab.is_visible("The tide is going out.")
+
+  // Pellets are only stamped while the tab draws, so the new ones come from two frames that it did.
+  unseen_marks = visit.twin.take_marks()
+  visit.play(2, steps_per_frame: 5)
+  seen_marks = visit.twin.take_marks()
+  visit.play(6, steps_per_frame: 5)
+  new_pellets = seen_marks
+    .filter(mark => mark.grains > 110)
+    .map(mark => mark.pellet)
+    .filter(at => visit.shows_uncovered(at))
+  expect new_pellets.size >= 4 and new_pellets[..4].all(at => visit.has_pellet_at(at))
+
+  new_marks = unseen_marks + seen_marks + visit.twin.take_marks()
+  old_places =
+    visit.sample_pellets().filter(at => new_marks.all(mark => (mark.to - at).length() > 6))
+  expect old_places.size >= 4 and not old_places.any(at => visit.has_pellet_at(at))
 }

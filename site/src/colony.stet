@@ -10,6 +10,9 @@ import ./shore { Shore }
 import ./territory { Territories }
 import ./tide { Tide }
 
+// A crab takes at most one mouthful in a step, so steps of more seconds than this would slow it.
+pub const longest_step: F32 = 0.25
+
 // Crabs go to ground when the flood is this far below them.
 const flood_warning = 160
 
@@ -53,7 +56,6 @@ pub fn Colony.gull_shadows(self) -> List<Shadow> { gulls.shadows_over(@land, @ti
 
 pub fn Colony.take_marks(edit self) -> List<Mark> { replace(edit @marks, []) }
 
-// A crab takes at most one mouthful in a step, so keep steps to a quarter of a second or less.
 pub fn Colony.step(edit self, seconds: F32) {
   @seconds_lived += seconds
   @tide.step(seconds)

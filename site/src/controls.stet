@@ -9,9 +9,17 @@ pub const full_beach = Shore { columns: 3360, rows: 2100 }
 // An address that ends in "?small" gets this one, which is easier on a slow machine.
 pub const small_beach = Shore { columns: 960, rows: 600 }
 
+pub table Pace | rate: F32 {
+  paused       | 0
+  natural      | 1
+  hurried      | 5
+}
+
+pub var pace = Pace.natural
 pub var land = if Window.address().ends_with("?small") { small_beach } else { full_beach }
 pub var sight = Viewpoint(@land, window_size())
 
+var has_called_tide = false
 var pointers = gestures.Pointers()
 var pointer: Vec2? = none
 
@@ -57,3 +65,15 @@ pub fn turn_wheel(event: PointerEvent) { @sight.follow(gestures.wheel(event, alw
 pub fn press_key(event: KeyEvent) { @sight.press(event) }
 
 pub fn zoom_by(factor: F64) { @sight.zoom_by(factor) }
+
+pub fn toggle_pace(chosen: Pace) {
+  @pace = if @pace == chosen { :natural } else { chosen }
+}
+
+// The tide couldn't answer while the beach was paused.
+pub fn call_tide() {
+  @has_called_tide = true
+  if @pace == :paused { @pace = :natural }
+}
+
+pub fn take_tide_call() -> Bool { replace(edit @has_called_tide, false) }

@@ -3,7 +3,7 @@ import shading { Vec2, vec2 }
 import test_tabs { BrowserTab, TestColor, css, open_blank_tab, wait }
 import ./colony { Colony }
 import ./controls
-import ./crab { Crab }
+import ./crab { Crab, Mark }
 import ./viewpoint { Viewpoint }
 import ./world
 
@@ -11,7 +11,7 @@ pub const window = vec2(800, 500)
 
 // A tab that shows the small beach. `twin` is a colony with the same seed as the page's, and
 // `sight` has the page's view, so together they say where in the picture each thing should be.
-pub data Visit { tab: BrowserTab, twin: Colony, sight: Viewpoint }
+pub data Visit { tab: BrowserTab, twin: Colony, first_marks: List<Mark>, sight: Viewpoint }
 
 pub fn Visit.new() -> Visit {
   tab = open_blank_tab()
@@ -19,11 +19,12 @@ pub fn Visit.new() -> Visit {
   tab.resize(800, 500)
   tab.set_frame_rate(4)
   tab.visit("/?small")
-  wait(250ms)
 
   land = controls.small_beach
-  var visit = Visit { tab, twin: world.colony_on_arrival(land), sight: Viewpoint(land, window) }
-  visit.play(1)
+  var twin = world.colony_on_arrival(land)
+  first_marks = twin.take_marks()
+  var visit = Visit { tab, twin, first_marks: first_marks[..3000], sight: Viewpoint(land, window) }
+  visit.play(2)
   visit
 }
 
@@ -38,15 +39,21 @@ pub fn Visit.shows(self, at: Vec2) -> Bool {
   0 < x < window.x and 0 < y < window.y
 }
 
+pub fn Visit.shows_uncovered(self, at: Vec2) -> Bool {
+  @shows(at)
+    and @twin.crabs.all(crab => (crab.at() - at).length() > 6)
+    and not @twin.gull_shadows()[0].covers(at)
+}
+
 pub fn Visit.color_at(self, at: Vec2) -> TestColor {
   (x, y) = @pixel_of(at)
   @tab.color_at(css("canvas"), x, y)
 }
 
 // Lets the page and the twin both run for this many frames.
-pub fn Visit.play(edit self, frames: Int) {
-  wait(250ms * frames)
-  for _ in 0..frames { @twin.step(0.25) }
+pub fn Visit.play(edit self, frames: Int, steps_per_frame: Int = 1) {
+  @skip_ahead(250ms * frames)
+  for _ in 0..frames * steps_per_frame { @twin.step(0.25) }
 }
 
 pub fn Visit.point_at(self, at: Vec2) {
@@ -83,3 +90,21 @@ pub fn happens_within(frames: Int, is_seen: fn() -> Bool) -> Bool {
 
   false
 }
+
+// Drawing is slow in a test, so this only draws the last two frames of a wait.
+pub fn Visit.skip_ahead(self, time: Duration) {
+  @tab.set_gpu_drawing(false)
+  if time > 500ms { wait(time - 500ms) }
+  @tab.set_gpu_drawing(true)
+  wait(min(time, 500ms))
+}
+
+// A dozen of the larger pellets in view. They're early ones, which no crab is standing over.
+pub fn Visit.sample_pellets(self) -> List<Vec2> {
+  @first_marks
+    .filter(mark => mark.grains > 120 and @shows(mark.pellet))
+    .map(mark => mark.pellet)[..12]
+}
+
+// Pellets are paler than any sand.
+pub fn Visit.has_pellet_at(self, at: Vec2) -> Bool { @color_at(at).r > 205 }

@@ -5,7 +5,7 @@ import shading { Camera2d, Vec2, black, rgb, vec2 }
 import ./burrows
 import ./figures
 import ./viewpoint
-import ./colony { Colony }
+import ./colony { Colony, longest_step }
 import ./ground
 import ./hand { Hand }
 import ./shadow
@@ -30,9 +30,14 @@ pub fn colony_on_arrival(land: Shore) -> Colony {
 }
 
 pub fn World.step(edit self, seconds: F32) {
-  if @hand.is_passing() { @colony.startle(@hand.shadow()) }
-  @colony.step(seconds)
+  steps = (seconds / longest_step).ceil().to_int_clamped()
+  for _ in 0..steps {
+    if @hand.is_passing() { @colony.startle(@hand.shadow()) }
+    @colony.step(seconds / F32(steps))
+  }
 }
+
+pub fn World.call_tide(edit self) { @colony.tide.call() }
 
 // The hand is smaller on the sand when the viewer leans closer, though not quite in proportion.
 pub fn World.move_hand(edit self, pointer: Vec2?, camera: Camera2d, seconds: F32) {

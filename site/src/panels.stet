@@ -1,0 +1,61 @@
+// The words and buttons that lie over the picture.
+import icons { Icon }
+import extra/zoomable/buttons
+import widgets/tooltips
+import ./controls
+import ./report { Report }
+
+pub view Ledger(report: Report) {
+  <p class="tide">{report.tide}</p>
+  <details>
+    <summary>
+      "{report.pellets.with_commas()} pellets in {report.patterns.with_commas()} patterns"
+    </summary>
+    <dl>
+      <dt>"Grains in pellets"</dt>
+      <dd>{report.grains_in_pellets.with_commas()}</dd>
+      <dt>"Grains on the beach"</dt>
+      <dd>{report.grains_on_beach.with_commas()}</dd>
+      <dt class="total">"Together"</dt>
+      <dd class="total">{(report.grains_in_pellets + report.grains_on_beach).with_commas()}</dd>
+    </dl>
+  </details>
+}
+
+pub view Toolbar(can_call_tide: Bool) {
+  <div class="panel toolbar">
+    <Toggle
+      label="Pause"
+      icon={icons.pause}
+      is_on={controls.pace == :paused}
+      on.toggle={controls.toggle_pace(:paused)}
+    />
+    <Toggle
+      label="Hurry"
+      icon={icons.fast_forward}
+      is_on={controls.pace == :hurried}
+      on.toggle={controls.toggle_pace(:hurried)}
+    />
+    <button class="ghost" disabled={not can_call_tide} on.click={controls.call_tide()}>
+      <Icon name={icons.waves_arrow_up}/>"Call the tide"
+    </button>
+  </div>
+  <buttons.Buttons
+    can_zoom_in={controls.sight.can_zoom_in()}
+    can_zoom_out={controls.sight.can_zoom_out()}
+    on.zoom={controls.zoom_by(value)}
+  />
+  <tooltips.Tooltips/>
+}
+
+view Toggle(label: Str, icon: icons.Drawing, is_on: Bool, on.toggle) {
+  <button
+    class="ghost icon"
+    aria-label={label}
+    data-tip={label}
+    aria-pressed={is_on}
+    on.click={on.toggle()}
+  >
+    <Icon name={icon}/>
+  </button>
+}

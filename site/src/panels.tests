@@ -1,0 +1,66 @@
+import test_tabs { BrowserTab, css, open_blank_tab, open_tab, wait }
+
+with test_tabs
+
+// These tests only read, so nothing is drawn.
+fn open_beach(address: Str) -> BrowserTab {
+  tab = open_blank_tab()
+  tab.add_gpu()
+  tab.set_gpu_drawing(false)
+  tab.set_frame_rate(4)
+  tab.visit(address)
+  wait(1s)
+  tab
+}
+
+fn numbers_in(tab: BrowserTab, selector: Str) -> List<Int> {
+  tab.texts(css(selector))
+    .join(" ")
+    .replace(",", "")
+    .split(' ')
+    .list()
+    .filter_map(word => word.to_int())
+}
+
+test "the full beach has thousands of patterns, and its grains keep their total" {
+  set_time_limit(3m)
+  tab = open_beach("/")
+  tab.click(css("summary"))
+  (pellets, patterns) = (numbers_in(tab, "summary")[0], numbers_in(tab, "summary")[1])
+  before = numbers_in(tab, ".heading dd")
+  expect patterns > 2000 and pellets > patterns * 100
+  expect pellets * 42 < before[0] < pellets * 170
+
+  wait(2s)
+  after = numbers_in(tab, ".heading dd")
+  expect after[0] > before[0]
+  for grains in [before, after] {
+    expect grains[0] + grains[1] == grains[2] == 3360 * 2100 * 200
+  }
+}
+
+test "the countdown stops while the beach is paused, and runs five times as fast in a hurry" {
+  tab = open_beach("/?small")
+  tab.click("Pause")
+  wait(10s)
+  expect tab.texts(css(".tide")) == ["The tide turns in 2:24."]
+  tab.click("Pause")
+  wait(10s)
+  expect tab.texts(css(".tide")) == ["The tide turns in 2:14."]
+  tab.click("Hurry")
+  wait(2s)
+  expect tab.texts(css(".tide")) == ["The tide turns in 2:04."]
+}
+
+test "a browser with no GPU is told so" {
+  expect open_tab("/").is_visible("This page needs WebGPU.")
+}
+
+test "the beach starts again after the GPU is lost" {
+  tab = open_beach("/?small")
+  tab.lose_gpu(missing_for: 3s)
+  wait(2500ms)
+  expect tab.is_visible("This page needs WebGPU.")
+  wait(3s)
+  expect tab.has_text(css(".tide"), "The tide turns in 2:2")
+}

@@ -1,0 +1,34 @@
+// What the page says in words about the colony.
+import ./colony { Colony }
+import ./tide { Tide }
+
+pub data Report {
+  patterns: Int,
+  pellets: Int,
+  grains_in_pellets: Int,
+  grains_on_beach: Int,
+  tide: Text,
+  can_call_tide: Bool,
+}
+
+pub fn Report.new(colony: Colony) -> Report {
+  sand = colony.beach.sand
+  Report {
+    patterns: sand.patterns.count(pattern => not pattern.is_empty()),
+    pellets: sand.patterns.sum(pattern => pattern.size),
+    grains_in_pellets: sand.grains_in_pellets,
+    grains_on_beach: sand.grains_on_beach,
+    tide: describe_tide(colony.tide),
+    can_call_tide: colony.tide.stage == :low and not colony.tide.is_called,
+  }
+}
+
+fn describe_tide(tide: Tide) -> Text {
+  seconds = tide.seconds_left().ceil().to_int_clamped()
+  match tide.stage {
+    :ebbing => "The tide is going out."
+    :low => "The tide turns in {seconds / 60}:{(seconds % 60).zero_pad(2)}."
+    :flooding => "The tide is coming in."
+    :high => "It's high tide, and the sand is smooth."
+  }
+}
