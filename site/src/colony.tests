@@ -114,3 +114,12 @@ test "the crabs under a gull's circle are nervous, and those inside it are left 
   expect under.size > 3 and under.all(crab => crab.nerves > 0.5)
   expect inside.size > 3 and inside.all(crab => crab.frights == 0)
 }
+
+test "crabs work nearly as fast on a slow screen as on a quick one" {
+  var slow = Colony(cove, 1), quick = Colony(cove, 1)
+  run_for(edit slow, 150)
+  for _ in 0..150 * 64 { quick.step(1.0 / 64.0) }
+  expect 0.85
+    < F64(slow.beach.sand.grains_in_pellets) / F64(quick.beach.sand.grains_in_pellets)
+    < 1.05
+}

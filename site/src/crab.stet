@@ -16,7 +16,7 @@ const bearings_per_look = 8
 
 const shortest_reach = 12
 const fewest_mouthfuls = 4
-const mouthful_seconds = 0.24
+const mouthful_seconds = 0.32
 pub const wave_seconds = 1.6
 
 // A fright adds this much to a crab's nerves, and the worst nerves take this long to wear off.
@@ -137,10 +137,9 @@ pub fn Crab.step(edit self, seconds: F32, edit beach: Beach, land: Shore, edit r
       if @move_to(start, walking_speed * seconds) { @activity = :sifting }
     }
     :sifting => {
-      next = @spoke.distance_of(beach.lanes[@id].next)
-      if @move_to(next, @spoke.stride * seconds / mouthful_seconds) {
-        return @sift(edit beach, land, edit rng)
-      }
+      (next, last) = (beach.lanes[@id].next, beach.lanes[@id].cells.size - 1)
+      _ = @move_to(@spoke.distance_of(last), @spoke.stride * seconds / mouthful_seconds)
+      if @distance >= @spoke.distance_of(next) { return @sift(edit beach, land, edit rng) }
     }
     :walking_home => if @move_to(0, walking_speed * seconds) {
       beach.release(@id)
@@ -170,17 +169,13 @@ fn Crab.sift(edit self, edit beach: Beach, land: Shore, edit rng: Rng) -> Mark? 
 
 // Kicks the pellet a little harder each time that the place where it would land is taken.
 fn Crab.roll_pellet(self, edit beach: Beach, land: Shore, edit rng: Rng) -> Mark? {
+  distance = @spoke.distance_of(beach.lanes[@id].next)
+  (from, to) = (@spoke.point(distance - @spoke.stride), @spoke.point(distance))
   grains = (@size * between(60, 170, edit rng)).to_int_clamped()
-  scatter = 1.5 + @distance * 0.05
   for kick in 0..3 {
-    pellet = @at() - @facing() * (between(1.1, scatter, edit rng) + F32(kick) * 0.7)
+    pellet = to - @facing() * (between(1.1, 1.5 + distance * 0.05, edit rng) + F32(kick) * 0.7)
     if land.cell_at(pellet) is some(cell) and beach.sift(@id, cell, grains) {
-      return Mark {
-        from: @spoke.point(@distance - @spoke.stride),
-        to: @at(),
-        pellet,
-        grains: F32(grains),
-      }
+      return Mark { from, to, pellet, grains: F32(grains) }
     }
   }
 

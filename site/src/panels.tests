@@ -43,13 +43,13 @@ test "the countdown stops while the beach is paused, and runs five times as fast
   tab = open_beach("/?small")
   tab.click("Pause")
   wait(10s)
-  expect tab.texts(css(".tide")) == ["The tide turns in 2:24."]
+  expect tab.texts(css(".tide")) == ["The tide turns in 2:14."]
   tab.click("Pause")
   wait(10s)
-  expect tab.texts(css(".tide")) == ["The tide turns in 2:14."]
+  expect tab.texts(css(".tide")) == ["The tide turns in 2:04."]
   tab.click("Hurry")
   wait(2s)
-  expect tab.texts(css(".tide")) == ["The tide turns in 2:04."]
+  expect tab.texts(css(".tide")) == ["The tide turns in 1:54."]
 }
 
 test "a browser with no GPU is told so" {
@@ -62,5 +62,5 @@ test "the beach starts again after the GPU is lost" {
   wait(2500ms)
   expect tab.is_visible("This page needs WebGPU.")
   wait(3s)
-  expect tab.has_text(css(".tide"), "The tide turns in 2:2")
+  expect tab.has_text(css(".tide"), "The tide turns in 2:1")
 }

@@ -15,7 +15,7 @@ import ./traces { Traces }
 import ./water { Sea }
 
 // The viewer arrives this many seconds after high water, when there are already patterns to see.
-const head_start = 125
+const head_start = 135
 
 pub type World { pub readonly colony: Colony, traces: Traces, hand: Hand = Hand() }
 
