@@ -76,13 +76,14 @@ test "the tide covers the beach, and leaves it smooth" {
   visit.tab.click("Call the tide")
   visit.twin.tide.call()
   visit.tab.click("Hurry")
-  visit.play(32, steps_per_frame: 5)
+  visit.play(52, steps_per_frame: 5)
   expect visit.tab.is_visible("The tide is coming in.") and visit.tab.is_disabled("Call the tide")
   expect visit.sample_pellets().all(at => visit.color_at(at).b > visit.color_at(at).r)
 
-  visit.play(40, steps_per_frame: 5)
+  visit.play(20, steps_per_frame: 5)
   expect visit.tab.is_visible("It's high tide, and the sand is smooth.")
   expect visit.tab.is_visible("0 pellets in 0 patterns")
+  expect visit.color_at(bare_sand).g < 90  // It is night.
 
   _ = visit.twin.take_marks()
   visit.play(34, steps_per_frame: 5)

@@ -35,3 +35,6 @@ pub fn Scene.on_ball(self, place: Vec2) -> F32 {
 pub fn Scene.shadow(self, strength: F32) -> Rgba {
   (@skylight * 0.04).with_alpha(@sunlight.g / (@sunlight.g + @skylight.g)) * strength
 }
+
+// This goes from 0 by day to 1 after dark.
+pub fn Scene.night(self) -> F32 { smoothstep(0.55, 0.15, @sunlight.r) }

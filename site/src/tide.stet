@@ -40,6 +40,10 @@ pub fn Tide.call(edit self) { @is_called = @stage == :low }
 
 pub fn Tide.seconds_left(self) -> F32 { @stage.seconds - @elapsed }
 
+pub fn Tide.seconds_since_high(self) -> F32 {
+  Stage.all[..Int(@stage)].map(stage => stage.seconds).sum() + @elapsed
+}
+
 // How much of this stage has passed, from 0 to 1.
 pub fn Tide.progress(self) -> F32 { @elapsed / @stage.seconds }
 

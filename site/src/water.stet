@@ -15,7 +15,11 @@ const draining_seconds = 3.5
 // A wave runs up the beach for this share of its time, and slides back for the rest.
 const run_up = 0.4
 
-const sea_color = srgb(0x0c93b4)
+const shallows_color = srgb(0x0c9cb0)
+const deeps_color = srgb(0x12679e)
+
+// Plankton light up the surf after dark.
+const plankton_glow = rgb(0.05, 0.7, 0.8)
 
 // How much of each color is lost for each unit of depth.
 const absorption = rgb(0.02, 0.006, 0.0065)
@@ -74,7 +78,8 @@ pub fn Water.over(self, bottom: Surface, at: Vec2, scene: Scene) -> Rgb {
   if @depth() < -3 - scene.pixel { return exposed }
 
   lip_shadow = smoothstep(-3, 0, @depth()) * 0.25
-  flooded = @through_water(bottom, at, scene).mix(scene.lit(white, 0.95), @foam(at, scene))
+  foam_color = scene.lit(white, 0.9) + plankton_glow * scene.night()
+  flooded = @through_water(bottom, at, scene).mix(foam_color, @foam(at, scene))
   (exposed * (1 - lip_shadow)).mix(flooded, scene.cover(-@depth()))
 }
 
@@ -85,6 +90,7 @@ fn Water.through_water(self, bottom: Surface, at: Vec2, scene: Scene) -> Rgb {
   seen = scene.lit(bottom.color, bottom.sunniness * (0.85 + caustics * 1.5))
 
   clarity = (absorption * -(depth + 12)).map(exp)
+  sea_color = shallows_color.mix(deeps_color, smoothstep(150, 900, depth))
   swell = sin(@swell(at) * math.tau) * smoothstep(0, 200, @sea_depth)
   seen * clarity
     + scene.lit(sea_color, 0.9 + swell * 0.14 + caustics * 0.3) * (white - clarity)

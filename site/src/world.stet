@@ -1,7 +1,7 @@
 // The beach as the page sees it: something to step and to draw.
 import browser
 import graphics { Frame }
-import shading { Camera2d, Vec2, black, rgb, vec2 }
+import shading { Camera2d, Vec2, black }
 import ./burrows
 import ./figures
 import ./viewpoint
@@ -9,7 +9,7 @@ import ./colony { Colony, longest_step }
 import ./ground
 import ./hand { Hand }
 import ./shadow
-import ./scene { Scene }
+import ./daylight
 import ./shore { Shore }
 import ./traces { Traces }
 import ./water { Sea }
@@ -49,15 +49,8 @@ pub fn World.draw(edit self, canvas: HTMLCanvasElement, camera: Camera2d) {
   if @colony.tide.stage == :high { @traces.clear() }
 
   frame = Frame.new(canvas)
-  scene = Scene {
-    pixel: camera.size.y / F32(frame.height),
-    time: @colony.time(),
-    sunward: vec2(-0.6, -0.8),
-    shadow_length: 1.2,
-    sunlight: rgb(0.78, 0.7, 0.56),
-    skylight: rgb(0.27, 0.32, 0.45),
-  }
-
+  pixel_size = camera.size.y / F32(frame.height)
+  scene = daylight.scene_at(@colony.tide.seconds_since_high(), @colony.time(), pixel_size)
   sea = Sea(@colony.tide)
   frame.render_to_screen(black, (edit pass) => {
     pass.camera = camera
