@@ -43,6 +43,7 @@ task play {
     world.step(seconds * controls.pace.rate)
     @report = Report(world.colony)
 
+    controls.watch_tide(world.colony.tide)
     viewpoint.glide(edit camera, controls.sight.camera(), seconds)
     graphics.resize_to_display(canvas, most_pixels)
     world.draw(canvas, camera)

@@ -1,5 +1,9 @@
-import shading { vec2 }
+import shading { Vec2, black, vec2 }
 import test_tabs
+import extra/gestures { Motion }
+import ./daylight
+import ./ground { Surface }
+import ./pool_life
 import ./visit { Visit, happens_within }
 
 with test_tabs
@@ -104,4 +108,28 @@ test "the tide covers the beach, and leaves it smooth" {
   old_places =
     visit.sample_pellets().filter(at => new_marks.all(mark => (mark.to - at).length() > 6))
   expect old_places.size >= 4 and not old_places.any(at => visit.has_pellet_at(at))
+}
+
+test "the pool has a red starfish, a pale shell and a yellow minnow" {
+  set_time_limit(3m)
+  var visit = Visit()
+  visit.tab.press("down")
+  visit.sight.follow(Motion { x: 0.0, y: 0.0, dy: -50.0 })
+  visit.skip_ahead(1s)
+  (starfish, shell) = (visit.color_at(vec2(685, 304)), visit.color_at(vec2(682, 351)))
+  expect starfish.r > starfish.g + 30 and shell.r > 190
+
+  // Ripples shift a minnow's image by about its own width, so this looks all round where it is.
+  scene = daylight.scene_at(150, visit.twin.time(), 0.1)
+  nothing = Surface { color: black, sunniness: 1 }
+  minnow = patch_of(vec2(630, 312), 40, 0.5)
+      .first_where(at => pool_life.over(nothing, at, scene).color.r > 0.9)
+    else panic("there's no minnow")
+  expect patch_of(minnow - 2, 7, 0.7)
+    .map(at => visit.color_at(at))
+    .any(color => color.r > color.b + 30)
+}
+
+fn patch_of(corner: Vec2, side: Int, spacing: F32) -> List<Vec2> {
+  List.filled_by(side * side, k => corner + vec2(F32(k % side), F32(k / side)) * spacing)
 }

@@ -2,6 +2,7 @@
 import shading { Vec2, vec2 }
 import extra/gestures
 import ./shore { Shore }
+import ./tide { Tide }
 import ./viewpoint { Viewpoint }
 
 pub const full_beach = Shore { columns: 3360, rows: 2100 }
@@ -19,6 +20,7 @@ pub var pace = Pace.natural
 pub var land = if Window.address().ends_with("?small") { small_beach } else { full_beach }
 pub var sight = Viewpoint(@land, window_size())
 
+var prefers_stillness = Window.matches_media("(prefers-reduced-motion: reduce)")
 var has_called_tide = false
 var pointers = gestures.Pointers()
 var pointer: Vec2? = none
@@ -77,3 +79,7 @@ pub fn call_tide() {
 }
 
 pub fn take_tide_call() -> Bool { replace(edit @has_called_tide, false) }
+
+pub fn watch_tide(tide: Tide) {
+  if not @prefers_stillness { @sight.watch_tide(tide) }
+}

@@ -64,3 +64,12 @@ test "the beach starts again after the GPU is lost" {
   wait(3s)
   expect tab.has_text(css(".tide"), "The tide turns in 2:1")
 }
+
+test "the view draws back by itself as the tide comes in" {
+  tab = open_beach("/?small")
+  expect not tab.is_disabled("Zoom out")
+  tab.click("Call the tide")
+  tab.click("Hurry")
+  wait(10s)
+  expect tab.is_disabled("Zoom out")
+}

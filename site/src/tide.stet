@@ -9,7 +9,7 @@ pub table Stage | seconds: F32 {
   high          | 10
 }
 
-const low_level = 106
+pub const low_level = 106
 
 // How far the tide rises past the last row, so that it covers the highest bar there.
 const overshoot = 330

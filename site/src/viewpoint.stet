@@ -1,8 +1,9 @@
 // The part of the beach that the window shows.
-import shading { Camera2d, Vec2, vec2 }
+import shading { Camera2d, Vec2, smoothstep, vec2 }
 import extra/gestures { Motion }
 import extra/zoomable/zoom { Extent, Zoom }
 import ./shore { Shore }
+import ./tide { Tide, low_level }
 
 // These are how many cells fit along the side of a square that has the window's area.
 const opening_span = 300
@@ -10,8 +11,9 @@ const closest_span = 45
 
 const opening_middle = vec2(510, 232)
 
-// `window` is in CSS pixels. At a scale of 1 the beach just covers it.
-pub type Viewpoint { land: Vec2, window: Vec2, zoom: Zoom = Zoom() }
+// `window` is in CSS pixels. At a scale of 1 the beach just covers it. It `is_steered` once the
+// viewer has moved it.
+pub type Viewpoint { land: Vec2, window: Vec2, zoom: Zoom = Zoom(), is_steered: Bool = false }
 
 pub fn Viewpoint.new(land: Shore, window: Vec2) -> Viewpoint {
   var viewpoint = Viewpoint { land: land.size(), window }
@@ -22,24 +24,47 @@ pub fn Viewpoint.new(land: Shore, window: Vec2) -> Viewpoint {
 
 pub fn Viewpoint.resize(edit self, window: Vec2) {
   @window = window.max(vec2(1, 1))
-  @zoom_by(1.0)
+  @keep_on_beach()
 }
 
-pub fn Viewpoint.look_at(edit self, at: Vec2, span: F32) {
+fn Viewpoint.look_at(edit self, at: Vec2, span: F32) {
   @zoom = Zoom(@scale_for(span), at.x / @land.x, at.y / @land.y)
-  @zoom_by(1.0)
+  @keep_on_beach()
+}
+
+// The view for someone who only watches. It draws back ahead of the flood until it takes in the
+// whole beach, and follows the ebb down again.
+pub fn Viewpoint.watch_tide(edit self, tide: Tide) {
+  if @is_steered { return }
+
+  distance: F32 = match tide.stage {
+    :ebbing => smoothstep(1, 0.55, tide.progress())
+    :low => 0
+    :flooding => smoothstep(0.08, 0.42, tide.progress())
+    :high => 1
+  }
+
+  middle = opening_middle + vec2(1.5, 1.2) * (tide.level() - low_level)
+  @look_at(middle, opening_span * F32(@scale_for(opening_span)).pow(distance))
 }
 
 pub fn Viewpoint.follow(edit self, motion: Motion) {
+  @is_steered = true
+  @move(motion)
+}
+
+pub fn Viewpoint.zoom_by(edit self, factor: F64) {
+  @follow(Motion { x: @window.x / 2, y: @window.y / 2, scale: factor })
+}
+
+fn Viewpoint.move(edit self, motion: Motion) {
   picture = @land * @pixels_per_cell()
   (across, down) = (Extent(@window.x, picture.x), Extent(@window.y, picture.y))
   @zoom.follow(motion, across, down, @scale_for(closest_span))
 }
 
-// Even a factor of 1 brings the window back inside the beach.
-pub fn Viewpoint.zoom_by(edit self, factor: F64) {
-  @follow(Motion { x: @window.x / 2, y: @window.y / 2, scale: factor })
-}
+// Even a motion that goes nowhere is stopped by the beach's edges.
+fn Viewpoint.keep_on_beach(edit self) { @move(Motion { x: @window.x / 2, y: @window.y / 2 }) }
 
 pub fn Viewpoint.press(edit self, event: KeyEvent) {
   if gestures.key(event, @window.x, @window.y) is some(motion) { @follow(motion) }
@@ -47,7 +72,7 @@ pub fn Viewpoint.press(edit self, event: KeyEvent) {
 
 pub fn Viewpoint.can_zoom_in(self) -> Bool { @zoom.scale < @scale_for(closest_span) }
 
-pub fn Viewpoint.can_zoom_out(self) -> Bool { @zoom.scale > 1.0 }
+pub fn Viewpoint.can_zoom_out(self) -> Bool { @zoom.scale > 1.001 }
 
 pub fn Viewpoint.camera(self) -> Camera2d {
   size = @window / (@pixels_per_cell() * F32(@zoom.scale))

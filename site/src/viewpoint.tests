@@ -28,3 +28,15 @@ test "a window of any shape is filled by the beach" (
   expect far_corner.x < 3000.01 and far_corner.y < 2000.01
   expect (camera.size.x / camera.size.y - F32(width) / F32(height)).abs() < 0.001
 }
+
+test "the view takes in the whole beach at high tide, unless the viewer has moved it" {
+  var idle = Viewpoint(land, vec2(600, 400))
+  var steered = copy idle
+  steered.zoom_by(2.0)
+  chosen = steered.camera()
+
+  idle.watch_tide(Tide(land))
+  steered.watch_tide(Tide(land))
+  expect (idle.camera().size - vec2(3000, 2000)).length() < 0.1
+  expect steered.camera() == chosen
+}

@@ -16,6 +16,7 @@ pub data Visit { tab: BrowserTab, twin: Colony, first_marks: List<Mark>, sight: 
 pub fn Visit.new() -> Visit {
   tab = open_blank_tab()
   tab.add_gpu()
+  tab.set_reduced_motion(true)  // Otherwise the view would move with the tide.
   tab.resize(800, 500)
   tab.set_frame_rate(4)
   tab.visit("/?small")

@@ -1,7 +1,8 @@
 // The look of the sea, its surf, and the pools that it leaves.
 import math
 import shading {
-  Rgb, Vec2, direction, exp, fract, mix, noise, rgb, saturate, sin, smoothstep, srgb, vec2, white,
+  Rgb, Vec2, direction, exp, fract, mix, noise, rgb, saturate, sin, smoothstep, srgb, tanh, vec2,
+  white,
 }
 import ./ground { Surface }
 import ./scene { Scene }
@@ -51,7 +52,7 @@ pub fn Sea.water_at(self, at: Vec2, scene: Scene) -> Water {
   soaking = max(edge, last_crest) - height
   Water {
     sea_depth: edge - height,
-    pool_depth: shore.pool_depth(at) * 4 - unevenness * 0.7,
+    pool_depth: tanh(shore.pool_depth(at) * 0.11 - unevenness * 0.018) * 48,
     wave,
     smoothed: smoothstep(0, 36, soaking),
     wetness: smoothstep(-6, 2 - min(@speed, 0) * 3, soaking),

@@ -10,6 +10,7 @@ import ./ground
 import ./hand { Hand }
 import ./shadow
 import ./daylight
+import ./pool_life
 import ./shore { Shore }
 import ./traces { Traces }
 import ./water { Sea }
@@ -58,7 +59,7 @@ pub fn World.draw(edit self, canvas: HTMLCanvasElement, camera: Camera2d) {
       at = pixel.position_2d()
       water = sea.water_at(at, scene)
       bottom = water.bottom_under(at, scene)
-      bare = ground.surface_at(bottom, scene)
+      bare = pool_life.over(ground.surface_at(bottom, scene), bottom, scene)
       water.over(@traces.over(bare, bottom, scene).mix(bare, water.smoothed), at, scene)
     })
 
