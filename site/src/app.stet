@@ -6,7 +6,7 @@ import ./controls
 import ./panels
 import ./report { Report }
 import ./viewpoint
-import ./world { World }
+import ./world { Framing, World }
 
 const most_pixels = 2_600_000
 
@@ -46,7 +46,7 @@ task play {
     controls.watch_tide(world.colony.tide)
     viewpoint.glide(edit camera, controls.sight.camera(), seconds)
     graphics.resize_to_display(canvas, most_pixels)
-    world.draw(canvas, camera)
+    world.draw(canvas, Framing { camera, shows_claims: controls.shows_claims })
   }
 }
 

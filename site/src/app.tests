@@ -133,3 +133,20 @@ test "the pool has a red starfish, a pale shell and a yellow minnow" {
 fn patch_of(corner: Vec2, side: Int, spacing: F32) -> List<Vec2> {
   List.filled_by(side * side, k => corner + vec2(F32(k % side), F32(k / side)) * spacing)
 }
+
+test "the claims show a crab's lane in green, and a blue outline at its border" {
+  set_time_limit(3m)
+  visit = Visit()
+  visit.tab.click("Pause")
+  visit.tab.click("Claims")
+  visit.skip_ahead(250ms)
+  crab = visit.crabs_at_work().filter(crab => crab.nerves == 0 and crab.waving == 0)[0]
+  lane = visit.color_at(crab.spoke.point(4.5))
+  expect lane.g > lane.r + 60 and lane.g > lane.b + 60
+
+  (room, _) = visit.twin.territories.limit(crab.id, crab.facing(), crab.reach())
+  expect List
+    .filled_by(14, k => crab.spoke.burrow + crab.facing() * (room - 3 + F32(k) * 0.4))
+    .map(at => visit.color_at(at))
+    .any(color => color.b > color.r + 60)
+}

@@ -54,6 +54,8 @@ pub fn Colony.time(self) -> F32 { F32(@seconds_lived % 3600.0) }
 
 pub fn Colony.gull_shadows(self) -> List<Shadow> { gulls.shadows_over(@land, @time()) }
 
+pub fn Colony.is_flooded(self, id: CrabId) -> Bool { @tide.level() > @burrow_heights[id] }
+
 pub fn Colony.take_marks(edit self) -> List<Mark> { replace(edit @marks, []) }
 
 pub fn Colony.step(edit self, seconds: F32) {

@@ -17,6 +17,7 @@ pub table Pace | rate: F32 {
 }
 
 pub var pace = Pace.natural
+pub var shows_claims = false
 pub var land = if Window.address().ends_with("?small") { small_beach } else { full_beach }
 pub var sight = Viewpoint(@land, window_size())
 
@@ -67,6 +68,8 @@ pub fn turn_wheel(event: PointerEvent) { @sight.follow(gestures.wheel(event, alw
 pub fn press_key(event: KeyEvent) { @sight.press(event) }
 
 pub fn zoom_by(factor: F64) { @sight.zoom_by(factor) }
+
+pub fn toggle_claims() { @shows_claims = not @shows_claims }
 
 pub fn toggle_pace(chosen: Pace) {
   @pace = if @pace == chosen { :natural } else { chosen }

@@ -36,6 +36,9 @@ pub view Toolbar(can_call_tide: Bool) {
       is_on={controls.pace == :hurried}
       on.toggle={controls.toggle_pace(:hurried)}
     />
+    <button class="ghost" aria-pressed={controls.shows_claims} data-tip="Bold crabs are blue, nervous ones pink, and lanes home green" on.click={controls.toggle_claims()}>
+      <Icon name={icons.hexagon}/>"Claims"
+    </button>
     <button class="ghost" disabled={not can_call_tide} on.click={controls.call_tide()}>
       <Icon name={icons.waves_arrow_up}/>"Call the tide"
     </button>

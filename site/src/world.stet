@@ -1,18 +1,20 @@
 // The beach as the page sees it: something to step and to draw.
 import browser
-import graphics { Frame }
-import shading { Camera2d, Vec2, black }
+import graphics { Frame, RenderPass }
+import shading { Camera2d, Rgb, Vec2, black }
 import ./burrows
-import ./figures
-import ./viewpoint
+import ./claims
 import ./colony { Colony, longest_step }
+import ./daylight
+import ./figures
 import ./ground
 import ./hand { Hand }
-import ./shadow
-import ./daylight
 import ./pool_life
+import ./scene { Scene }
+import ./shadow
 import ./shore { Shore }
 import ./traces { Traces }
+import ./viewpoint
 import ./water { Sea }
 
 // The viewer arrives this many seconds after high water, when there are already patterns to see.
@@ -45,27 +47,37 @@ pub fn World.move_hand(edit self, pointer: Vec2?, camera: Camera2d, seconds: F32
   @hand.follow(pointer, 6 + camera.size.length() * 0.052, seconds)
 }
 
-pub fn World.draw(edit self, canvas: HTMLCanvasElement, camera: Camera2d) {
+// What the viewer has chosen to see.
+pub data Framing { camera: Camera2d, shows_claims: Bool }
+
+pub fn World.draw(edit self, canvas: HTMLCanvasElement, framing: Framing) {
   @traces.stamp(@colony.take_marks())
+
+  // While the tide floods, the water only hides the traces that it has reached.
   if @colony.tide.stage == :high { @traces.clear() }
 
   frame = Frame.new(canvas)
-  pixel_size = camera.size.y / F32(frame.height)
-  scene = daylight.scene_at(@colony.tide.seconds_since_high(), @colony.time(), pixel_size)
-  sea = Sea(@colony.tide)
-  frame.render_to_screen(black, (edit pass) => {
-    pass.camera = camera
-    pass.fill(pixel => {
-      at = pixel.position_2d()
-      water = sea.water_at(at, scene)
-      bottom = water.bottom_under(at, scene)
-      bare = pool_life.over(ground.surface_at(bottom, scene), bottom, scene)
-      water.over(@traces.over(bare, bottom, scene).mix(bare, water.smoothed), at, scene)
-    })
+  pixel = framing.camera.size.y / F32(frame.height)
+  scene = daylight.scene_at(@colony.tide.seconds_since_high(), @colony.time(), pixel)
+  frame.render_to_screen(black, (edit pass) => @draw_layers(edit pass, framing, scene))
+}
 
-    in_view = @colony.crabs.filter(crab => viewpoint.is_near(camera, crab.spoke.burrow, 50))
-    burrows.draw(edit pass, in_view, sea, scene)
-    figures.draw(edit pass, in_view, scene)
-    shadow.draw(edit pass, @colony.gull_shadows() + [@hand.shadow()], scene)
-  })
+fn World.draw_layers(self, edit pass: RenderPass, framing: Framing, scene: Scene) {
+  sea = Sea(@colony.tide)
+  in_view = @colony.crabs.filter(crab => viewpoint.is_near(framing.camera, crab.spoke.burrow, 50))
+  outlined = in_view.filter(crab => framing.shows_claims and not @colony.is_flooded(crab.id))
+
+  pass.camera = framing.camera
+  pass.fill(pixel => beach_color(pixel.position_2d(), @traces, sea, scene))
+  claims.draw(edit pass, outlined, @colony, scene)
+  burrows.draw(edit pass, in_view, sea, scene)
+  figures.draw(edit pass, in_view, scene)
+  shadow.draw(edit pass, @colony.gull_shadows() + [@hand.shadow()], scene)
+}
+
+fn beach_color(at: Vec2, traces: Traces, sea: Sea, scene: Scene) -> Rgb {
+  water = sea.water_at(at, scene)
+  bottom = water.bottom_under(at, scene)
+  bare = pool_life.over(ground.surface_at(bottom, scene), bottom, scene)
+  water.over(traces.over(bare, bottom, scene).mix(bare, water.smoothed), at, scene)
 }
