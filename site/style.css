@@ -23,9 +23,16 @@ canvas { position: absolute; width: 100%; height: 100%; touch-action: none; }
 
 .heading { top: 0.75rem; left: 0.75rem; width: 18.5rem; padding: 0.6rem 0.9rem; }
 
+.portrait { top: 0.75rem; right: 0.75rem; width: 15rem; padding: 0.6rem 0.9rem; }
+.portrait button { position: absolute; top: 0.4rem; right: 0.4rem; }
+
+.hint { bottom: 3.6rem; left: 50%; translate: -50%; width: max-content; max-width: 90vw; padding: 0.3rem 0.8rem; text-align: center; pointer-events: none; }
+main:has(.portrait) .hint { display: none; }
+
 .toolbar { bottom: 0.5rem; left: 50%; translate: -50%; display: flex; gap: 2px; padding: 4px; white-space: nowrap; }
 .toolbar [aria-pressed="true"] { color: white; background: #17727a; }
 
 @media (max-width: 40rem) {
   .toolbar { bottom: 3.75rem; }
+  .hint, .portrait { top: auto; bottom: 7.5rem; }
 }

@@ -2,9 +2,10 @@
 import browser
 import gpu
 import graphics
+import shading { Camera2d }
 import ./controls
 import ./panels
-import ./report { Report }
+import ./report { Portrait, Report }
 import ./viewpoint
 import ./world { Framing, World }
 
@@ -13,6 +14,7 @@ const most_pixels = 2_600_000
 var screen: HTMLCanvasElement? = none
 var has_gpu: Bool? = none
 var report: Report? = none
+var portrait: Portrait? = none
 
 // A browser may take its GPU away, as after a long sleep, and then have none for a while.
 task find_gpu {
@@ -38,16 +40,26 @@ task play {
     // A hidden tab gets no frames, so the gap is limited.
     seconds = F32(min(now - last_frame, 250.0) / 1000.0)
     last_frame = now
-    world.move_hand(controls.place_pointed_at(), camera, seconds)
-    if controls.take_tide_call() { world.call_tide() }
+    pass_input(edit world, camera, seconds)
     world.step(seconds * controls.pace.rate)
     @report = Report(world.colony)
+    @portrait = controls.watched.map(id => Portrait(world.colony, id))
 
     controls.watch_tide(world.colony.tide)
     viewpoint.glide(edit camera, controls.sight.camera(), seconds)
     graphics.resize_to_display(canvas, most_pixels)
-    world.draw(canvas, Framing { camera, shows_claims: controls.shows_claims })
+    world.draw(canvas, Framing {
+      camera,
+      shows_claims: controls.shows_claims,
+      watched: controls.watched,
+    })
   }
+}
+
+fn pass_input(edit world: World, camera: Camera2d, seconds: F32) {
+  world.move_hand(controls.place_pointed_at(), camera, seconds)
+  if controls.take_tide_call() { world.call_tide() }
+  if controls.take_tap() is some(at) { controls.watch(world.colony.crab_near(at)) }
 }
 
 view Page() {
@@ -74,6 +86,8 @@ view Page() {
       }
     </header>
     if @has_gpu == true {
+      <panels.Hint/>
+      if @portrait is some(portrait) { <panels.Card portrait={portrait}/> }
       <panels.Toolbar can_call_tide={@report?.can_call_tide == true}/>
     }
   </main>

@@ -1,5 +1,5 @@
 import shading { Vec2, black, vec2 }
-import test_tabs
+import test_tabs { css }
 import extra/gestures { Motion }
 import ./daylight
 import ./ground { Surface }
@@ -9,7 +9,7 @@ import ./visit { Visit, happens_within }
 with test_tabs
 
 // These are in the opening view.
-const bare_sand = vec2(400, 180)
+const bare_sand = vec2(490, 180)
 const open_sea = vec2(660, 116)
 const pool = vec2(660, 330)
 
@@ -149,4 +149,51 @@ test "the claims show a crab's lane in green, and a blue outline at its border" 
     .filled_by(14, k => crab.spoke.burrow + crab.facing() * (room - 3 + F32(k) * 0.4))
     .map(at => visit.color_at(at))
     .any(color => color.b > color.r + 60)
+}
+
+test "tapping a crab brings it close, and tells its story" {
+  set_time_limit(3m)
+  var visit = Visit()
+  visit.tab.click("Pause")
+  crab = visit.crabs_at_work().filter(crab => crab.frights == 0 and crab.bargains > 1)[0]
+  visit.point_at(crab.at())
+  visit.tab.pointer_down()
+  visit.tab.pointer_up()
+  visit.sight.lean_over(crab.spoke.burrow)
+  visit.skip_ahead(1s)
+  pellets = visit.twin.beach.sand.patterns[crab.id].size
+  expect visit.has_crab_at(crab.at()) and visit.tab.is_visible("Crab {crab.id + 1}")
+  expect visit.tab.is_visible("Sifting sand into pellets")
+  expect visit.tab.texts(css(".portrait dd")) == ["Bold", "{pellets}", "0", "{crab.bargains}"]
+
+  visit.tab.click("Pause")
+  visit.point_at(crab.at())
+  visit.skip_ahead(1s)
+  expect visit.tab.is_visible("Hiding in its burrow") and visit.tab.is_visible("Wary")
+  visit.tab.click("Stop watching")
+  visit.skip_ahead(250ms)
+  expect not visit.tab.is_visible("Crab {crab.id + 1}")
+}
+
+test "one finger moves the shadow and leaves the view, and a mouse drags the view" {
+  set_time_limit(3m)
+  visit = Visit()
+  burrow = visit.crabs_at_work()[0].spoke.burrow
+  visit.tab.click("Pause")
+  sunlit = visit.color_at(bare_sand)
+  (x, y) = visit.pixel_of(bare_sand)
+  visit.tab.finger_down(css("canvas"), x + 200.0, y)
+  visit.tab.finger_move(css("canvas"), x, y)
+  visit.skip_ahead(500ms)
+  expect visit.color_at(bare_sand).r < sunlit.r - 40
+  visit.tab.finger_up()
+  visit.skip_ahead(500ms)
+  expect visit.color_at(bare_sand) == sunlit and visit.color_at(burrow).r < 70
+
+  visit.point_at(bare_sand)
+  visit.tab.pointer_down()
+  visit.point_at(bare_sand + vec2(10, -10))
+  visit.tab.pointer_up()
+  visit.skip_ahead(1s)
+  expect visit.color_at(burrow + vec2(10, -10)).r < 70
 }

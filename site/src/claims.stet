@@ -15,7 +15,15 @@ const lane_color = srgb(0x30e070)
 data Fence { toward: Vec2, room: F32 }
 
 // A claim is a circle that's cut back by the fences from `first_fence` up to `end_fence`.
-data Claim { burrow: Vec2, reach: F32, lane: Vec2, nerves: F32, waving: F32, first_fence: u32, end_fence: u32 }
+data Claim {
+  burrow: Vec2,
+  reach: F32,
+  lane: Vec2,
+  nerves: F32,
+  waving: F32,
+  first_fence: u32,
+  end_fence: u32,
+}
 
 pub fn draw(edit pass: RenderPass, crabs: [Crab], colony: Colony, scene: Scene) {
   var claims = List<Claim>(), fences = List<Fence>()
@@ -26,7 +34,13 @@ pub fn draw(edit pass: RenderPass, crabs: [Crab], colony: Colony, scene: Scene) 
     }
 
     claims.push(Claim {
-      burrow: crab.spoke.burrow, reach: crab.reach(), lane: colony.lane_span(crab), nerves: crab.nerves, waving: crab.waving, first_fence, end_fence: u32(fences.size),
+      burrow: crab.spoke.burrow,
+      reach: crab.reach(),
+      lane: colony.lane_span(crab),
+      nerves: crab.nerves,
+      waving: crab.waving,
+      first_fence,
+      end_fence: u32(fences.size),
     })
   }
 
@@ -47,7 +61,8 @@ fn Claim.color_at(self, offset: Vec2, fences: gpu.Buffer<Fence>, scene: Scene) -
 
   // Both claims flash when a bargain moves the border between them.
   tint = bold_color.mix(nervous_color, saturate(@nerves * 1.3)).mix(white, saturate(@waving - 0.6))
-  lane = scene.cover(shapes.to_segment(offset, Vec2.zero(), @lane) - 0.45) * saturate(@lane.length())
+  lane =
+    scene.cover(shapes.to_segment(offset, Vec2.zero(), @lane) - 0.45) * saturate(@lane.length())
   (tint.opaque() * strength).mix(lane_color.opaque(), lane)
 }
 

@@ -56,6 +56,16 @@ pub fn Colony.gull_shadows(self) -> List<Shadow> { gulls.shadows_over(@land, @ti
 
 pub fn Colony.is_flooded(self, id: CrabId) -> Bool { @tide.level() > @burrow_heights[id] }
 
+// The crab that's nearest to a place, or whose burrow is, unless they're all out of reach of it.
+pub fn Colony.crab_near(self, at: Vec2) -> Crab? {
+  nearest = try @crabs.min_by(crab => distance_to(crab, at))
+  if distance_to(nearest, at) < territory.longest_reach { nearest } else { none }
+}
+
+fn distance_to(crab: Crab, at: Vec2) -> F32 {
+  min((crab.at() - at).length(), (crab.spoke.burrow - at).length())
+}
+
 pub fn Colony.take_marks(edit self) -> List<Mark> { replace(edit @marks, []) }
 
 pub fn Colony.step(edit self, seconds: F32) {

@@ -1,6 +1,8 @@
 // What the viewer has asked for, by pointer, finger, key or button.
 import shading { Vec2, vec2 }
 import extra/gestures
+import ./crab { Crab }
+import ./sand { CrabId }
 import ./shore { Shore }
 import ./tide { Tide }
 import ./viewpoint { Viewpoint }
@@ -18,11 +20,13 @@ pub table Pace | rate: F32 {
 
 pub var pace = Pace.natural
 pub var shows_claims = false
+pub var watched: CrabId? = none
 pub var land = if Window.address().ends_with("?small") { small_beach } else { full_beach }
 pub var sight = Viewpoint(@land, window_size())
 
 var prefers_stillness = Window.matches_media("(prefers-reduced-motion: reduce)")
 var has_called_tide = false
+var tap: Vec2? = none
 var pointers = gestures.Pointers()
 var pointer: Vec2? = none
 
@@ -46,6 +50,8 @@ fn point(event: PointerEvent) {
 }
 
 pub fn press(event: PointerEvent) {
+  if event.button != 0 { return }
+
   @pointers.press(event)
   point(event)
 }
@@ -57,7 +63,16 @@ pub fn move(event: PointerEvent) {
   if not event.touch or motion.pointer_count > 1 { @sight.follow(motion) }
 }
 
-pub fn lift(event: PointerEvent) { @pointers.lift(event) }
+pub fn lift(event: PointerEvent) {
+  if @pointers.lift(event) { @tap = place_pointed_at() }
+}
+
+pub fn take_tap() -> Vec2? { @tap.take() }
+
+pub fn watch(chosen: Crab?) {
+  @watched = chosen?.id
+  if chosen is some(crab) { @sight.lean_over(crab.spoke.burrow) }
+}
 
 pub fn leave() { @pointer = none }
 
@@ -65,7 +80,9 @@ pub fn cancel(event: PointerEvent) { @pointers.cancel(event) }
 
 pub fn turn_wheel(event: PointerEvent) { @sight.follow(gestures.wheel(event, always_zooms: true)) }
 
-pub fn press_key(event: KeyEvent) { @sight.press(event) }
+pub fn press_key(event: KeyEvent) {
+  if event.key == "Escape" { watch(none) } else { @sight.press(event) }
+}
 
 pub fn zoom_by(factor: F64) { @sight.zoom_by(factor) }
 

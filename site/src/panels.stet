@@ -3,7 +3,7 @@ import icons { Icon }
 import extra/zoomable/buttons
 import widgets/tooltips
 import ./controls
-import ./report { Report }
+import ./report { Portrait, Report }
 
 pub view Ledger(report: Report) {
   <p class="tide">{report.tide}</p>
@@ -22,6 +22,42 @@ pub view Ledger(report: Report) {
   </details>
 }
 
+pub view Card(portrait: Portrait) {
+  <section class="panel portrait">
+    <button class="ghost icon small" aria-label="Stop watching" on.click={controls.watch(none)}>
+      <Icon name={icons.x}/>
+    </button>
+    <h2>"Crab {portrait.number}"</h2>
+    <p>{portrait.doing}</p>
+    <dl>
+      <dt>"Mood"</dt>
+      <dd>{portrait.mood}</dd>
+      <dt>"Pellets this tide"</dt>
+      <dd>"{portrait.pellets}"</dd>
+      <dt>"Frights"</dt>
+      <dd>"{portrait.frights}"</dd>
+      <dt>"Bargains"</dt>
+      <dd>"{portrait.bargains}"</dd>
+    </dl>
+  </section>
+}
+
+// This goes by itself, once there has been time to read it.
+pub view Hint() {
+  var is_shown = true
+
+  task fade {
+    await sleep(25s)
+    @is_shown = false
+  }
+
+  if @is_shown {
+    <p class="panel hint">
+      "Pass your shadow over the crabs. Tap one to watch it. Scroll or pinch to zoom."
+    </p>
+  }
+}
+
 pub view Toolbar(can_call_tide: Bool) {
   <div class="panel toolbar">
     <Toggle
@@ -36,7 +72,12 @@ pub view Toolbar(can_call_tide: Bool) {
       is_on={controls.pace == :hurried}
       on.toggle={controls.toggle_pace(:hurried)}
     />
-    <button class="ghost" aria-pressed={controls.shows_claims} data-tip="Bold crabs are blue, nervous ones pink, and lanes home green" on.click={controls.toggle_claims()}>
+    <button
+      class="ghost"
+      aria-pressed={controls.shows_claims}
+      data-tip="Bold crabs are blue, nervous ones pink, and lanes home green"
+      on.click={controls.toggle_claims()}
+    >
       <Icon name={icons.hexagon}/>"Claims"
     </button>
     <button class="ghost" disabled={not can_call_tide} on.click={controls.call_tide()}>

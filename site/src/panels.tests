@@ -73,3 +73,10 @@ test "the view draws back by itself as the tide comes in" {
   wait(10s)
   expect tab.is_disabled("Zoom out")
 }
+
+test "the hint shows at first, and then gets out of the way" {
+  tab = open_beach("/?small")
+  expect tab.has_text(css(".hint"), "Pass your shadow over the crabs.")
+  wait(25s)
+  expect not tab.is_visible(css(".hint"))
+}

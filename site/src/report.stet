@@ -1,5 +1,7 @@
 // What the page says in words about the colony.
 import ./colony { Colony }
+import ./crab { Activity }
+import ./sand { CrabId }
 import ./tide { Tide }
 
 pub data Report {
@@ -31,4 +33,36 @@ fn describe_tide(tide: Tide) -> Text {
     :flooding => "The tide is coming in."
     :high => "It's high tide, and the sand is smooth."
   }
+}
+
+// The story of the one crab that the viewer is watching.
+pub data Portrait {
+  number: Int,
+  doing: Text,
+  mood: Text,
+  pellets: Int,
+  frights: Int,
+  bargains: Int,
+}
+
+pub fn Portrait.new(colony: Colony, id: CrabId) -> Portrait {
+  crab = colony.crabs[id]
+  Portrait {
+    number: id + 1,
+    doing: describe_activity(crab.activity, crab.waving > 0),
+    mood: if crab.nerves < 0.15 { "Bold" } else if crab.nerves < 0.55 { "Wary" } else { "Nervous" },
+    pellets: colony.beach.sand.patterns[id].size,
+    frights: crab.frights,
+    bargains: crab.bargains,
+  }
+}
+
+table describe_activity(activity: Activity, is_waving: Bool) -> Str {
+  :hiding       | _    => "Hiding in its burrow"
+  :fleeing      | _    => "Running for home"
+  _             | true => "Waving to seal a bargain"
+  :watching     | _    => "Looking for fresh sand"
+  :walking_out  | _    => "Setting out on a new spoke"
+  :sifting      | _    => "Sifting sand into pellets"
+  :walking_home | _    => "Walking home along its lane"
 }

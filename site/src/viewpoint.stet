@@ -7,6 +7,7 @@ import ./tide { Tide, low_level }
 
 // These are how many cells fit along the side of a square that has the window's area.
 const opening_span = 300
+const one_crab_span = 130
 const closest_span = 45
 
 const opening_middle = vec2(510, 232)
@@ -51,6 +52,11 @@ pub fn Viewpoint.watch_tide(edit self, tide: Tide) {
 pub fn Viewpoint.follow(edit self, motion: Motion) {
   @is_steered = true
   @move(motion)
+}
+
+pub fn Viewpoint.lean_over(edit self, burrow: Vec2) {
+  @is_steered = true
+  @look_at(burrow, one_crab_span)
 }
 
 pub fn Viewpoint.zoom_by(edit self, factor: F64) {

@@ -10,6 +10,7 @@ import ./figures
 import ./ground
 import ./hand { Hand }
 import ./pool_life
+import ./sand { CrabId }
 import ./scene { Scene }
 import ./shadow
 import ./shore { Shore }
@@ -48,7 +49,9 @@ pub fn World.move_hand(edit self, pointer: Vec2?, camera: Camera2d, seconds: F32
 }
 
 // What the viewer has chosen to see.
-pub data Framing { camera: Camera2d, shows_claims: Bool }
+pub data Framing { camera: Camera2d, shows_claims: Bool, watched: CrabId? }
+
+fn Framing.outlines(self, id: CrabId) -> Bool { @shows_claims or @watched == id }
 
 pub fn World.draw(edit self, canvas: HTMLCanvasElement, framing: Framing) {
   @traces.stamp(@colony.take_marks())
@@ -65,7 +68,7 @@ pub fn World.draw(edit self, canvas: HTMLCanvasElement, framing: Framing) {
 fn World.draw_layers(self, edit pass: RenderPass, framing: Framing, scene: Scene) {
   sea = Sea(@colony.tide)
   in_view = @colony.crabs.filter(crab => viewpoint.is_near(framing.camera, crab.spoke.burrow, 50))
-  outlined = in_view.filter(crab => framing.shows_claims and not @colony.is_flooded(crab.id))
+  outlined = in_view.filter(crab => framing.outlines(crab.id) and not @colony.is_flooded(crab.id))
 
   pass.camera = framing.camera
   pass.fill(pixel => beach_color(pixel.position_2d(), @traces, sea, scene))
