@@ -69,6 +69,7 @@ pub fn Beach.start_spoke(edit self, crab: CrabId, lane: Lane) -> Bool {
   claim result == (old @lanes[crab].cells.is_empty() and is_usable and is_open and is_fresh)
   claim if result { @lanes[crab] == lane } else { identical(self, old self) }
   claim identical(@sand, old @sand)
+  claim every other, held in old @lanes { other == crab or @lanes[other] == held }
 
   if not @lanes[crab].cells.is_empty() or lane.is_finished() or lane.crosses_itself() {
     return false
@@ -96,6 +97,8 @@ pub fn Beach.sift(edit self, crab: CrabId, at: Cell, grains: Mouthful) -> Bool {
     identical(self, old self)
   }
 
+  claim every other, held in old @lanes { @lanes[other].cells == held.cells }
+
   from = @lanes[crab].cells.get(@lanes[crab].next) else return false
   if not @is_open(at) { return false }
   @sand.roll(crab, Pellet { from, at, grains })
@@ -106,6 +109,8 @@ pub fn Beach.sift(edit self, crab: CrabId, at: Cell, grains: Mouthful) -> Bool {
 // Steps over the next cell of a spoke, as a crab does when it has nowhere to put the pellet.
 pub fn Beach.skip(edit self, crab: CrabId) {
   require not @lanes[crab].is_finished()
+  claim identical(@sand, old @sand)
+  claim every other, held in old @lanes { @lanes[other].cells == held.cells }
 
   @lanes[crab].next += 1
 }
@@ -113,6 +118,7 @@ pub fn Beach.skip(edit self, crab: CrabId) {
 // Frees the lane of a crab that has reached its burrow.
 pub fn Beach.release(edit self, crab: CrabId) {
   claim @lanes[crab].cells.is_empty() and identical(@sand, old @sand)
+  claim every other, held in old @lanes { other == crab or @lanes[other] == held }
   claim every cell in old @lanes[crab].cells { @is_open(cell) }
 
   for cell in @lanes[crab].cells { @held_by[cell] = nobody }
@@ -120,4 +126,8 @@ pub fn Beach.release(edit self, crab: CrabId) {
 }
 
 // The tide smooths one crab's pattern away.
-pub fn Beach.wash(edit self, crab: CrabId) { @sand.wash(crab) }
+pub fn Beach.wash(edit self, crab: CrabId) {
+  claim @sand.patterns[crab].is_empty() and @lanes == old @lanes
+
+  @sand.wash(crab)
+}

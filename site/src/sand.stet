@@ -78,6 +78,7 @@ pub fn Sand.roll(edit self, crab: CrabId, pellet: Pellet) {
   proved require @is_fresh(pellet.from) and @is_clear(pellet.at)
   claim @loose.size == old @loose.size and @patterns.size == old @patterns.size
   claim @patterns[crab] == old @patterns[crab] + [pellet]
+  claim every other, pattern in old @patterns { other == crab or @patterns[other] == pattern }
   claim every cell: Cell {
     @is_fresh(cell) == ((old self).is_fresh(cell) and cell != pellet.from)
   }
