@@ -9,7 +9,7 @@ canvas { position: absolute; width: 100%; height: 100%; touch-action: none; }
   position: absolute;
   border-radius: 12px;
   color: #3a2d1c;
-  background: #fff8eae8;
+  background: #fff8eaf2;
   box-shadow: 0 2px 12px #2b1d0a40;
   font-size: 0.875rem;
   font-variant-numeric: tabular-nums;
@@ -17,7 +17,7 @@ canvas { position: absolute; width: 100%; height: 100%; touch-action: none; }
 .panel :is(h1, h2) { margin: 0; font: italic 600 1.15rem/1.4 Georgia, serif; }
 .panel p { margin: 0; }
 .panel details, .panel summary { margin: 0; padding: 0; border: 0; font-weight: inherit; }
-.panel dl { display: grid; grid-template-columns: 1fr auto; gap: 0; margin: 0.4rem 0 0; }
+.panel dl { display: grid; grid-template-columns: 1fr auto; align-items: baseline; gap: 0; margin: 0.4rem 0 0; }
 .panel dd { margin: 0; text-align: end; }
 .panel .total { border-top: 1px solid #3a2d1c40; font-weight: 600; }
 

@@ -87,7 +87,8 @@ test "the tide covers the beach, and leaves it smooth" {
   visit.play(20, steps_per_frame: 5)
   expect visit.tab.is_visible("It's high tide, and the sand is smooth.")
   expect visit.tab.is_visible("0 pellets in 0 patterns")
-  expect visit.color_at(bare_sand).g < 90  // It is night.
+  expect visit.color_at(bare_sand).g < 90                                          // It is night.
+  expect patch_of(vec2(400, 140), 12, 15.3).any(at => visit.color_at(at).g > 100)  // Plankton glow.
 
   _ = visit.twin.take_marks()
   visit.play(34, steps_per_frame: 5)
@@ -115,7 +116,7 @@ test "the pool has a red starfish, a pale shell and a yellow minnow" {
   var visit = Visit()
   visit.tab.press("down")
   visit.sight.follow(Motion { x: 0.0, y: 0.0, dy: -50.0 })
-  visit.skip_ahead(1s)
+  visit.play(4)
   (starfish, shell) = (visit.color_at(vec2(685, 304)), visit.color_at(vec2(682, 351)))
   expect starfish.r > starfish.g + 30 and shell.r > 190
 

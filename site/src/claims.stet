@@ -7,7 +7,7 @@ import ./crab { Crab }
 import ./scene { Scene }
 import ./shapes
 
-const bold_color = srgb(0x0a8fd0)
+const bold_color = srgb(0x10a0d8)
 const nervous_color = srgb(0xf0306a)
 const lane_color = srgb(0x30e070)
 
@@ -55,8 +55,8 @@ pub fn draw(edit pass: RenderPass, crabs: [Crab], colony: Colony, scene: Scene) 
 
 fn Claim.color_at(self, offset: Vec2, fences: gpu.Buffer<Fence>, scene: Scene) -> Rgba {
   outline = @to_outline(offset, fences)
-  thickness = 0.25 + scene.pixel * 0.5
-  wash = scene.cover(outline) * (0.08 + @nerves * 0.3 + exp(min(outline, 0) * 0.5) * 0.3)
+  thickness = min(scene.pixel * 0.5, 0.25) + scene.pixel * 0.5
+  wash = scene.cover(outline) * (0.03 + @nerves * 0.3 + exp(min(outline, 0) * 0.5) * 0.3)
   strength = max(wash, scene.cover(abs(outline) - thickness))
 
   // Both claims flash when a bargain moves the border between them.

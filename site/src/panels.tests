@@ -43,13 +43,13 @@ test "the countdown stops while the beach is paused, and runs five times as fast
   tab = open_beach("/?small")
   tab.click("Pause")
   wait(10s)
-  expect tab.texts(css(".tide")) == ["The tide turns in 2:14."]
+  expect tab.texts(css(".tide")) == ["The tide turns in 2:12."]
   tab.click("Pause")
   wait(10s)
-  expect tab.texts(css(".tide")) == ["The tide turns in 2:04."]
+  expect tab.texts(css(".tide")) == ["The tide turns in 2:02."]
   tab.click("Hurry")
   wait(2s)
-  expect tab.texts(css(".tide")) == ["The tide turns in 1:54."]
+  expect tab.texts(css(".tide")) == ["The tide turns in 1:52."]
 }
 
 test "a browser with no GPU is told so" {

@@ -1,7 +1,9 @@
 // The starfish, shells and minnows of the pools. They have no state. The beach is divided into
 // squares, and each square whose middle is under a pool has one of them, chosen by its position.
 import math { tau }
-import shading { Rgb, Vec2, abs, cos, direction, floor, modulo, noise, sin, smoothstep, srgb, vec2 }
+import shading {
+  Rgb, Vec2, abs, cos, direction, floor, modulo, noise, rgb, sin, smoothstep, srgb, vec2,
+}
 import ./ground { Surface }
 import ./scene { Scene }
 import ./shapes { to_taper }
@@ -9,10 +11,12 @@ import ./shore
 
 const square_size = 24
 
-const starfish_color = srgb(0xff5a2a)
 const shell_color = srgb(0xfff0e4)
 const shell_band_color = srgb(0xf08a8a)
-const minnow_color = srgb(0xffd23c)
+
+// These have more red than any paint, since the water takes most of it away.
+const starfish_color = rgb(2, 0.14, 0.01)
+const minnow_color = rgb(2.2, 0.9, 0.04)
 
 // `outline` is the distance to its edge.
 data Patch { outline: F32, color: Rgb }

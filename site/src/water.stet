@@ -1,8 +1,8 @@
 // The look of the sea, its surf, and the pools that it leaves.
 import math
 import shading {
-  Rgb, Vec2, direction, exp, fract, mix, noise, rgb, saturate, sin, smoothstep, srgb, tanh, vec2,
-  white,
+  Rgb, Vec2, direction, exp, floor, fract, mix, noise, rgb, saturate, sin, smoothstep, srgb, tanh,
+  vec2, white,
 }
 import ./ground { Surface }
 import ./scene { Scene }
@@ -19,7 +19,7 @@ const run_up = 0.4
 const shallows_color = srgb(0x0c9cb0)
 const deeps_color = srgb(0x12679e)
 
-// Plankton light up the surf after dark.
+// Plankton light up the sea after dark.
 const plankton_glow = rgb(0.05, 0.7, 0.8)
 
 // How much of each color is lost for each unit of depth.
@@ -95,7 +95,24 @@ fn Water.through_water(self, bottom: Surface, at: Vec2, scene: Scene) -> Rgb {
   swell = sin(@swell(at) * math.tau) * smoothstep(0, 200, @sea_depth)
   seen * clarity
     + scene.lit(sea_color, 0.9 + swell * 0.14 + caustics * 0.3) * (white - clarity)
+    + plankton_glow * (@twinkle(at, swell, scene) * scene.night())
     + scene.skylight * (0.07 + smoothstep(2, 0, depth) * 0.2)
+}
+
+// Each swell wakes the plankton as it passes. The specks come in two sizes, to be seen from near
+// and from far.
+fn Water.twinkle(self, at: Vec2, swell: F32, scene: Scene) -> F32 {
+  if scene.night() == 0 { return 0 }
+
+  stirred = smoothstep(-0.6, 1, swell) * smoothstep(0.25, 0.9, noise(at * 0.004 + scene.time * 0.1))
+  specks = mix(speck(at / 17, scene.time), speck(at / 3.5, scene.time), scene.detail(1))
+  (specks * (0.1 + stirred * 1.6) + stirred * stirred * 0.05) * smoothstep(0, 60, @sea_depth)
+}
+
+fn speck(at: Vec2, time: F32) -> F32 {
+  chance = shapes.scatter(at.map(floor))
+  distance = (at.map(fract) - 0.2 - chance * 0.6).length()
+  smoothstep(0.2, 0, distance) * saturate(sin(time * (1 + chance.y * 2) + chance.x * 90))
 }
 
 // This is a whole number on the crest of each wave that's following the first one in.

@@ -19,7 +19,7 @@ import ./viewpoint
 import ./water { Sea }
 
 // The viewer arrives this many seconds after high water, when there are already patterns to see.
-const head_start = 135
+const head_start = 137
 
 pub type World { pub readonly colony: Colony, traces: Traces, hand: Hand = Hand() }
 
