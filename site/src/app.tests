@@ -1,5 +1,5 @@
 import shading { Vec2, black, vec2 }
-import test_tabs { css }
+import test_tabs { TestColor, css }
 import extra/gestures { Motion }
 import ./daylight
 import ./ground { Surface }
@@ -157,11 +157,7 @@ test "tapping a crab brings it close, and tells its story" {
   var visit = Visit()
   visit.tab.click("Pause")
   crab = visit.crabs_at_work().filter(crab => crab.frights == 0 and crab.bargains > 1)[0]
-  visit.point_at(crab.at())
-  visit.tab.pointer_down()
-  visit.tab.pointer_up()
-  visit.sight.lean_over(crab.spoke.burrow)
-  visit.skip_ahead(1s)
+  visit.tap_crab(crab)
   pellets = visit.twin.beach.sand.patterns[crab.id].size
   expect visit.has_crab_at(crab.at()) and visit.tab.is_visible("Crab {crab.id + 1}")
   expect visit.tab.is_visible("Sifting sand into pellets")
@@ -197,4 +193,41 @@ test "one finger moves the shadow and leaves the view, and a mouse drags the vie
   visit.tab.pointer_up()
   visit.skip_ahead(1s)
   expect visit.color_at(burrow + vec2(10, -10)).r < 70
+}
+
+// The colors at a dozen pellets' places, just after the flood has passed over the last of them.
+fn colors_under_the_flood(has_pellets: Bool) -> List<TestColor> {
+  visit = Visit(has_pellets: has_pellets)
+  places = visit.sample_pellets()
+  expect places.any(at => visit.has_pellet_at(at)) == has_pellets
+  visit.tab.click("Call the tide")
+  visit.tab.click("Hurry")
+  visit.skip_ahead(7500ms)
+  colors = places.map(at => visit.color_at(at))
+  visit.tab.close()
+  colors
+}
+
+test "the waves melt the pellets as they pass, until it's as if there had been none" {
+  set_time_limit(3m)
+  expect colors_under_the_flood(true) == colors_under_the_flood(false)
+}
+
+test "from close up, a crab has its claws toward the fresh sand, and a dark scrape behind it" {
+  set_time_limit(3m)
+  var visit = Visit()
+  visit.tab.click("Pause")
+  crab = visit.crabs_at_work().filter(crab => crab.distance > 18 and crab.waving == 0)[0]
+  visit.tap_crab(crab)
+  visit.tab.hover("Pause")
+  visit.tab.press("escape")
+  visit.skip_ahead(500ms)
+
+  claw = visit.color_at(
+    crab.at() + (crab.facing() * 1.27 + crab.spoke.outward * 0.8) * (crab.size * 1.9)
+  )
+  expect claw.r > 230 and claw.b < 130
+
+  scraped = crab.spoke.point(crab.distance - 7)
+  expect visit.color_at(scraped).r < visit.color_at(scraped + crab.facing() * 2).r - 12
 }

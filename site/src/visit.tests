@@ -13,12 +13,14 @@ pub const window = vec2(800, 500)
 // `sight` has the page's view, so together they say where in the picture each thing should be.
 pub data Visit { tab: BrowserTab, twin: Colony, first_marks: List<Mark>, sight: Viewpoint }
 
-pub fn Visit.new() -> Visit {
+// The pellets so far are all stamped in the first frame, so they're missing if that isn't drawn.
+pub fn Visit.new(has_pellets: Bool = true) -> Visit {
   tab = open_blank_tab()
   tab.add_gpu()
   tab.set_reduced_motion(true)  // Otherwise the view would move with the tide.
   tab.resize(800, 500)
   tab.set_frame_rate(4)
+  tab.set_gpu_drawing(has_pellets)
   tab.visit("/?small")
 
   land = controls.small_beach
@@ -60,6 +62,14 @@ pub fn Visit.play(edit self, frames: Int, steps_per_frame: Int = 1) {
 pub fn Visit.point_at(self, at: Vec2) {
   (x, y) = @pixel_of(at)
   @tab.point_at(css("canvas"), x, y)
+}
+
+pub fn Visit.tap_crab(edit self, crab: Crab) {
+  @point_at(crab.at())
+  @tab.pointer_down()
+  @tab.pointer_up()
+  @sight.lean_over(crab.spoke.burrow)
+  @skip_ahead(1s)
 }
 
 // The crabs in view that are sifting, well clear of their burrows.
