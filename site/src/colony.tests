@@ -123,3 +123,24 @@ test "crabs work nearly as fast on a slow screen as on a quick one" {
     < F64(slow.beach.sand.grains_in_pellets) / F64(quick.beach.sand.grains_in_pellets)
     < 1.05
 }
+
+test "whatever the frame rate and the frights, no pellet lies between a crab and its burrow" (
+  seed: u32,
+) {
+  set_time_limit(2m)
+  var colony = Colony(cove, seed), rng = random.new(seed), pellets = Set<Int?>()
+  while colony.tide.stage != :flooding {
+    if rng.chance(0.1) {
+      at = shading.vec2(F32(rng.below(240)), F32(rng.below(400)))
+      colony.startle(Shadow { at, ahead: shading.vec2(0, -1), size: 30 })
+    }
+
+    colony.step(F32(rng.float()) * longest_step)
+    for mark in colony.take_marks() { pellets.add(cove.cell_at(mark.pellet)) }
+    for crab in colony.crabs {
+      for step in 0..=(crab.distance / crab.spoke.stride).round().to_int_clamped() {
+        expect not pellets.has(cove.cell_at(crab.spoke.point(crab.spoke.distance_of(step))))
+      }
+    }
+  }
+}

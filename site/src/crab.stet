@@ -32,13 +32,12 @@ pub type Activity = hiding | watching | walking_out | sifting | walking_home | f
 // What a mouthful leaves to be seen: a scrape between two places, and a pellet beside it.
 pub data Mark { from: Vec2, to: Vec2, pellet: Vec2, grains: F32 }
 
-// `hand` is 1 if the crab works clockwise, and -1 if not. It's `distance` along its spoke, and does
-// nothing more until `pause` has run out. That and `waving` count down in seconds. `emergence` goes
+// `turning` is 1 if the crab works clockwise, and -1 if not. It's `distance` along its spoke, and
+// stays home until `pause` has run out. That and `waving` count down in seconds. `emergence` goes
 // from 0 underground to 1 on the surface, and `nerves` from 0 for bold to 1 for terrified.
 pub type Crab {
   pub readonly id: CrabId,
   pub readonly size: F32,
-  pub readonly hand: Int,
   pub readonly spoke: Spoke,
   pub readonly activity: Activity = :hiding,
   pub readonly distance: F32 = 0,
@@ -47,6 +46,7 @@ pub type Crab {
   pub readonly nerves: F32 = 0,
   pub readonly frights: Int = 0,
   pub readonly bargains: Int = 0,
+  turning: Int,
   first_angle: F32,
   bearing: Int = 0,
   pause: F32 = 0,
@@ -55,8 +55,8 @@ pub type Crab {
 pub fn Crab.new(id: CrabId, burrow: Vec2, edit rng: Rng) -> Crab {
   first_angle = between(0, tau, edit rng)
   size = between(0.7, 1, edit rng)
-  hand = if rng.chance(0.5) { 1 } else { -1 }
-  Crab { id, size, hand, spoke: Spoke(burrow, first_angle), first_angle }
+  turning = if rng.chance(0.5) { 1 } else { -1 }
+  Crab { id, size, turning, spoke: Spoke(burrow, first_angle), first_angle }
 }
 
 fn between(low: F32, high: F32, edit rng: Rng) -> F32 { mix(low, high, F32(rng.float())) }
@@ -64,7 +64,7 @@ fn between(low: F32, high: F32, edit rng: Rng) -> F32 { mix(low, high, F32(rng.f
 pub fn Crab.at(self) -> Vec2 { @spoke.point(@distance) }
 
 // Crabs walk sideways, so this is across the spoke.
-pub fn Crab.facing(self) -> Vec2 { @spoke.outward.perpendicular() * F32(@hand) }
+pub fn Crab.facing(self) -> Vec2 { @spoke.outward.perpendicular() * F32(@turning) }
 
 // ## Choosing a spoke
 
@@ -77,7 +77,7 @@ pub fn Crab.reach(self) -> F32 {
 
 // The spoke that's some bearings round from the next one that it would try.
 pub fn Crab.spoke_ahead(self, turns: Int) -> Spoke {
-  bearing = ((@bearing + turns) * @hand).floor_mod(bearing_count)
+  bearing = ((@bearing + turns) * @turning).floor_mod(bearing_count)
   Spoke(@spoke.burrow, @first_angle + F32(bearing) * tau / bearing_count)
 }
 
@@ -122,11 +122,7 @@ pub fn Crab.strike_bargain(edit self) {
 // ## Working
 
 pub fn Crab.step(edit self, seconds: F32, edit beach: Beach, land: Shore, edit rng: Rng) -> Mark? {
-  @pause = max(@pause - seconds, 0)
-  if @activity != :hiding { @nerves = max(@nerves - seconds / calming_seconds, 0) }
-  @waving = max(@waving - seconds, 0)
-  @emergence =
-    saturate(@emergence + if @activity == :hiding { seconds * -6 } else { seconds * 1.7 })
+  @pass_time(seconds)
   match @activity {
     :hiding => if @pause <= 0 {
       (@activity, @pause) = (:watching, between(0.6, 1.4, edit rng))
@@ -152,6 +148,14 @@ pub fn Crab.step(edit self, seconds: F32, edit beach: Beach, land: Shore, edit r
   }
 
   none
+}
+
+fn Crab.pass_time(edit self, seconds: F32) {
+  @pause = max(@pause - seconds, 0)
+  if @activity != :hiding { @nerves = max(@nerves - seconds / calming_seconds, 0) }
+  @waving = max(@waving - seconds, 0)
+  @emergence =
+    saturate(@emergence + if @activity == :hiding { seconds * -6 } else { seconds * 1.7 })
 }
 
 // Goes along the spoke by at most `length`, and returns whether it has arrived.
@@ -184,7 +188,7 @@ fn Crab.roll_pellet(self, edit beach: Beach, land: Shore, edit rng: Rng) -> Mark
 
 // ## Danger
 
-// A crab that's already on its way home, or underground, only stays down for longer.
+// A crab that's already running home, or underground, only stays down for longer.
 pub fn Crab.startle(edit self) {
   if @activity is not :hiding | :fleeing {
     @nerves = min(@nerves + fright, 1)
