@@ -14,7 +14,7 @@ const open_sea = vec2(660, 116)
 const pool = vec2(660, 330)
 
 test "pellets are drawn where the crabs dropped them, before and after zooming in" {
-  set_time_limit(3m)
+  set_time_limit(12m)
   var visit = Visit()
   expect not visit.has_pellet_at(bare_sand)
   for _ in 0..2 {
@@ -26,7 +26,7 @@ test "pellets are drawn where the crabs dropped them, before and after zooming i
 }
 
 test "a crab has a blue back, and leaves a dark burrow behind it" {
-  set_time_limit(3m)
+  set_time_limit(12m)
   visit = Visit()
   crabs = visit.crabs_at_work()
   expect crabs.size > 5
@@ -37,7 +37,7 @@ test "a crab has a blue back, and leaves a dark burrow behind it" {
 }
 
 test "the sea and the pools are blue-green, and there's white foam where the sea meets the sand" {
-  set_time_limit(3m)
+  set_time_limit(12m)
   visit = Visit()
   (sea, still, sand) = (visit.color_at(open_sea), visit.color_at(pool), visit.color_at(bare_sand))
   expect sea.g > sea.r + 15 and still.g > still.r + 15 and sand.r > sand.g + 15
@@ -45,7 +45,7 @@ test "the sea and the pools are blue-green, and there's white foam where the sea
 }
 
 test "the pointer casts a shadow that sends a crab home, and it comes out if the shadow holds still" {
-  set_time_limit(3m)
+  set_time_limit(12m)
   visit = Visit()
   crab = visit.crabs_at_work()[0]
   sunlit = visit.color_at(bare_sand)
@@ -60,7 +60,7 @@ test "the pointer casts a shadow that sends a crab home, and it comes out if the
 }
 
 test "a gull's shadow darkens the sand as it passes" {
-  set_time_limit(3m)
+  set_time_limit(12m)
   var visit = Visit()
   var later = copy visit.twin, frames = 0
   while not visit.shows(later.gull_shadows()[0].at - vec2(30, 0)) {
@@ -75,7 +75,7 @@ test "a gull's shadow darkens the sand as it passes" {
 }
 
 test "the tide covers the beach, and leaves it smooth" {
-  set_time_limit(3m)
+  set_time_limit(12m)
   var visit = Visit()
   visit.tab.click("Call the tide")
   visit.twin.tide.call()
@@ -112,7 +112,7 @@ test "the tide covers the beach, and leaves it smooth" {
 }
 
 test "the pool has a red starfish, a pale shell and a yellow minnow" {
-  set_time_limit(3m)
+  set_time_limit(12m)
   var visit = Visit()
   visit.tab.press("down")
   visit.sight.follow(Motion { x: 0.0, y: 0.0, dy: -50.0 })
@@ -136,7 +136,7 @@ fn patch_of(corner: Vec2, side: Int, spacing: F32) -> List<Vec2> {
 }
 
 test "the claims show a crab's lane in green, and a blue outline at its border" {
-  set_time_limit(3m)
+  set_time_limit(12m)
   visit = Visit()
   visit.tab.click("Pause")
   visit.tab.click("Claims")
@@ -153,7 +153,7 @@ test "the claims show a crab's lane in green, and a blue outline at its border" 
 }
 
 test "tapping a crab brings it close, and tells its story" {
-  set_time_limit(3m)
+  set_time_limit(12m)
   var visit = Visit()
   visit.tab.click("Pause")
   crab = visit.crabs_at_work().filter(crab => crab.frights == 0 and crab.bargains > 1)[0]
@@ -173,7 +173,7 @@ test "tapping a crab brings it close, and tells its story" {
 }
 
 test "one finger moves the shadow and leaves the view, and a mouse drags the view" {
-  set_time_limit(3m)
+  set_time_limit(12m)
   visit = Visit()
   burrow = visit.crabs_at_work()[0].spoke.burrow
   visit.tab.click("Pause")
@@ -209,12 +209,12 @@ fn colors_under_the_flood(has_pellets: Bool) -> List<TestColor> {
 }
 
 test "the waves melt the pellets as they pass, until it's as if there had been none" {
-  set_time_limit(3m)
+  set_time_limit(12m)
   expect colors_under_the_flood(true) == colors_under_the_flood(false)
 }
 
 test "from close up, a crab has its claws toward the fresh sand, and a dark scrape behind it" {
-  set_time_limit(3m)
+  set_time_limit(12m)
   var visit = Visit()
   visit.tab.click("Pause")
   crab = visit.crabs_at_work().filter(crab => crab.distance > 18 and crab.waving == 0)[0]

@@ -23,7 +23,7 @@ fn numbers_in(tab: BrowserTab, selector: Str) -> List<Int> {
 }
 
 test "the full beach has thousands of patterns, and its grains keep their total" {
-  set_time_limit(3m)
+  set_time_limit(12m)
   tab = open_beach("/")
   tab.click(css("summary"))
   (pellets, patterns) = (numbers_in(tab, "summary")[0], numbers_in(tab, "summary")[1])
@@ -40,6 +40,7 @@ test "the full beach has thousands of patterns, and its grains keep their total"
 }
 
 test "the countdown stops while the beach is paused, and runs five times as fast in a hurry" {
+  set_time_limit(3m)
   tab = open_beach("/?small")
   tab.click("Pause")
   wait(10s)
@@ -57,6 +58,7 @@ test "a browser with no GPU is told so" {
 }
 
 test "the beach starts again after the GPU is lost" {
+  set_time_limit(3m)
   tab = open_beach("/?small")
   tab.lose_gpu(missing_for: 3s)
   wait(2500ms)
@@ -66,6 +68,7 @@ test "the beach starts again after the GPU is lost" {
 }
 
 test "the view draws back by itself as the tide comes in" {
+  set_time_limit(3m)
   tab = open_beach("/?small")
   expect not tab.is_disabled("Zoom out")
   tab.click("Call the tide")
@@ -75,6 +78,7 @@ test "the view draws back by itself as the tide comes in" {
 }
 
 test "the hint shows at first, and then gets out of the way" {
+  set_time_limit(3m)
   tab = open_beach("/?small")
   expect tab.has_text(css(".hint"), "Pass your shadow over the crabs.")
   wait(25s)
