@@ -37,6 +37,28 @@ pub type Sand {
         and crab != nobody
     }
   }
+  // A cell lacks just the grains of the pellet that came from it, and a fresh one lacks none.
+  claim every pattern in @patterns {
+    every pellet in pattern { @loose[pellet.from] + pellet.grains == grains_per_cell }
+  }
+  claim every cell, crab in @sifted_by { crab != nobody or @loose[cell] == grains_per_cell }
+  // A crab never sifts a cell twice, or puts two pellets on one. The indexes keep rivals off it.
+  claim every pattern in @patterns {
+    every later in 0..pattern.size {
+      every earlier in 0..later {
+        pattern[earlier].from != pattern[later].from and pattern[earlier].at != pattern[later].at
+      }
+    }
+  }
+  // The indexes name no pellet that isn't there.
+  claim every cell, crab in @sifted_by {
+    crab == nobody
+      or (crab < @patterns.size and any pellet in @patterns[crab] { pellet.from == cell })
+  }
+  claim every cell, crab in @covered_by {
+    crab == nobody
+      or (crab < @patterns.size and any pellet in @patterns[crab] { pellet.at == cell })
+  }
 
 pub fn Sand.new(cell_count: Size, crab_count: Size) -> Sand {
   claim result.loose.size == cell_count and result.patterns.size == crab_count
@@ -53,22 +75,23 @@ pub fn Sand.new(cell_count: Size, crab_count: Size) -> Sand {
 
 // Whether this cell is on the beach, and hasn't been sifted since the last tide.
 pub fn Sand.is_fresh(self, cell: Cell) -> Bool {
-  claim if result {
-    every pattern in @patterns {
-      every pellet in pattern { pellet.from != cell }
-    }
+  spec has_given_no_pellet = every pattern in @patterns {
+    every pellet in pattern { pellet.from != cell }
   }
+
+  claim result == (cell < @loose.size and has_given_no_pellet)
+  claim result == (cell < @loose.size and @loose[cell] == grains_per_cell)
 
   cell < @loose.size and @sifted_by[cell] == nobody
 }
 
 // Whether this cell is on the beach, and has no pellet on it.
 pub fn Sand.is_clear(self, cell: Cell) -> Bool {
-  claim if result {
-    every pattern in @patterns {
-      every pellet in pattern { pellet.at != cell }
-    }
+  spec has_no_pellet = every pattern in @patterns {
+    every pellet in pattern { pellet.at != cell }
   }
+
+  claim result == (cell < @loose.size and has_no_pellet)
 
   cell < @loose.size and @covered_by[cell] == nobody
 }
@@ -104,11 +127,43 @@ pub fn Sand.wash(edit self, crab: CrabId) {
     if (old self).is_clear(cell) { @is_clear(cell) }
   }
 
-  for pellet in replace(edit @patterns[crab], []) {
+  claim every cell: Cell {
+    if (old self).is_fresh(cell) { @is_fresh(cell) }
+  }
+
+  claim every pellet in old @patterns[crab] { @is_fresh(pellet.from) and @is_clear(pellet.at) }
+
+  melting = replace(edit @patterns[crab], [])
+  for done, pellet in melting {
+    invariant every cell in 0..@loose.size {
+      if any index in 0..done { melting[index].from == cell } {
+        @sifted_by[cell] == nobody and @loose[cell] == grains_per_cell
+      } else {
+        @sifted_by[cell] == (old @sifted_by)[cell] and @loose[cell] == (old @loose)[cell]
+      }
+    }
+
+    invariant every cell in 0..@loose.size {
+      if any index in 0..done { melting[index].at == cell } {
+        @covered_by[cell] == nobody
+      } else {
+        @covered_by[cell] == (old @covered_by)[cell]
+      }
+    }
+
     @grains_in_pellets -= pellet.grains
     @loose[pellet.from] += u8(pellet.grains)
     @grains_on_beach += pellet.grains
     @sifted_by[pellet.from] = nobody
     @covered_by[pellet.at] = nobody
+  }
+}
+
+// Once the tide has taken every pattern, the whole beach is fresh, clear and level.
+pub proof fn washed_sand_is_smooth(sand: Sand) {
+  require every pattern in sand.patterns { pattern.is_empty() }
+
+  claim every cell, grains in sand.loose {
+    sand.is_fresh(cell) and sand.is_clear(cell) and grains == grains_per_cell
   }
 }
