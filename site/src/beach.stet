@@ -40,6 +40,18 @@ pub type Beach { pub readonly sand: Sand, pub readonly lanes: List<Lane>, held_b
   claim every crab, lane in @lanes {
     every cell in lane.cells { @held_by[cell] == crab and crab != nobody }
   }
+  claim every method {
+    @lanes.size == old @lanes.size and @sand.patterns.size == old @sand.patterns.size
+  }
+  // Only washing takes a pellet away, or moves it.
+  claim every method except [wash] {
+    every maker, pattern in old @sand.patterns { grew_from(pattern, @sand.patterns[maker]) }
+  }
+
+// Whether a pattern still has every pellet that it had before, just as it was.
+pub spec fn grew_from(before: [Pellet], now: [Pellet]) -> Bool {
+  before.size <= now.size and every index, pellet in before { now[index] == pellet }
+}
 
 pub fn Beach.new(cell_count: Size, crab_count: Size) -> Beach {
   Beach {
@@ -97,7 +109,12 @@ pub fn Beach.sift(edit self, crab: CrabId, at: Cell, grains: Mouthful) -> Bool {
     identical(self, old self)
   }
 
-  claim every other, held in old @lanes { @lanes[other].cells == held.cells }
+  claim every other, pattern in old @sand.patterns {
+    other == crab or @sand.patterns[other] == pattern
+  }
+
+  claim if result { @lanes[crab] == Lane { ..lane, next: lane.next + 1 } }
+  claim every other, held in old @lanes { other == crab or @lanes[other] == held }
 
   from = @lanes[crab].cells.get(@lanes[crab].next) else return false
   if not @is_open(at) { return false }
@@ -110,7 +127,8 @@ pub fn Beach.sift(edit self, crab: CrabId, at: Cell, grains: Mouthful) -> Bool {
 pub fn Beach.skip(edit self, crab: CrabId) {
   require not @lanes[crab].is_finished()
   claim identical(@sand, old @sand)
-  claim every other, held in old @lanes { @lanes[other].cells == held.cells }
+  claim @lanes[crab] == Lane { ..old @lanes[crab], next: old @lanes[crab].next + 1 }
+  claim every other, held in old @lanes { other == crab or @lanes[other] == held }
 
   @lanes[crab].next += 1
 }
@@ -128,6 +146,9 @@ pub fn Beach.release(edit self, crab: CrabId) {
 // The tide smooths one crab's pattern away.
 pub fn Beach.wash(edit self, crab: CrabId) {
   claim @sand.patterns[crab].is_empty() and @lanes == old @lanes
+  claim every other, pattern in old @sand.patterns {
+    other == crab or @sand.patterns[other] == pattern
+  }
 
   @sand.wash(crab)
 }
