@@ -78,7 +78,7 @@ test "the tide covers the beach, and leaves it smooth" {
   set_time_limit(12m)
   var visit = Visit()
   visit.tab.click("Call the tide")
-  visit.twin.tide.call()
+  visit.twin.call_tide()
   visit.tab.click("Hurry")
   visit.play(52, steps_per_frame: 5)
   expect visit.tab.is_visible("The tide is coming in.") and visit.tab.is_disabled("Call the tide")

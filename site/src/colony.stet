@@ -1,7 +1,7 @@
 // All the crabs on a beach, their dealings with each other, and what the tide does to them.
 import random { Rng }
 import shading { Vec2 }
-import ./beach { Beach }
+import ./beach { Beach, grew_from }
 import ./crab { Crab, Mark }
 import ./gulls
 import ./sand { CrabId }
@@ -25,11 +25,22 @@ pub type Colony {
   pub readonly beach: Beach,
   pub readonly crabs: List<Crab>,
   pub readonly territories: Territories,
-  pub tide: Tide,
+  pub readonly tide: Tide,
   seconds_lived: F64 = 0.0,
   burrow_heights: List<F32>,
   marks: List<Mark> = [],
   rng: Rng,
+}
+  claim @burrow_heights.size == @crabs.size and @beach.sand.patterns.size == @crabs.size
+  // A pellet stays as it is until the tide is deep over its maker's burrow.
+  claim every method {
+    every id, pattern in old @beach.sand.patterns {
+      is_deep(@tide, @burrow_heights[id]) or grew_from(pattern, @beach.sand.patterns[id])
+    }
+  }
+
+spec fn is_deep(tide: Tide, height: F32) -> Bool {
+  tide.stage != :low and tide.level() - washing_depth > height
 }
 
 // A colony begins under water, as the tide starts to ebb.
@@ -68,6 +79,8 @@ fn distance_to(crab: Crab, at: Vec2) -> F32 {
 
 pub fn Colony.take_marks(edit self) -> List<Mark> { replace(edit @marks, []) }
 
+pub fn Colony.call_tide(edit self) { @tide.call() }
+
 pub fn Colony.step(edit self, seconds: F32) {
   @seconds_lived += seconds
   @tide.step(seconds)
@@ -91,6 +104,11 @@ pub fn Colony.startle(edit self, shadow: Shadow) {
 }
 
 fn Colony.meet_tide(edit self) {
+  proved require @tide.stage != :low
+  claim every id, height in @burrow_heights {
+    if is_deep(@tide, height) { @beach.sand.patterns[id].is_empty() }
+  }
+
   level = @tide.level()
   warning: F32 = if @tide.stage == :flooding { flood_warning } else { 0 }
   for id, height in @burrow_heights {

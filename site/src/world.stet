@@ -41,7 +41,7 @@ pub fn World.step(edit self, seconds: F32) {
   }
 }
 
-pub fn World.call_tide(edit self) { @colony.tide.call() }
+pub fn World.call_tide(edit self) { @colony.call_tide() }
 
 // The hand is smaller on the sand when the viewer leans closer, though not quite in proportion.
 pub fn World.move_hand(edit self, pointer: Vec2?, camera: Camera2d, seconds: F32) {
