@@ -1,10 +1,15 @@
 // The sand, and the lanes that crabs hold on it. A crab that's out has a lane from its burrow to
 // the far end of the spoke that it's working, and that lane is its way home.
 import ./sand { Cell, CrabId, Mouthful, Pellet, Sand, nobody }
+import ./shore { Shore }
 
 // `cells` run outward from the burrow. The crab walks over those before `next`, and the rest are
-// the part of its spoke that it has yet to sift.
-pub data Lane { cells: List<Cell> = [], next: Size = 0 } where next <= cells.size
+// the part of its spoke that it has yet to sift. A diagonal step from one cell to the next passes
+// over a corner of a third, and `corners` are those third cells, which it holds but doesn't sift.
+pub data Lane { cells: List<Cell> = [], corners: List<Cell> = [], next: Size = 0 }
+  where next <= cells.size
+
+pub fn Lane.has(self, cell: Cell) -> Bool { @cells.has(cell) or @corners.has(cell) }
 
 pub fn Lane.left_to_sift(self) -> Size { @cells.size - @next }
 
@@ -24,13 +29,31 @@ pub fn Lane.crosses_itself(self) -> Bool {
   false
 }
 
+// Whether a crab can walk the whole lane without leaving it, or squeezing between two other cells.
+pub fn Lane.is_unbroken(self, land: Shore) -> Bool {
+  every step in 1..@cells.size {
+    land.share_an_edge(@cells[step - 1], @cells[step]) or @corners.any(corner => {
+      land.share_an_edge(@cells[step - 1], corner) and land.share_an_edge(corner, @cells[step])
+    })
+  }
+}
+
 // Each crab has a lane, which is empty while it's at home. `held_by` indexes the lanes by cell.
-pub type Beach { pub readonly sand: Sand, pub readonly lanes: List<Lane>, held_by: List<u16> }
+pub type Beach {
+  pub readonly land: Shore,
+  pub readonly sand: Sand,
+  pub readonly lanes: List<Lane>,
+  held_by: List<u16>,
+}
   claim @held_by.size == @sand.loose.size
   // No pellet ever lies in a crab's way home, whoever dropped it.
   claim every lane in @lanes {
     every cell in lane.cells { @sand.is_clear(cell) }
   }
+  claim every lane in @lanes {
+    every cell in lane.corners { @sand.is_clear(cell) }
+  }
+  claim every lane in @lanes { lane.is_unbroken(@land) }
   // The sand ahead of a crab stays fresh until that crab sifts it.
   claim every lane in @lanes {
     every step in lane.next..lane.cells.size { @sand.is_fresh(lane.cells[step]) }
@@ -40,8 +63,13 @@ pub type Beach { pub readonly sand: Sand, pub readonly lanes: List<Lane>, held_b
   claim every crab, lane in @lanes {
     every cell in lane.cells { @held_by[cell] == crab and crab != nobody }
   }
+  claim every crab, lane in @lanes {
+    every cell in lane.corners { @held_by[cell] == crab and crab != nobody }
+  }
   claim every method {
-    @lanes.size == old @lanes.size and @sand.patterns.size == old @sand.patterns.size
+    @land == old @land
+      and @lanes.size == old @lanes.size
+      and @sand.patterns.size == old @sand.patterns.size
   }
   // Only washing takes a pellet away, or moves it.
   claim every method except [wash] {
@@ -53,18 +81,34 @@ pub spec fn grew_from(before: [Pellet], now: [Pellet]) -> Bool {
   before.size <= now.size and every index, pellet in before { now[index] == pellet }
 }
 
-pub fn Beach.new(cell_count: Size, crab_count: Size) -> Beach {
+pub fn Beach.new(land: Shore, crab_count: Size) -> Beach {
   Beach {
-    sand: Sand(cell_count, crab_count),
+    land,
+    sand: Sand(land.cell_count(), crab_count),
     lanes: List.filled(crab_count, Lane {}),
-    held_by: List.filled(cell_count, nobody),
+    held_by: List.filled(land.cell_count(), nobody),
+  }
+}
+
+// No lane ever slips between two pellets that meet at a corner. The cells on either side of a
+// diagonal step each have the row of one of its ends, and the column of the other.
+pub proof fn no_lane_is_pinched(beach: Beach, crab: CrabId, step: Size) {
+  require crab < beach.lanes.size and 0 < step < beach.lanes[crab].cells.size
+
+  spec (from, to) = (beach.lanes[crab].cells[step - 1], beach.lanes[crab].cells[step])
+  spec across = to % beach.land.columns - from % beach.land.columns
+
+  claim if across.abs() == 1 and (to - from - across).abs() == beach.land.columns {
+    any side in 0..beach.sand.loose.size {
+      (side == from + across or side == to - across) and beach.sand.is_clear(side)
+    }
   }
 }
 
 // Whether this cell has no pellet on it, and isn't in anyone's lane.
 pub fn Beach.is_open(self, cell: Cell) -> Bool {
   claim if result {
-    every lane in @lanes { not lane.cells.has(cell) }
+    every lane in @lanes { not lane.has(cell) }
   }
 
   @sand.is_clear(cell) and @held_by[cell] == nobody
@@ -72,8 +116,9 @@ pub fn Beach.is_open(self, cell: Cell) -> Bool {
 
 // Gives a lane to a crab that has none, if all of it is open and its spoke is on fresh sand.
 pub fn Beach.start_spoke(edit self, crab: CrabId, lane: Lane) -> Bool {
-  spec is_usable = not lane.is_finished() and not lane.crosses_itself()
-  spec is_open = every cell in lane.cells { (old self).is_open(cell) }
+  spec is_usable =
+    not lane.is_finished() and not lane.crosses_itself() and lane.is_unbroken(old @land)
+  spec is_open = every cell in lane.cells + lane.corners { (old self).is_open(cell) }
   spec is_fresh = every step in lane.next..lane.cells.size {
     (old @sand).is_fresh(lane.cells[step])
   }
@@ -91,7 +136,10 @@ pub fn Beach.start_spoke(edit self, crab: CrabId, lane: Lane) -> Bool {
     if not @is_open(cell) or (step >= lane.next and not @sand.is_fresh(cell)) { return false }
   }
 
+  if not lane.corners.all(cell => @is_open(cell)) or not lane.is_unbroken(@land) { return false }
+
   for cell in lane.cells { @held_by[cell] = u16(crab) }
+  for cell in lane.corners { @held_by[cell] = u16(crab) }
   @lanes[crab] = lane
   true
 }
@@ -138,8 +186,10 @@ pub fn Beach.release(edit self, crab: CrabId) {
   claim @lanes[crab].cells.is_empty() and identical(@sand, old @sand)
   claim every other, held in old @lanes { other == crab or @lanes[other] == held }
   claim every cell in old @lanes[crab].cells { @is_open(cell) }
+  claim every cell in old @lanes[crab].corners { @is_open(cell) }
 
   for cell in @lanes[crab].cells { @held_by[cell] = nobody }
+  for cell in @lanes[crab].corners { @held_by[cell] = nobody }
   @lanes[crab] = Lane {}
 }
 

@@ -1,5 +1,5 @@
 fn beach_with_a_spoke() -> Beach {
-  var beach = Beach(10, 2)
+  var beach = Beach(Shore { columns: 10, rows: 1 }, 2)
   expect beach.start_spoke(0, Lane { cells: [0, 1, 2, 3], next: 2 })
   beach
 }
@@ -37,4 +37,36 @@ test "a cell that's stepped over stays fresh" {
   expect beach.sift(0, 5, 50)
   expect beach.sand.is_fresh(2) and not beach.sand.is_fresh(3)
   expect beach.lanes[0].is_finished() and not beach.sift(0, 6, 50)
+}
+
+// 0 1 2
+// 3 4 5
+// 6 7 8
+const square = Shore { columns: 3, rows: 3 }
+
+test "a lane can't start between two pellets that meet at a corner" {
+  var beach = Beach(square, 2)
+  expect beach.start_spoke(1, Lane { cells: [6, 7] })
+  expect beach.sift(1, 1, 50) and beach.sift(1, 3, 50)
+  expect not beach.start_spoke(0, Lane { cells: [0, 4] })
+  for corner in 0..9 {
+    expect not beach.start_spoke(0, Lane { cells: [0, 4], corners: [corner] })
+  }
+}
+
+test "a later pellet can't close the corner that a lane passes over, whoever drops it" {
+  var beach = Beach(square, 2)
+  expect beach.start_spoke(0, Lane { cells: [0, 4, 5], corners: [1], next: 1 })
+  expect beach.start_spoke(1, Lane { cells: [6, 7] })
+  expect beach.sift(0, 3, 50)
+  expect not beach.sift(0, 1, 50) and not beach.sift(1, 1, 50)
+  beach.release(0)
+  expect beach.sift(1, 1, 50)
+}
+
+test "a lane can't jump a cell, or run off one side of the beach and on at the other" {
+  var beach = Beach(square, 1)
+  expect not beach.start_spoke(0, Lane { cells: [0, 2] })
+  expect not beach.start_spoke(0, Lane { cells: [2, 3] })
+  expect beach.start_spoke(0, Lane { cells: [2, 5, 4] })
 }

@@ -51,7 +51,7 @@ pub fn Colony.new(land: Shore, seed: Int) -> Colony {
 
   Colony {
     land,
-    beach: Beach(land.cell_count(), burrows.size),
+    beach: Beach(land, burrows.size),
     crabs,
     territories: Territories(burrows),
     tide: Tide(land),

@@ -138,9 +138,18 @@ test "whatever the frame rate and the frights, no pellet lies between a crab and
     colony.step(F32(rng.float()) * longest_step)
     for mark in colony.take_marks() { pellets.add(cove.cell_at(mark.pellet)) }
     for crab in colony.crabs {
+      var behind = crab.spoke.burrow
       for step in 0..=(crab.distance / crab.spoke.stride).round().to_int_clamped() {
-        expect not pellets.has(cove.cell_at(crab.spoke.point(crab.spoke.distance_of(step))))
+        here = crab.spoke.point(crab.spoke.distance_of(step))
+        expect not pellets.has(cove.cell_at(here))
+
+        // A diagonal step can't squeeze between two pellets.
+        sides = [shading.vec2(here.x, behind.y), shading.vec2(behind.x, here.y)]
+        expect not sides.all(side => pellets.has(cove.cell_at(side)))
+        behind = here
       }
+
+      expect not pellets.has(cove.cell_at(crab.at()))
     }
   }
 }

@@ -9,7 +9,7 @@ type Hermit { crab: Crab, beach: Beach, rng: Rng, marks: List<Mark> = [] }
 fn Hermit.new(seed: u8) -> Hermit {
   var rng = random.new(seed)
   crab = Crab(0, home, edit rng)
-  Hermit { crab, beach: Beach(plot.cell_count(), 1), rng }
+  Hermit { crab, beach: Beach(plot, 1), rng }
 }
 
 fn Hermit.run_for(edit self, seconds: Int) {

@@ -3,7 +3,7 @@
 import shading { Vec2, noise, sin, smoothstep, vec2 }
 import ./sand { Cell }
 
-pub data Shore { columns: Size, rows: Size }
+pub data Shore { columns: Size, rows: Size } where columns > 0
 
 pub fn Shore.size(self) -> Vec2 { vec2(F32(@columns), F32(@rows)) }
 
@@ -12,6 +12,14 @@ pub fn Shore.cell_count(self) -> Size { @columns * @rows }
 pub fn Shore.cell_at(self, at: Vec2) -> Cell? {
   (column, row) = (at.x.floor().to_int_clamped(), at.y.floor().to_int_clamped())
   if 0 <= column < @columns and 0 <= row < @rows { row * @columns + column } else { none }
+}
+
+// Whether two cells lie side by side. Meeting at a corner isn't enough.
+pub fn Shore.share_an_edge(self, a: Cell, b: Cell) -> Bool {
+  claim result == ((a % @columns - b % @columns).abs() + (a / @columns - b / @columns).abs() == 1)
+
+  (first, last) = (min(a, b), max(a, b))
+  last - first == @columns or (last - first == 1 and last % @columns != 0)
 }
 
 // The ground rises by about one unit for each row, apart from its sandbars and runnels.

@@ -1,5 +1,5 @@
 // A straight line out from a burrow, and the search along it for sand that's worth sifting.
-import shading { Vec2, direction }
+import shading { Vec2, direction, vec2 }
 import ./beach { Beach, Lane }
 import ./sand { Cell }
 import ./shore { Shore }
@@ -20,6 +20,16 @@ pub fn Spoke.point(self, distance: F32) -> Vec2 { @burrow + @outward * distance 
 
 pub fn Spoke.distance_of(self, step: Int) -> F32 { F32(step) * @stride }
 
+// A place in the cell that the spoke cuts across on its way to this step, if that's a diagonal one.
+fn Spoke.corner_before(self, step: Int) -> Vec2? {
+  (from, to) = (@point(@distance_of(step - 1)), @point(@distance_of(step)))
+  if step == 0 or from.x.floor() == to.x.floor() or from.y.floor() == to.y.floor() { return none }
+
+  to_new_column = (max(from.x, to.x).floor() - from.x) / @outward.x
+  to_new_row = (max(from.y, to.y).floor() - from.y) / @outward.y
+  if to_new_column < to_new_row { vec2(to.x, from.y) } else { vec2(from.x, to.y) }
+}
+
 // Shortens a length until the spoke ends clear of any pool.
 pub fn Spoke.dry_length(self, wanted: F32) -> F32 {
   var length = wanted
@@ -30,19 +40,27 @@ pub fn Spoke.dry_length(self, wanted: F32) -> F32 {
 // Looks along the spoke as far as `reach`, or the first pellet or rival's lane. Returns the lane
 // that leads to the longest stretch of fresh sand there, which is empty if there's none.
 pub fn Spoke.survey(self, reach: F32, beach: Beach, land: Shore) -> Lane {
-  var cells = List<Cell>(), fresh_from = 0, best_from = 0, best_to = 0
+  var cells = List<Cell>(), corners = List<Cell>()
+  var fresh_from = 0, best_from = 0, best_to = 0, best_corners = 0
   while @distance_of(cells.size) < reach {
     distance = @distance_of(cells.size)
     cell = land.cell_at(@point(distance)) else break
     if not beach.is_open(cell) { break }
 
+    if @corner_before(cells.size) is some(at) {
+      corner = land.cell_at(at) else break
+      if not beach.is_open(corner) { break }
+      corners.push(corner)
+    }
+
     cells.push(cell)
     if distance < doorstep or not beach.sand.is_fresh(cell) { fresh_from = cells.size }
     if cells.size - fresh_from > best_to - best_from {
-      (best_from, best_to) = (fresh_from, cells.size)
+      (best_from, best_to, best_corners) = (fresh_from, cells.size, corners.size)
     }
   }
 
   cells.truncate(best_to)
-  Lane { cells, next: best_from }
+  corners.truncate(best_corners)
+  Lane { cells, corners, next: best_from }
 }
