@@ -32,6 +32,9 @@ pub type Colony {
   rng: Rng,
 }
   claim @burrow_heights.size == @crabs.size and @beach.sand.patterns.size == @crabs.size
+  claim @beach.lanes.size == @crabs.size and @beach.land == @land
+  // A crab that's away from its burrow always holds a lane, so the beach keeps its way home clear.
+  claim every id, crab in @crabs { crab.id == id and crab.holds(@beach.lanes[id], @land) }
   // A pellet stays as it is until the tide is deep over its maker's burrow.
   claim every method {
     every id, pattern in old @beach.sand.patterns {
@@ -47,7 +50,13 @@ spec fn is_deep(tide: Tide, height: F32) -> Bool {
 pub fn Colony.new(land: Shore, seed: Int) -> Colony {
   var rng = random.new(seed), crabs = List<Crab>()
   burrows = territory.dig_burrows(land, edit rng)
-  for id, burrow in burrows { crabs.push(Crab(id, burrow, edit rng)) }
+  for id, burrow in burrows {
+    invariant crabs.size == id and every index, crab in crabs {
+      crab.id == index and crab.activity == :hiding and crab.distance == 0
+    }
+
+    crabs.push(Crab(id, burrow, edit rng))
+  }
 
   Colony {
     land,

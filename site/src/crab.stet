@@ -4,7 +4,7 @@
 import math { tau }
 import random { Rng }
 import shading { Vec2, mix, saturate, smoothstep }
-import ./beach { Beach, Lane }
+import ./beach { Beach, Lane, grew_from }
 import ./sand { CrabId }
 import ./shore { Shore }
 import ./spoke { Spoke }
@@ -51,8 +51,13 @@ pub type Crab {
   bearing: Int = 0,
   pause: F32 = 0,
 }
+  claim every method {
+    @id == old @id and identical(@spoke.burrow, old @spoke.burrow)
+  }
 
 pub fn Crab.new(id: CrabId, burrow: Vec2, edit rng: Rng) -> Crab {
+  claim result.id == id and result.activity == :hiding and result.distance == 0
+
   first_angle = between(0, tau, edit rng)
   size = between(0.7, 1, edit rng)
   turning = if rng.chance(0.5) { 1 } else { -1 }
@@ -63,8 +68,31 @@ fn between(low: F32, high: F32, edit rng: Rng) -> F32 { mix(low, high, F32(rng.f
 
 pub fn Crab.at(self) -> Vec2 { @spoke.point(@distance) }
 
+pub fn Crab.is_out(self) -> Bool { @activity is not :hiding | :watching }
+
+// A crab with no lane is at its burrow, and any other's lane runs from there along its spoke.
+pub spec fn Crab.holds(self, lane: Lane, land: Shore) -> Bool {
+  if lane.cells.is_empty() {
+    @distance == 0 and @activity is :hiding | :watching | :fleeing
+  } else {
+    @is_out() and @spoke.runs_over(lane.cells, land)
+  }
+}
+
 // Crabs walk sideways, so this is across the spoke.
 pub fn Crab.facing(self) -> Vec2 { @spoke.outward.perpendicular() * F32(@turning) }
+
+// One crab changes no other's lane, and takes no pellet away.
+pub spec fn leaves_others_alone(id: CrabId, before: Beach, now: Beach) -> Bool {
+  keeps_lanes = now.lanes.size == before.lanes.size
+    and every other, lane in before.lanes { other == id or now.lanes[other] == lane }
+  keeps_pellets = now.sand.patterns.size == before.sand.patterns.size
+    and every maker, pattern in before.sand.patterns {
+      grew_from(pattern, now.sand.patterns[maker])
+    }
+
+  now.land == before.land and keeps_lanes and keeps_pellets
+}
 
 // ## Choosing a spoke
 
@@ -90,6 +118,9 @@ pub fn Crab.choose_spoke(
   land: Shore,
   edit rng: Rng,
 ) {
+  proved require @wants_spoke() and @id < beach.lanes.size and @holds(beach.lanes[@id], land)
+  claim @holds(beach.lanes[@id], land) and leaves_others_alone(@id, old beach, beach)
+
   wanted = @reach() * between(0.8, 1, edit rng)
   var best = Lane {}, best_turns = 0
   for turns in 0..bearings_per_look {
@@ -122,6 +153,14 @@ pub fn Crab.strike_bargain(edit self) {
 // ## Working
 
 pub fn Crab.step(edit self, seconds: F32, edit beach: Beach, land: Shore, edit rng: Rng) -> Mark? {
+  proved require @id < beach.lanes.size and @holds(beach.lanes[@id], land)
+  claim @holds(beach.lanes[@id], land) and leaves_others_alone(@id, old beach, beach)
+
+  // The lane stays as it is until the crab is back at its burrow.
+  claim @distance == 0
+    or (beach.lanes[@id].cells == old beach.lanes[@id].cells
+      and beach.lanes[@id].corners == old beach.lanes[@id].corners)
+
   @pass_time(seconds)
   match @activity {
     :hiding => if @pause <= 0 {
@@ -160,6 +199,8 @@ fn Crab.pass_time(edit self, seconds: F32) {
 
 // Goes along the spoke by at most `length`, and returns whether it has arrived.
 fn Crab.move_to(edit self, goal: F32, length: F32) -> Bool {
+  if @distance == goal { return true }
+
   @distance = goal.clamp(@distance - length, @distance + length)
   @distance == goal
 }

@@ -20,6 +20,11 @@ pub fn Spoke.point(self, distance: F32) -> Vec2 { @burrow + @outward * distance 
 
 pub fn Spoke.distance_of(self, step: Int) -> F32 { F32(step) * @stride }
 
+// Whether these are the cells under the spoke's steps, starting with its burrow's.
+pub spec fn Spoke.runs_over(self, cells: [Cell], land: Shore) -> Bool {
+  every step, cell in cells { land.cell_at(@point(@distance_of(step))) == cell }
+}
+
 // A place in the cell that the spoke cuts across on its way to this step, if that's a diagonal one.
 fn Spoke.corner_before(self, step: Int) -> Vec2? {
   (from, to) = (@point(@distance_of(step - 1)), @point(@distance_of(step)))
@@ -40,6 +45,8 @@ pub fn Spoke.dry_length(self, wanted: F32) -> F32 {
 // Looks along the spoke as far as `reach`, or the first pellet or rival's lane. Returns the lane
 // that leads to the longest stretch of fresh sand there, which is empty if there's none.
 pub fn Spoke.survey(self, reach: F32, beach: Beach, land: Shore) -> Lane {
+  claim @runs_over(result.cells, land)
+
   var cells = List<Cell>(), corners = List<Cell>()
   var fresh_from = 0, best_from = 0, best_to = 0, best_corners = 0
   while @distance_of(cells.size) < reach {
