@@ -45,7 +45,7 @@ pub type Beach {
   pub readonly lanes: List<Lane>,
   held_by: List<u16>,
 }
-  claim @held_by.size == @sand.loose.size
+  claim @held_by.size == @sand.loose.size and @sand.loose.size == @land.columns * @land.rows
   // No pellet ever lies in a crab's way home, whoever dropped it.
   claim every lane in @lanes {
     every cell in lane.cells { @sand.is_clear(cell) }

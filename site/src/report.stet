@@ -1,7 +1,7 @@
 // What the page says in words about the colony.
 import ./colony { Colony }
 import ./crab { Activity }
-import ./sand { CrabId }
+import ./sand { CrabId, grains_per_cell }
 import ./tide { Tide }
 
 pub data Report {
@@ -14,6 +14,12 @@ pub data Report {
 }
 
 pub fn Report.new(colony: Colony) -> Report {
+  claim result.grains_on_beach == colony.beach.sand.loose.sum(grains => Int(grains))
+  claim result.grains_in_pellets
+    == colony.beach.sand.patterns.sum(pattern => pattern.sum(pellet => pellet.grains))
+  claim result.grains_on_beach + result.grains_in_pellets
+    == colony.land.columns * colony.land.rows * grains_per_cell
+
   sand = colony.beach.sand
   Report {
     patterns: sand.patterns.count(pattern => not pattern.is_empty()),
