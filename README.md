@@ -15,13 +15,19 @@ It needs a browser that has WebGPU. Add `?small` to the address for a smaller be
 
 ## The rules
 
-The beach is a grid of cells, each about as wide as a pellet. A crab that's out holds a *lane*, which is the cells from its burrow to the end of its spoke.
+The beach is a grid of cells, each about as wide as a pellet. A crab that's out holds a *lane*, which is the cells from its burrow to the end of its spoke. Each diagonal step cuts the corner of a third cell, and the lane has that one too. The proofs say nothing of a call that panics.
 
-**A crab never drops a pellet in its own way home.** It's proved that no pellet, whoever made it, ever lies on a cell of any lane, and that two lanes never share a cell. It's only tested that a lane is an unbroken line from the burrow, and that a crab keeps to its lane and holds it until it's home.
+**A crab never drops a pellet in its own way home.**
+- It's proved that a crab that's away from its burrow always holds a lane, whatever the tide and the shadows do, and that the lane's steps are the cells under its spoke, starting at the burrow. Each step joins the next along an edge, directly or by a corner cell. No pellet, whoever made it, ever lies on any cell of a lane, so no lane slips between two pellets that meet at a corner. Two lanes never share a cell.
+- It's only tested that a crab stays between the two ends of its lane, and that of the two cells beside a diagonal step, the lane has the one that the crab passes over. The rule is about cells, so the picture of a pellet may overhang a lane's edge.
 
-**A crab starts a spoke only on sand that hasn't been sifted since the last tide.** It's proved that a spoke is refused if any pellet now on the beach came from any cell of it, and that the sand ahead of a crab stays that way until it sifts it. A crab may walk over sifted sand to reach its spoke. It's only tested that pellets stay until the tide has covered them, and that the tide leaves every cell fresh and level.
+**A crab starts a spoke only on sand that hasn't been sifted since the last tide.** It may walk over sifted sand to reach its spoke.
+- It's proved that a spoke is refused unless all of it is fresh, and that the sand ahead of a crab stays fresh until it gets there. A cell is fresh exactly when it has all of its grains, which is exactly when no pellet on the beach came from it. A pellet stays as it is until the tide is deep over its maker's burrow, and none goes at low tide. Washing a pattern makes its cells fresh and leaves every other pattern alone, and once all are washed the beach is level.
+- It's only tested that the water by then covers every pellet and hollow of that pattern, that each flood washes every pattern, and that no cell is sifted twice between two high tides.
 
-**Grains in pellets and grains on the beach always make the same total.** This is proved, of the sum over every cell and every pellet, and so is that the two running counts equal those sums. That the page shows those counts is only tested.
+**Grains in pellets and grains on the beach always make the same total.**
+- This is proved, of the sum over every cell and every pellet, and so is that the two counts given to the page equal those sums. A sifted cell lacks just the grains of the pellet that came from it.
+- It's only tested that the page shows those counts.
 
 **A bargain is fair.** It's proved that two neighbors' shares add up to the distance between their burrows, and that each keeps at least 11 cells. The asker gains no more than it asked for, gets all of that if there's enough for both, and takes none that the neighbor is said to be using. Working out what each wants and uses, and keeping crabs inside their borders, are only tested.
 
@@ -34,10 +40,10 @@ It's all in site/src.
 | Part | Files |
 |-|-|
 | The proved rules, in whole numbers | sand, beach, border |
-| What lives and moves | colony (start here), crab, spoke, territory, tide, shore, gulls, hand |
+| What lives and moves, with the claims that tie crabs and tides to those rules | colony (start here), crab, spoke, territory, tide, shore, gulls, hand |
 | The picture | world (start here), scene, daylight, ground, traces, water, pool_life, burrows, figures, claims, shadow, shapes |
 | The page | app, controls, viewpoint, panels, report |
 
-app.tests runs a twin of the page's colony, and looks in the picture for each thing where the twin says it should be.
+rules.tests watches the first three rules from outside: through three tides with random frights, uneven frames and called tides, and through one tide on the full beach. patterns.tests measures the shapes of fans and rosettes. app.tests runs a twin of the page's colony, and looks in the picture for each thing where the twin says it should be.
 
 The page uses Stet's look, icons, tooltips and gestures, and extra/zoomable's rules and buttons. It leaves the `Zoomable` view, which would stretch the canvas's pixels where the shaders can draw finer ones. It also leaves widgets/shortcuts, since the only key besides those of extra/gestures is Escape, which stops watching a crab.
