@@ -25,11 +25,9 @@ pub spec fn Spoke.runs_over(self, cells: [Cell], land: Shore) -> Bool {
   every step, cell in cells { land.cell_at(@point(@distance_of(step))) == cell }
 }
 
-// A place in the cell that the spoke cuts across on its way to this step, if that's a diagonal one.
-fn Spoke.corner_before(self, step: Int) -> Vec2? {
+// A place in the cell that the spoke cuts across on its way to this step, which is a diagonal one.
+fn Spoke.corner_before(self, step: Int) -> Vec2 {
   (from, to) = (@point(@distance_of(step - 1)), @point(@distance_of(step)))
-  if step == 0 or from.x.floor() == to.x.floor() or from.y.floor() == to.y.floor() { return none }
-
   to_new_column = (max(from.x, to.x).floor() - from.x) / @outward.x
   to_new_row = (max(from.y, to.y).floor() - from.y) / @outward.y
   if to_new_column < to_new_row { vec2(to.x, from.y) } else { vec2(from.x, to.y) }
@@ -54,8 +52,8 @@ pub fn Spoke.survey(self, reach: F32, beach: Beach, land: Shore) -> Lane {
     cell = land.cell_at(@point(distance)) else break
     if not beach.is_open(cell) { break }
 
-    if @corner_before(cells.size) is some(at) {
-      corner = land.cell_at(at) else break
+    if cells.last() is some(last) and not land.share_an_edge(last, cell) {
+      corner = land.cell_at(@corner_before(cells.size)) else break
       if not beach.is_open(corner) { break }
       corners.push(corner)
     }
