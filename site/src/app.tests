@@ -27,7 +27,13 @@ test "pellets are drawn where the crabs dropped them, before and after zooming i
 
 test "a crab has a blue back, and leaves a dark burrow behind it" {
   set_time_limit(12m)
-  visit = Visit()
+  var visit = Visit()
+
+  // How many are at work at any one moment is down to chance.
+  for _ in 0..10 {
+    if visit.crabs_at_work().size <= 5 { visit.play(4) }
+  }
+
   crabs = visit.crabs_at_work()
   expect crabs.size > 5
   for crab in crabs[..5] {
