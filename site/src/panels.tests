@@ -84,3 +84,12 @@ test "the hint shows at first, and then gets out of the way" {
   wait(25s)
   expect not tab.is_visible(css(".hint"))
 }
+
+test "the keys still move the view after a button has been pressed" {
+  set_time_limit(3m)
+  tab = open_beach("/?small")
+  tab.click("Claims")
+  expect not tab.is_disabled("Zoom out")
+  tab.press("0")
+  expect tab.is_disabled("Zoom out")
+}
