@@ -93,3 +93,26 @@ test "the keys still move the view after a button has been pressed" {
   tab.press("0")
   expect tab.is_disabled("Zoom out")
 }
+
+// Some buttons disable themselves when they're pressed, and so lose the focus.
+test "the keys zoom the view wherever the focus is, and whichever control was used last" {
+  set_time_limit(6m)
+  tab = open_beach("/?small")
+  for _ in 0..tab.count(css("button, summary")) {
+    tab.press("tab")
+    expect keys_zoom(tab)
+  }
+
+  for control in ["Zoom in", "Zoom out", "Show all", "Claims", "Call the tide", css("summary")] {
+    tab.press_in(control, "enter")
+    wait(250ms)
+    expect keys_zoom(tab)
+  }
+}
+
+fn keys_zoom(tab: BrowserTab) -> Bool {
+  tab.press("0")
+  shows_all = tab.is_disabled("Zoom out")
+  tab.press("+")
+  shows_all and not tab.is_disabled("Zoom out")
+}
