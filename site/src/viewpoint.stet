@@ -72,8 +72,10 @@ fn Viewpoint.move(edit self, motion: Motion) {
 // Even a motion that goes nowhere is stopped by the beach's edges.
 fn Viewpoint.keep_on_beach(edit self) { @move(Motion { x: @window.x / 2, y: @window.y / 2 }) }
 
+// Gestures would leave a key to the control that has the focus, but none here has a use for these.
 pub fn Viewpoint.press(edit self, event: KeyEvent) {
-  if gestures.key(event, @window.x, @window.y) is some(motion) { @follow(motion) }
+  for_view = KeyEvent { ..event, target_is_self: true }
+  if gestures.key(for_view, @window.x, @window.y) is some(motion) { @follow(motion) }
 }
 
 pub fn Viewpoint.can_zoom_in(self) -> Bool { @zoom.scale < @scale_for(closest_span) }
