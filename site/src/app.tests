@@ -1,5 +1,5 @@
 import shading { Vec2, black, vec2 }
-import test_tabs { TestColor, css }
+import test_tabs { TestColor, css, wait }
 import extra/gestures { Motion }
 import ./daylight
 import ./ground { Surface }
@@ -236,4 +236,23 @@ test "from close up, a crab has its claws toward the fresh sand, and a dark scra
 
   scraped = crab.spoke.point(crab.distance - 7)
   expect visit.color_at(scraped).r < visit.color_at(scraped + crab.facing() * 2).r - 12
+}
+
+test "someone with only a keyboard can watch a crab, and send it home with their shadow" {
+  set_time_limit(12m)
+  visit = Visit()
+  visit.tab.press("w")
+  visit.skip_ahead(1s)
+  expect visit.tab.is_visible(css(".portrait")) and visit.tab.texts(css(".portrait dd"))[2] == "0"
+
+  // The crab may be anywhere along its spoke, so the shadow goes all round its burrow.
+  visit.tab.set_gpu_drawing(false)
+  for key in ["left", "up", "right", "right", "down", "down", "left", "left", "up"] {
+    for _ in 0..3 {
+      visit.tab.press("shift+{key}")
+      wait(250ms)
+    }
+  }
+
+  expect visit.tab.texts(css(".portrait dd"))[2] != "0"
 }
