@@ -256,3 +256,29 @@ test "someone with only a keyboard can watch a crab, and send it home with their
 
   expect visit.tab.texts(css(".portrait dd"))[2] != "0"
 }
+
+test "the keys take the shadow wherever a pointer could, and choose the crab that's there" {
+  set_time_limit(12m)
+  visit = Visit()
+  visit.tab.click("Pause")
+  toward_corner = each(vec2(-1, 1), vec2(1, -1))
+  crab = visit.twin.crabs
+      .filter(crab => visit.shows(crab.spoke.burrow))
+      .max_by(crab => crab.spoke.burrow.dot(toward_corner))
+    else panic("there's no crab in view")
+
+  beside = crab.spoke.burrow + (visit.sight.place_under(vec2(400, 250)) - crab.spoke.burrow) * 0.03
+  sunlit = visit.color_at(beside)
+  visit.steer_to(crab.spoke.burrow)
+  visit.skip_ahead(750ms)
+  expect visit.color_at(beside).r < sunlit.r - 25
+
+  visit.tab.press("escape")
+  visit.skip_ahead(500ms)
+  expect visit.color_at(beside) == sunlit
+
+  visit.steer_to(crab.spoke.burrow)
+  visit.tab.press("w")
+  visit.skip_ahead(250ms)
+  expect visit.tab.is_visible("Crab {crab.id + 1}")
+}

@@ -64,6 +64,23 @@ pub fn Visit.point_at(self, at: Vec2) {
   @tab.point_at(css("canvas"), x, y)
 }
 
+// Moves the shadow by holding keys down. It starts in the middle, and goes 20 pixels at a time.
+pub fn Visit.steer_to(self, at: Vec2) {
+  (x, y) = @pixel_of(at)
+  @tab.set_gpu_drawing(false)
+  @tab.key_down("shift")
+  for (pixels, back, forth) in [(x - window.x / 2, "left", "right"), (y - window.y / 2, "up", "down")] {
+    (key, steps) = (if pixels < 0 { back } else { forth }, (pixels.abs() / 20).round().to_int_clamped())
+    if steps == 0 { continue }
+
+    @tab.key_down(key)
+    for _ in 1..steps { @tab.key_repeat(key) }
+    @tab.key_up(key)
+  }
+
+  @tab.key_up("shift")
+}
+
 pub fn Visit.tap_crab(edit self, crab: Crab) {
   @point_at(crab.at())
   @tab.pointer_down()
