@@ -5,6 +5,7 @@ Two thousand sand bubbler crabs sift a beach into starbursts of pellets. Each wo
 - **Move the pointer,** or one finger, to pass your hand's shadow over the crabs. Hold still and they come back out. Move slowly enough and they don't notice.
 - **Click or tap a crab** to watch it from close up.
 - **Scroll or pinch** to zoom, and drag with the mouse or two fingers to move. The arrow keys, `+`, `-` and `0` do the same. If you leave the view alone, it draws back to follow the tide.
+- **With a keyboard,** Shift and the arrows move your shadow, `W` watches the crab nearest to it, and Escape stops watching and takes the shadow away.
 - **Claims** shows each crab's room, its nerves and its lane home. The other buttons pause, hurry, and call the tide early.
 
 It needs a browser that has WebGPU. Add `?small` to the address for a smaller beach. If the browser takes its GPU away, the beach starts again.
@@ -46,4 +47,4 @@ It's all in site/src.
 
 rules.tests watches the first three rules from outside: through three tides with random frights, uneven frames and called tides, and through one tide on the full beach. patterns.tests measures the shapes of fans and rosettes. app.tests runs a twin of the page's colony, and looks in the picture for each thing where the twin says it should be.
 
-The page uses Stet's look, icons, tooltips and gestures, and extra/zoomable's rules and buttons. It leaves the `Zoomable` view, which would stretch the canvas's pixels where the shaders can draw finer ones. It also leaves widgets/shortcuts, since the only key besides those of extra/gestures is Escape, which stops watching a crab.
+The page uses Stet's look, icons, tooltips, shortcuts and gestures, and extra/zoomable's rules and buttons. It leaves the `Zoomable` view, which would stretch the canvas's pixels where the shaders can draw finer ones.

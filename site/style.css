@@ -28,6 +28,8 @@ canvas { position: absolute; width: 100%; height: 100%; touch-action: none; }
 
 .hint { bottom: 3.6rem; left: 50%; translate: -50%; width: max-content; max-width: 90vw; padding: 0.3rem 0.8rem; text-align: center; pointer-events: none; }
 main:has(.portrait) .hint { display: none; }
+.hint .keys { display: block; }
+@media (pointer: coarse) { .hint .keys { display: none; } }
 
 .toolbar { bottom: 0.5rem; left: 50%; translate: -50%; display: flex; gap: 2px; padding: 4px; white-space: nowrap; }
 .toolbar [aria-pressed="true"] { color: white; background: #17727a; }

@@ -1,6 +1,7 @@
 // What the viewer has asked for, by pointer, finger, key or button.
 import shading { Vec2, vec2 }
 import extra/gestures
+import widgets/shortcuts { Command }
 import ./crab { Crab }
 import ./sand { CrabId }
 import ./shore { Shore }
@@ -18,6 +19,20 @@ pub table Pace | rate: F32 {
   hurried      | 5
 }
 
+// A key moves the shadow by this many pixels.
+const nudge_length = 20
+
+type Shortcut = nudge(Vec2) | watch | withdraw
+
+const commands = [
+  Command { id: Shortcut.nudge(vec2(-1, 0)), label: "Move your shadow left", keys: "shift+left" },
+  Command { id: Shortcut.nudge(vec2(1, 0)), label: "Move your shadow right", keys: "shift+right" },
+  Command { id: Shortcut.nudge(vec2(0, -1)), label: "Move your shadow up", keys: "shift+up" },
+  Command { id: Shortcut.nudge(vec2(0, 1)), label: "Move your shadow down", keys: "shift+down" },
+  Command { id: Shortcut.watch, label: "Watch the nearest crab", keys: "w" },
+  Command { id: Shortcut.withdraw, label: "Leave the crabs alone", keys: "escape" },
+]
+
 pub var pace = Pace.natural
 pub var shows_claims = false
 pub var watched: CrabId? = none
@@ -29,6 +44,7 @@ var has_called_tide = false
 var tap: Vec2? = none
 var pointers = gestures.Pointers()
 var pointer: Vec2? = none
+var keys = shortcuts.Listener()
 
 fn window_size() -> Vec2 {
   (width, height) = Window.size()
@@ -80,8 +96,15 @@ pub fn cancel(event: PointerEvent) { @pointers.cancel(event) }
 
 pub fn turn_wheel(event: PointerEvent) { @sight.follow(gestures.wheel(event, always_zooms: true)) }
 
+// The keys do a pointer's work. They start from the middle of the window if there's no pointer.
 pub fn press_key(event: KeyEvent) {
-  if event.key == "Escape" { watch(none) } else { @sight.press(event) }
+  pixel = @pointer else window_size() / 2
+  match @keys.press(event, commands) {
+    some(:nudge(way)) => @pointer = (pixel + way * nudge_length).max(Vec2.zero()).min(window_size())
+    some(:watch) => @tap = @sight.place_under(pixel)
+    some(:withdraw) => (@watched, @pointer) = (none, none)
+    none => @sight.press(event)
+  }
 }
 
 pub fn zoom_by(factor: F64) { @sight.zoom_by(factor) }

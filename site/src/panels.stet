@@ -54,6 +54,9 @@ pub view Hint() {
   if @is_shown {
     <p class="panel hint">
       "Pass your shadow over the crabs. Tap one to watch it. Scroll or pinch to zoom."
+      <span class="keys">
+        "Or move your shadow with Shift and the arrows, and press W to watch."
+      </span>
     </p>
   }
 }
