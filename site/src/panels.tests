@@ -67,6 +67,17 @@ test "the beach starts again after the GPU is lost" {
   expect tab.has_text(css(".tide"), "The tide turns in 2:1")
 }
 
+test "losing the GPU loses nothing that has happened on the beach" {
+  set_time_limit(3m)
+  tab = open_beach("/?small")
+  wait(5s)
+  tab.click("Pause")
+  before = tab.texts(css(".tide, summary"))
+  tab.lose_gpu(missing_for: 1s)
+  wait(5s)
+  expect tab.texts(css(".tide, summary")) == before
+}
+
 test "the view draws back by itself as the tide comes in" {
   set_time_limit(3m)
   tab = open_beach("/?small")
