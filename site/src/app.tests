@@ -282,3 +282,30 @@ test "the keys take the shadow wherever a pointer could, and choose the crab tha
   visit.skip_ahead(250ms)
   expect visit.tab.is_visible("Crab {crab.id + 1}")
 }
+
+// A hidden tab gets no frames, so the GPU can go and come back between one frame and the next.
+test "the picture and the crabs carry on after the GPU is lost, whether or not the tab is showing" {
+  set_time_limit(12m)
+  var visit = Visit()
+  visit.play(20)
+  visit.tab.click("Pause")
+  is_hidden = each(false, true)
+  if is_hidden { visit.tab.hide() }
+  visit.tab.lose_gpu(missing_for: 1s)
+  wait(2500ms)
+  if is_hidden { visit.tab.show() }
+  visit.skip_ahead(500ms)
+
+  // These are from after the viewer came, so a beach that started again wouldn't have them.
+  newer_pellets = visit.twin.take_marks()
+    .filter(mark => mark.grains > 120 and visit.shows_uncovered(mark.pellet))
+    .map(mark => mark.pellet)[..12]
+  for pellets in [visit.sample_pellets(), newer_pellets] {
+    expect pellets.count(at => visit.has_pellet_at(at)) >= 10
+  }
+
+  expect not visit.has_pellet_at(bare_sand)
+  visit.tab.click("Pause")
+  visit.play(8)
+  expect visit.crabs_at_work()[..3].all(crab => visit.has_crab_at(crab.at()))
+}
