@@ -8,7 +8,7 @@ Two thousand sand bubbler crabs sift a beach into starbursts of pellets. Each wo
 - **With a keyboard,** Shift and the arrows move your shadow, `W` watches the crab nearest to it, and Escape stops watching and takes the shadow away.
 - **Claims** shows each crab's room, its nerves and its lane home. The other buttons pause, hurry, and call the tide early.
 
-It needs a browser that has WebGPU. Add `?small` to the address for a smaller beach. If the browser takes its GPU away, the beach starts again.
+It needs a browser that has WebGPU. Add `?small` to the address for a smaller beach. If the browser takes its GPU away, the beach waits, and carries on when it's back, with each pellet redrawn in the middle of its cell. Reloading the page starts a new beach.
 
     stet run --watch    # serves it at http://127.0.0.1:8080
     stet prove          # proves the claims

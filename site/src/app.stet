@@ -13,6 +13,7 @@ const most_pixels = 2_600_000
 
 var screen: HTMLCanvasElement? = none
 var has_gpu: Bool? = none
+var gpus_found = 0
 var report: Report? = none
 var portrait: Portrait? = none
 
@@ -21,6 +22,7 @@ task find_gpu {
   loop {
     @has_gpu = await gpu.start()
     if @has_gpu == true {
+      @gpus_found += 1
       await gpu.lost()
       @has_gpu = none
     }
@@ -30,9 +32,10 @@ task find_gpu {
 }
 
 task play {
-  run while @has_gpu == true and @screen is some(canvas)
+  run while @gpus_found > 0 and @screen is some(canvas)
 
   var world = World(controls.land), camera = controls.sight.camera()
+  var gpu_in_use = @gpus_found
   var last_frame = await Window.next_frame()
   loop {
     now = await Window.next_frame()
@@ -40,6 +43,11 @@ task play {
     // A hidden tab gets no frames, so the gap is limited.
     seconds = F32(min(now - last_frame, 250.0) / 1000.0)
     last_frame = now
+
+    // The beach stands still while there's no GPU to draw it.
+    if @has_gpu != true { continue }
+    if replace(edit gpu_in_use, @gpus_found) != @gpus_found { world.restore_traces() }
+
     pass_input(edit world, camera, seconds)
     world.step(seconds * controls.pace.rate)
     @report = Report(world.colony)

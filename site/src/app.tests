@@ -1,5 +1,5 @@
 import shading { Vec2, black, vec2 }
-import test_tabs { TestColor, css, wait }
+import test_tabs { TestColor, css, role, wait }
 import extra/gestures { Motion }
 import ./daylight
 import ./ground { Surface }
@@ -301,11 +301,11 @@ test "the picture and the crabs carry on after the GPU is lost, whether or not t
     .filter(mark => mark.grains > 120 and visit.shows_uncovered(mark.pellet))
     .map(mark => mark.pellet)[..12]
   for pellets in [visit.sample_pellets(), newer_pellets] {
-    expect pellets.count(at => visit.has_pellet_at(at)) >= 10
+    expect pellets.count(at => visit.has_pellet_at(at.map(shading.floor) + 0.5)) >= 10
   }
 
   expect not visit.has_pellet_at(bare_sand)
-  visit.tab.click("Pause")
+  visit.tab.click(role(:button, "Pause"))
   visit.play(8)
   expect visit.crabs_at_work()[..3].all(crab => visit.has_crab_at(crab.at()))
 }

@@ -88,6 +88,18 @@ fn distance_to(crab: Crab, at: Vec2) -> F32 {
 
 pub fn Colony.take_marks(edit self) -> List<Mark> { replace(edit @marks, []) }
 
+// A mark for each pellet that's on the beach. The sand only knows their cells, so these lie in the
+// middles of those, and not quite where the first marks did.
+pub fn Colony.retrace_marks(self) -> List<Mark> {
+  @crabs.flat_map(crab => {
+    @beach.sand.patterns[crab.id].map(pellet => {
+      to = @land.middle_of(pellet.from)
+      from = to - (to - crab.spoke.burrow).normalize_or_zero()
+      Mark { from, to, pellet: @land.middle_of(pellet.at), grains: F32(pellet.grains) }
+    })
+  })
+}
+
 pub fn Colony.call_tide(edit self) { @tide.call() }
 
 pub fn Colony.step(edit self, seconds: F32) {

@@ -27,6 +27,21 @@ test "no cell is sifted twice between tides, and no pellet lands on another" (se
   expect Set.of(marks.map(mark => cove.cell_at(mark.pellet))).size == marks.size
 }
 
+test "marks that are retraced from the sand are in the same cells as the first ones" (seed: u8) {
+  var colony = Colony(cove, seed)
+  run_for(edit colony, 100)
+  (first, retraced) = (colony.take_marks(), colony.retrace_marks())
+  expect first.size > 100 and cells_of(retraced) == cells_of(first)
+}
+
+fn cells_of(marks: [Mark]) -> List<(Int, Int, F32)> {
+  marks
+    .map(mark => (cell_of(mark.to), cell_of(mark.pellet), mark.grains))
+    .sorted_by(cells => cells.0)
+}
+
+fn cell_of(at: Vec2) -> Int { cove.cell_at(at) else panic("it's off the beach") }
+
 test "the flood catches no crab out, and washes no pellet that it hasn't reached" (seed: u8) {
   var colony = Colony(cove, seed)
   run_for(edit colony, 270)

@@ -57,7 +57,7 @@ test "a browser with no GPU is told so" {
   expect open_tab("/").is_visible("This page needs WebGPU.")
 }
 
-test "the beach starts again after the GPU is lost" {
+test "the page says so while the GPU is lost, and carries on once it's back" {
   set_time_limit(3m)
   tab = open_beach("/?small")
   tab.lose_gpu(missing_for: 3s)

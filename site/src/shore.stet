@@ -14,6 +14,10 @@ pub fn Shore.cell_at(self, at: Vec2) -> Cell? {
   if 0 <= column < @columns and 0 <= row < @rows { row * @columns + column } else { none }
 }
 
+pub fn Shore.middle_of(self, cell: Cell) -> Vec2 {
+  vec2(F32(cell % @columns), F32(cell / @columns)) + 0.5
+}
+
 // Whether two cells lie side by side. Meeting at a corner isn't enough.
 pub fn Shore.share_an_edge(self, a: Cell, b: Cell) -> Bool {
   claim result == ((a % @columns - b % @columns).abs() + (a / @columns - b / @columns).abs() == 1)

@@ -41,6 +41,12 @@ pub fn World.step(edit self, seconds: F32) {
   }
 }
 
+// The traces are kept on the GPU, so they have to be made again for a new one.
+pub fn World.restore_traces(edit self) {
+  @traces = Traces(@colony.land)
+  @traces.stamp(@colony.retrace_marks())
+}
+
 pub fn World.call_tide(edit self) { @colony.call_tide() }
 
 // The hand is smaller on the sand when the viewer leans closer, though not quite in proportion.
