@@ -309,3 +309,22 @@ test "the picture and the crabs carry on after the GPU is lost, whether or not t
   visit.play(8)
   expect visit.crabs_at_work()[..3].all(crab => visit.has_crab_at(crab.at()))
 }
+
+test "a shadow that sweeps quickly over a crab frightens it, even on a slow screen" {
+  set_time_limit(12m)
+  var visit = Visit()
+  visit.tab.click("Pause")
+  crab = visit.crabs_at_work().filter(crab => crab.frights == 0)[0]
+  visit.tap_crab(crab)
+  visit.tab.set_gpu_drawing(false)
+  visit.tab.set_frame_rate(10)
+  visit.point_at(crab.at() - vec2(16, 8))
+  wait(1s)
+  visit.tab.press_in(role(:button, "Pause"), "enter")
+  wait(200ms)
+  expect visit.tab.texts(css(".portrait dd"))[2] == "0"
+
+  visit.point_at(crab.at() + vec2(30, 15))
+  wait(1s)
+  expect visit.tab.texts(css(".portrait dd"))[2] == "1"
+}
