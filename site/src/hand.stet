@@ -31,6 +31,11 @@ pub fn Hand.follow(edit self, pointer: Vec2?, size: F32, seconds: F32) {
 
 pub fn Hand.is_passing(self) -> Bool { 0 < @presence < 1 or @velocity.length() > creeping_speed }
 
+// The shadows that crabs notice in this frame.
+pub fn Hand.passing_shadows(self) -> List<Shadow> {
+  if @is_passing() { [@shadow()] } else { [] }
+}
+
 // It leans a little toward the side that it's moving to.
 pub fn Hand.shadow(self) -> Shadow {
   ahead = vec2((@velocity.x * 0.08).tanh() * 0.35 - 0.3, -1).normalize_or_zero()

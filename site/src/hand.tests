@@ -23,3 +23,36 @@ test "a hand that has left casts no shadow, and frightens nobody" {
   hand.follow(none, 20, 0.25)
   expect hand.shadow().darkness == 0 and not hand.is_passing()
 }
+
+type FrameRate = Int where 4 <= it <= 240
+type Frames = Int where 1 <= it <= 30
+
+// A finger swipes as soon as it lands, and a mouse has usually been resting.
+test "a sweep is noticed all along its path and nowhere else, at any speed and frame rate" (
+  rate: FrameRate,
+  frames: Frames,
+  turn: u8,
+  has_rested: Bool,
+) {
+  (end, seconds) = (shading.direction(F32(turn)) * 400, 1 / F32(rate))
+  var hand = Hand(), noticed = List<Shadow>()
+  for _ in 0..if has_rested { rate } else { 1 } { hand.follow(Vec2.zero(), 20, seconds) }
+  for frame in 1..=frames + rate {
+    hand.follow(end * saturate(F32(frame) / F32(frames)), 20, seconds)
+    noticed.append(hand.passing_shadows())
+  }
+
+  for percent in 0..=100 {
+    at = end * (F32(percent) / 100)
+    expect noticed.any(shadow => shadow.covers(at))
+    expect not noticed.any(shadow => shadow.covers(at + end.perpendicular() * 0.2))
+  }
+}
+
+test "a finger that lifts and comes down elsewhere isn't noticed in between" (rate: FrameRate) {
+  var hand = hand_moving_at(0)
+  for pointer in [none, some(vec2(400, 0)), some(vec2(400, 0))] {
+    hand.follow(pointer, 20, 1 / F32(rate))
+    expect not hand.passing_shadows().any(shadow => shadow.covers(vec2(200, 0)))
+  }
+}

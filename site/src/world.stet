@@ -36,7 +36,7 @@ pub fn colony_on_arrival(land: Shore) -> Colony {
 pub fn World.step(edit self, seconds: F32) {
   steps = (seconds / longest_step).ceil().to_int_clamped()
   for _ in 0..steps {
-    if @hand.is_passing() { @colony.startle(@hand.shadow()) }
+    for passing in @hand.passing_shadows() { @colony.startle(passing) }
     @colony.step(seconds / F32(steps))
   }
 }
