@@ -127,3 +127,12 @@ fn keys_zoom(tab: BrowserTab) -> Bool {
   tab.press("+")
   shows_all and not tab.is_disabled("Zoom out")
 }
+
+test "the last pattern that the flood leaves is counted in the singular" {
+  set_time_limit(6m)
+  tab = open_beach("/?small")
+  tab.click("Call the tide")
+  wait(50s)
+  while numbers_in(tab, "summary")[1] > 1 { wait(250ms) }
+  expect tab.texts(css("summary"))[0].ends_with(" pellets in 1 pattern")
+}
