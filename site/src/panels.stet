@@ -9,7 +9,7 @@ pub view Ledger(report: Report) {
   <p class="tide">{report.tide}</p>
   <details>
     <summary>
-      "{report.pellets.with_commas()} pellets in {report.patterns.with_commas()} patterns"
+      "{report.pellets.with_noun("pellet")} in {report.patterns.with_noun("pattern")}"
     </summary>
     <dl>
       <dt>"Grains in pellets"</dt>
