@@ -18,3 +18,9 @@ fn flight_around(minute: Int) -> List<F32> {
 test "a gull doesn't jump when the beach is an hour old" {
   expect flight_around(60).all(length => length < 45)
 }
+
+type Minute = Int where 1 <= it <= 100_000
+
+test "a gull flies at a steady speed, however long the page has been open" (minute: Minute) {
+  expect flight_around(minute).all(length => 41.5 < length < 42.5)
+}
