@@ -1,5 +1,6 @@
 // Gulls, which are only seen by their shadows. Each keeps to one circle, so that a ring of rosettes
 // grows beneath it.
+import math { tau }
 import shading { Vec2, direction, sign, sin, smoothstep, vec2 }
 import ./shadow { Shadow }
 import ./shore { Shore }
@@ -13,22 +14,25 @@ const circuits = [
   Circuit { center: vec2(2650, 1500), radius: 240, turning: 0.38 },
 ]
 
-pub fn shadows_over(land: Shore, time: F32) -> List<Shadow> {
+pub fn shadows_over(land: Shore, time: F64) -> List<Shadow> {
   circuits
     .filter(circuit => land.cell_at(circuit.center) is not none)
     .map(circuit => circuit.shadow(time))
 }
 
 // A gull mostly glides, with a few wingbeats now and then.
-fn Circuit.shadow(self, time: F32) -> Shadow {
-  outward = direction(time * @turning + 2.2)
-  effort = smoothstep(0.3, 0.8, sin(time * 0.9 + @radius))
+fn Circuit.shadow(self, time: F64) -> Shadow {
+  outward = direction(angle_at(time, @turning) + 2.2)
+  effort = smoothstep(0.3, 0.8, sin(angle_at(time, 0.9) + @radius))
   Shadow {
     caster: :gull,
     at: @center + outward * @radius,
     ahead: outward.perpendicular() * sign(@turning),
     size: 27,
-    flap: (0.5 + sin(time * 9) * 0.5) * effort,
+    flap: (0.5 + sin(angle_at(time, 9)) * 0.5) * effort,
     darkness: 0.7,
   }
 }
+
+// Whole turns are left out, so that an F32 can hold the angle however much time has passed.
+fn angle_at(time: F64, radians_a_second: F32) -> F32 { F32(time * F64(radians_a_second) % tau) }
