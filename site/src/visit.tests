@@ -69,8 +69,12 @@ pub fn Visit.steer_to(self, at: Vec2) {
   (x, y) = @pixel_of(at)
   @tab.set_gpu_drawing(false)
   @tab.key_down("shift")
-  for (pixels, back, forth) in [(x - window.x / 2, "left", "right"), (y - window.y / 2, "up", "down")] {
-    (key, steps) = (if pixels < 0 { back } else { forth }, (pixels.abs() / 20).round().to_int_clamped())
+  for (pixels, back, forth) in [
+    (x - window.x / 2, "left", "right"),
+    (y - window.y / 2, "up", "down"),
+  ] {
+    (key, steps) =
+      (if pixels < 0 { back } else { forth }, (pixels.abs() / 20).round().to_int_clamped())
     if steps == 0 { continue }
 
     @tab.key_down(key)
