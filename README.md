@@ -19,8 +19,8 @@ It needs a browser that has WebGPU. Add `?small` to the address for a smaller be
 The beach is a grid of cells, each about as wide as a pellet. A crab that's out holds a *lane*, which is the cells from its burrow to the end of its spoke. Each diagonal step cuts the corner of a third cell, and the lane has that one too. The proofs say nothing of a call that panics.
 
 **A crab never drops a pellet in its own way home.**
-- It's proved that a crab that's away from its burrow always holds a lane, whatever the tide and the shadows do, and that the lane's steps are the cells under its spoke, starting at the burrow. Each step joins the next along an edge, directly or by a corner cell. No pellet, whoever made it, ever lies on any cell of a lane, so no lane slips between two pellets that meet at a corner. Two lanes never share a cell.
-- It's only tested that a crab stays between the two ends of its lane, and that of the two cells beside a diagonal step, the lane has the one that the crab passes over. So is working out which cell a place is in. The rule is about cells, so the picture of a pellet may overhang a lane's edge.
+- It's proved that a crab that's away from its burrow always holds a lane, whatever the tide and the shadows do, that the lane's steps are the cells under its spoke, starting at the burrow, and that the crab stays between its two ends. Each step joins the next along an edge, directly or by a corner cell. No pellet, whoever made it, ever lies on any cell of a lane, so no lane slips between two pellets that meet at a corner. Two lanes never share a cell.
+- It's only tested that of the two cells beside a diagonal step, the lane has the one that the crab passes over. So is working out which cell a place is in. The rule is about cells, so the picture of a pellet may overhang a lane's edge.
 
 **A crab starts a spoke only on sand that hasn't been sifted since the last tide.** It may walk over sifted sand to reach its spoke.
 - It's proved that a spoke is refused unless all of it is fresh, and that the sand ahead of a crab stays fresh until it gets there. A cell is fresh exactly when it has all of its grains, which is exactly when no pellet on the beach came from it. A pellet stays as it is until the tide is deep over its maker's burrow, and none goes at low tide. Washing a pattern makes its cells fresh and leaves every other pattern alone, and once all are washed the beach is level.

@@ -7,7 +7,7 @@ import shading { Vec2, mix, saturate, smoothstep }
 import ./beach { Beach, Lane, grew_from }
 import ./sand { CrabId }
 import ./shore { Shore }
-import ./spoke { Spoke }
+import ./spoke { Spoke, steps_lead_outward }
 import ./territory { Territories, longest_reach }
 
 // A crab keeps to this many directions, so that it can find an old lane again and go farther.
@@ -70,12 +70,16 @@ pub fn Crab.at(self) -> Vec2 { @spoke.point(@distance) }
 
 pub fn Crab.is_out(self) -> Bool { @activity is not :hiding | :watching }
 
-// A crab with no lane is at its burrow, and any other's lane runs from there along its spoke.
+// A crab with no lane is at its burrow. Any other's lane runs from there along its spoke, and the
+// crab is between its two ends.
 pub spec fn Crab.holds(self, lane: Lane, land: Shore) -> Bool {
   if lane.cells.is_empty() {
     @distance == 0 and @activity is :hiding | :watching | :fleeing
   } else {
-    @is_out() and @spoke.runs_over(lane.cells, land)
+    @is_out()
+      and @spoke.runs_over(lane.cells, land)
+      and lane.next > 0
+      and 0 <= @distance <= @spoke.distance_of(lane.cells.size - 1)
   }
 }
 
@@ -124,6 +128,9 @@ pub fn Crab.choose_spoke(
   wanted = @reach() * between(0.8, 1, edit rng)
   var best = Lane {}, best_turns = 0
   for turns in 0..bearings_per_look {
+    invariant @spoke_ahead(best_turns).runs_over(best.cells, land)
+    invariant best.cells.is_empty() or best.next > 0
+
     spoke = @spoke_ahead(turns)
     (allowed, _) = claims.limit(@id, spoke.outward, wanted)
     lane = spoke.survey(spoke.dry_length(allowed), beach, land)
@@ -135,6 +142,7 @@ pub fn Crab.choose_spoke(
 
   if best.left_to_sift() >= fewest_mouthfuls and beach.start_spoke(@id, best) {
     (@spoke, @activity) = (@spoke_ahead(best_turns), :walking_out)
+    proof steps_lead_outward(@spoke, 0, best.cells.size - 1)
 
     // A nervous crab takes wider turns, so it soon has a ring of short spokes all the way round.
     @bearing += best_turns + mix(5, 11.9, @nerves).to_int_clamped()
@@ -169,6 +177,7 @@ pub fn Crab.step(edit self, seconds: F32, edit beach: Beach, land: Shore, edit r
     :watching => {}
     :walking_out => {
       start = @spoke.distance_of(beach.lanes[@id].next - 1)
+      proof steps_lead_outward(@spoke, beach.lanes[@id].next - 1, beach.lanes[@id].cells.size - 1)
       if @move_to(start, walking_speed * seconds) { @activity = :sifting }
     }
     :sifting => {
@@ -199,6 +208,10 @@ fn Crab.pass_time(edit self, seconds: F32) {
 
 // Goes along the spoke by at most `length`, and returns whether it has arrived.
 fn Crab.move_to(edit self, goal: F32, length: F32) -> Bool {
+  require length >= 0
+  claim if old @distance <= goal { old @distance <= @distance <= goal }
+  claim if goal <= old @distance { goal <= @distance <= old @distance }
+
   if @distance == goal { return true }
 
   @distance = goal.clamp(@distance - length, @distance + length)

@@ -9,7 +9,7 @@ pub const doorstep: F32 = 4
 
 // `stride` is the length of a step. Each moves by a whole row or a whole column, so that no two
 // steps land on the same cell.
-pub data Spoke { burrow: Vec2, outward: Vec2, stride: F32 }
+pub data Spoke { burrow: Vec2, outward: Vec2, stride: F32 } where 0 < stride < 2
 
 pub fn Spoke.new(burrow: Vec2, angle: F32) -> Spoke {
   outward = direction(angle)
@@ -19,6 +19,12 @@ pub fn Spoke.new(burrow: Vec2, angle: F32) -> Spoke {
 pub fn Spoke.point(self, distance: F32) -> Vec2 { @burrow + @outward * distance }
 
 pub fn Spoke.distance_of(self, step: Int) -> F32 { F32(step) * @stride }
+
+pub proof fn steps_lead_outward(spoke: Spoke, nearer: Size, farther: Size) {
+  require nearer <= farther
+
+  claim 0 <= spoke.distance_of(nearer) <= spoke.distance_of(farther)
+}
 
 // Whether these are the cells under the spoke's steps, starting with its burrow's.
 pub spec fn Spoke.runs_over(self, cells: [Cell], land: Shore) -> Bool {
@@ -44,10 +50,13 @@ pub fn Spoke.dry_length(self, wanted: F32) -> F32 {
 // that leads to the longest stretch of fresh sand there, which is empty if there's none.
 pub fn Spoke.survey(self, reach: F32, beach: Beach, land: Shore) -> Lane {
   claim @runs_over(result.cells, land)
+  claim result.cells.is_empty() or result.next > 0  // The burrow's own cell is never sifted.
 
   var cells = List<Cell>(), corners = List<Cell>()
   var fresh_from = 0, best_from = 0, best_to = 0, best_corners = 0
   while @distance_of(cells.size) < reach {
+    invariant (cells.is_empty() or fresh_from > 0) and (best_to == 0 or best_from > 0)
+
     distance = @distance_of(cells.size)
     cell = land.cell_at(@point(distance)) else break
     if not beach.is_open(cell) { break }
