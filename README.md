@@ -30,7 +30,7 @@ The beach is a grid of cells, each about as wide as a pellet. A crab that's out 
 - This is proved, of the sum over every cell and every pellet, and so is that the two counts given to the page equal those sums. A sifted cell lacks just the grains of the pellet that came from it.
 - It's only tested that the page shows those counts.
 
-**A bargain is fair.** It's proved that two neighbors' shares add up to the distance between their burrows, and that each keeps at least 11 cells. The asker gains no more than it asked for, gets all of that if there's enough for both, and takes none that the neighbor is said to be using. Working out what each wants and uses, and keeping crabs inside their borders, are only tested.
+**A bargain is fair.** It's proved that two neighbors' shares add up to the distance between their burrows, and that each keeps at least 11 cells. The asker gains no more than it asked for, gets all of that if there's enough for both, and takes none that the neighbor is said to be using. If there isn't enough, it gains only until they're equally short, to within a cell, and it gets that far unless the neighbor can spare no more. Working out what each wants and uses, and keeping crabs inside their borders, are only tested.
 
 Everything else is at most tested: rosettes and fans, shadows, the tide's timing, the controls and the picture. The picture is tested on a software GPU, so its speed on a real one hasn't been measured.
 

@@ -48,6 +48,11 @@ pub fn Border.bargain(edit self, asker: Side, request: Request) -> Int {
   claim result == 0 or @room(other(asker)) >= request.neighbor_uses
   claim result == 0 or request.neighbor_wants - @room(other(asker)) <= request.wanted - @room(asker)
 
+  // Nor does the asker, by more than a cell, unless the neighbor can spare no more.
+  claim @room(asker) >= request.wanted
+    or request.wanted - @room(asker) <= request.neighbor_wants - @room(other(asker)) + 1
+    or @room(other(asker)) <= max(request.neighbor_uses, least_room)
+
   even_split = (@gap + request.wanted - request.neighbor_wants) / 2
   most_spared = @gap - max(request.neighbor_uses, least_room)
   gain = max(min(request.wanted, min(even_split, most_spared)) - @room(asker), 0)
