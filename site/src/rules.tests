@@ -72,12 +72,18 @@ fn Watcher.look_at(edit self, colony: Colony) {
     for pellet in pattern[@patterns[id].size..] { @see_dropped(id, pellet) }
 
     crab = colony.crabs[id]
-    if colony.tide.stage is :flooding | :high {
-      expect crab.activity == :hiding or shore.height(crab.at()) > level
-    }
+    if crab.activity != :hiding { check_footing(crab, colony) }
   }
 
   expect colony.beach.sand.grains_on_beach + @grains_in_pellets == colony.land.cell_count() * 200
+}
+
+// A crab that's above ground is never in the sea, a pool or a rival's claim.
+fn check_footing(crab: Crab, colony: Colony) {
+  expect shore.height(crab.at()) > colony.tide.level() and shore.pool_depth(crab.at()) < 0
+  for neighbor in colony.territories.neighbors[crab.id] {
+    expect (crab.at() - crab.spoke.burrow).dot(neighbor.toward) < colony.territories.room(neighbor)
+  }
 }
 
 fn Watcher.see_dropped(edit self, id: Int, pellet: Pellet) {
