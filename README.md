@@ -4,7 +4,7 @@ Two thousand sand bubbler crabs sift a beach into starbursts of pellets. Each wo
 
 - **Move the pointer,** or one finger, to pass your hand's shadow over the crabs. Hold still and they come back out. Move slowly enough and they don't notice.
 - **Click or tap a crab** to watch it from close up.
-- **Scroll or pinch** to zoom, and drag with the mouse or two fingers to move. The arrow keys, `+`, `-` and `0` do the same. If you leave the view alone, it draws back to follow the tide.
+- **Scroll or pinch** to zoom, and drag with the mouse or two fingers to move. The arrow keys, `+`, `-` and `0` do the same. Until you move the view, it draws back to follow the tide, unless your system asks for reduced motion.
 - **With a keyboard,** Shift and the arrows move your shadow, `W` watches the crab nearest to it, and Escape stops watching and takes the shadow away.
 - **Claims** shows each crab's room, its nerves and its lane home. The other buttons pause, hurry, and call the tide early.
 
@@ -13,6 +13,13 @@ It needs a browser that has WebGPU. Add `?small` to the address for a smaller be
     stet run --watch    # serves it at http://127.0.0.1:8080
     stet prove          # proves the claims
     stet test           # runs the tests, some of them in Chromium
+
+## Open questions for the owner
+
+- **May a crab walk over sifted sand to reach its spoke?** It does, and the spoke starts where the sifting does. If the whole line from the burrow had to be fresh, a crab that had calmed down couldn't grow past its rosette.
+- **Should a fan stay open?** An undisturbed crab keeps working round its burrow, so nine fans in ten have closed into broad starbursts by the time the tide turns. The alternative is for it to stop at part of a circle.
+- **Should a bargain spare the sand that a neighbor has already worked?** It spares only the spoke that the neighbor is on. No pellet is disturbed, but by the turn of the tide about one in ten lies in another crab's claim, up to 20 cells over the border. The alternative is to fix a border behind its pellets until the tide, which would leave less to bargain for.
+- **Should a lane be wider than a cell?** A pellet that's beside a lane may overhang it in the picture, and a crab's middle is over such an edge for about 0.15% of its time out. Wider lanes would thin the patterns.
 
 ## The rules
 
@@ -23,16 +30,16 @@ The beach is a grid of cells, each about as wide as a pellet. A crab that's out 
 - It's only tested that of the two cells beside a diagonal step, the lane has the one that the crab passes over. So is working out which cell a place is in. The rule is about cells, so the picture of a pellet may overhang a lane's edge.
 
 **A crab starts a spoke only on sand that hasn't been sifted since the last tide.** It may walk over sifted sand to reach its spoke.
-- It's proved that a spoke is refused unless all of it is fresh, and that the sand ahead of a crab stays fresh until it gets there. A cell is fresh exactly when it has all of its grains, which is exactly when no pellet on the beach came from it. A pellet stays as it is until the tide is deep over its maker's burrow, and none goes at low tide. Washing a pattern makes its cells fresh and leaves every other pattern alone, and once all are washed the beach is level.
-- It's only tested that the water by then covers every pellet and hollow of that pattern, that each flood washes every pattern, and that no cell is sifted twice between two high tides.
+- It's proved that a spoke is refused unless all of it is fresh, and that the sand ahead of a crab stays fresh until it gets there. A cell is fresh exactly when it has all of its grains, which is exactly when no pellet on the beach came from it. No pellet goes at low tide, and each stays as it is until the tide is a set depth over the height that's recorded for its maker's burrow. Washing a pattern makes its cells fresh and leaves every other pattern alone, and once all are washed the beach is level.
+- That depth and those heights aren't proved right. So it's only tested that the water by then covers every pellet and hollow of that pattern, that each flood washes every pattern, and that no cell is sifted twice between two high tides.
 
 **Grains in pellets and grains on the beach always make the same total.**
 - This is proved, of the sum over every cell and every pellet, and so is that the two counts given to the page equal those sums. A sifted cell lacks just the grains of the pellet that came from it.
 - It's only tested that the page shows those counts.
 
-**A bargain is fair.** It's proved that two neighbors' shares add up to the distance between their burrows, and that each keeps at least 11 cells. The asker gains no more than it asked for, gets all of that if there's enough for both, and takes none that the neighbor is said to be using. If there isn't enough, it gains only until they're equally short, to within a cell, and it gets that far unless the neighbor can spare no more. Working out what each wants and uses, and keeping crabs inside their borders, are only tested.
+**A bargain is fair.** It's proved that two neighbors' shares add up to the gap that their border was made with, and that each keeps at least 11 cells. The asker gains no more than it asked for, gets all of that if there's enough for both, and takes none that the neighbor is said to be using. If there isn't enough, it gains only until they're equally short, to within a cell, and it gets that far unless the neighbor can spare no more. Measuring that gap, which is the distance between the burrows in whole cells, working out what each wants and uses, and keeping crabs inside their borders, are only tested.
 
-Everything else is at most tested: rosettes and fans, shadows, the tide's timing, the controls and the picture. The picture is tested on a software GPU, so its speed on a real one hasn't been measured.
+Everything else is at most tested: rosettes and fans, shadows, the tide's timing, the controls and the picture. The picture is tested on a software GPU, so its speed on a real one hasn't been measured. The shaders' clock starts over each hour, when the ripples and minnows jump once.
 
 ## The code
 
