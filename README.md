@@ -16,7 +16,7 @@ It needs a browser that has WebGPU. Add `?small` to the address for a smaller be
 
 ## Open questions for the owner
 
-- **May a crab walk over sifted sand to reach its spoke?** It does, and the spoke starts where the sifting does. If the whole line from the burrow had to be fresh, a crab that had calmed down couldn't grow past its rosette.
+- **May a crab walk over sifted sand to reach its spoke?** It does, and the spoke starts where the sifting does. If the whole line from the burrow had to be fresh, a crab that had calmed down couldn't lengthen the spokes of its rosette.
 - **Should a fan stay open?** An undisturbed crab keeps working round its burrow, so nine fans in ten have closed into broad starbursts by the time the tide turns. The alternative is for it to stop at part of a circle.
 - **Should a bargain spare the sand that a neighbor has already worked?** It spares only the spoke that the neighbor is on. No pellet is disturbed, but by the turn of the tide about one in ten lies in another crab's claim, up to 20 cells over the border. The alternative is to fix a border behind its pellets until the tide, which would leave less to bargain for.
 - **Should a lane be wider than a cell?** A pellet that's beside a lane may overhang it in the picture, and a crab's middle is over such an edge for about 0.15% of its time out. Wider lanes would thin the patterns.
