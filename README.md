@@ -14,13 +14,6 @@ It needs a browser that has WebGPU. Add `?small` to the address for a smaller be
     stet prove          # proves the claims
     stet test           # runs the tests, some of them in Chromium
 
-## Open questions for the owner
-
-- **May a crab walk over sifted sand to reach its spoke?** It does, and the spoke starts where the sifting does. If the whole line from the burrow had to be fresh, a crab that had calmed down couldn't lengthen the spokes of its rosette.
-- **Should a fan stay open?** An undisturbed crab keeps working round its burrow, so nine fans in ten have closed into broad starbursts by the time the tide turns. The alternative is for it to stop at part of a circle.
-- **Should a bargain spare the sand that a neighbor has already worked?** It spares only the spoke that the neighbor is on. No pellet is disturbed, but by the turn of the tide about one in ten lies in another crab's claim, up to 20 cells over the border. The alternative is to fix a border behind its pellets until the tide, which would leave less to bargain for.
-- **Should a lane be wider than a cell?** A pellet that's beside a lane may overhang it in the picture, and a crab's middle is over such an edge for about 0.15% of its time out. Wider lanes would thin the patterns.
-
 ## The rules
 
 The beach is a grid of cells, each about as wide as a pellet. A crab that's out holds a *lane*, which is the cells from its burrow to the end of its spoke. Each diagonal step cuts the corner of a third cell, and the lane has that one too. The proofs say nothing of a call that panics.
@@ -39,7 +32,28 @@ The beach is a grid of cells, each about as wide as a pellet. A crab that's out 
 
 **A bargain is fair.** It's proved that two neighbors' shares add up to the gap that their border was made with, and that each keeps at least 11 cells. The asker gains no more than it asked for, gets all of that if there's enough for both, and takes none that the neighbor is said to be using. If there isn't enough, it gains only until they're equally short, to within a cell, and it gets that far unless the neighbor can spare no more. Measuring that gap, which is the distance between the burrows in whole cells, working out what each wants and uses, and keeping crabs inside their borders, are only tested.
 
+**The owner has settled four questions.**
+- A crab may walk over sifted sand to reach its spoke, which starts where the sifting does.
+- A fan may close. An undisturbed crab keeps working round its burrow, and most end up with broad starbursts.
+- A bargain spares only the spoke that the neighbor is using, so pellets that it has already made may end up in another's claim.
+- A lane keeps its width of one cell, though a pellet beside it may overhang it in the picture.
+
 Everything else is at most tested: rosettes and fans, shadows, the tide's timing, the controls and the picture. The picture is tested on a software GPU, so its speed on a real one hasn't been measured. The shaders' clock starts over each hour, when the ripples and minnows jump once.
+
+## Moving house
+
+- **Hunger.** A crab's meal is the number of pellets that it rolled in a tide. At high tide, those whose meal is less than half the median become hungry, and no others. Of two middle meals, the median is the lower. Nobody is hungry in the first tide.
+- **Looking.** A hungry crab doesn't sleep in. Once the ebb uncovers it, it looks for a site, and sifts nothing until it has moved or given up. It prefers roomy sites, but needn't find the best.
+- **A site** is 20 to 80 cells from its burrow, on uncovered sand as high and as clear of pools as first burrows need. It's at least 30 cells from every other crab's burrow, and from any site that another is heading for or digging. The straight walk there meets no water, pellet or lane, and keeps 4 cells from other burrows. It may cross claims.
+- **Moving.** The crab walks there at its usual pace, and digs for three seconds. Until it has finished, the old burrow is its home, and the whole walk is its lane. A shadow or the flood sends it running back, and frees the site. After three failed trips, or 20 seconds of looking in all, it gives up for this tide and sifts at home.
+- **Settling.** Its old borders go, and new ones start halfway to its new neighbors. A neighbor that's out may finish its spoke. The crab keeps its number, nerves and counts. The tide warns it, and washes its pattern, by where it now lives. It moves once a tide at most.
+- **Traces.** The old hole slumps to a dimple, and footprints join it to the new one, until the flood covers them. They and the digging take no grains, and leave the sand fresh.
+- **Gulls.** From each high tide, every gull glides to a new circle of the same size. Its center is at least 60 cells from the last, and at most 150 from its first.
+
+These must always hold:
+- Every crab has exactly one home, at least 30 cells from every other's, and no pellet ever lies on it.
+- A moving crab has a clear way home.
+- Moving breaks none of the rules above, and every flood smooths everything.
 
 ## The code
 
