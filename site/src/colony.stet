@@ -72,7 +72,7 @@ pub fn Colony.new(land: Shore, seed: Int) -> Colony {
 // The shaders' clock. It starts over each hour, so that an F32 can tell one frame from the next.
 pub fn Colony.time(self) -> F32 { F32(@seconds_lived % 3600.0) }
 
-pub fn Colony.gull_shadows(self) -> List<Shadow> { gulls.shadows_over(@land, @seconds_lived) }
+pub fn Colony.gull_shadows(self) -> List<Shadow> { gulls.shadows_over(@land, @seconds_lived, @tide) }
 
 pub fn Colony.is_flooded(self, id: CrabId) -> Bool { @tide.level() > @burrow_heights[id] }
 

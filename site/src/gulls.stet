@@ -1,23 +1,45 @@
-// Gulls, which are only seen by their shadows. Each keeps to one circle, so that a ring of rosettes
-// grows beneath it.
+// Gulls, which are only seen by their shadows. Each keeps to one circle for a whole tide, so that a
+// ring of rosettes grows beneath it. Then it finds another, since the crabs there will move away.
 import math { tau }
-import shading { Vec2, direction, sign, sin, smoothstep, vec2 }
+import shading { Vec2, direction, mix, sign, sin, smoothstep, vec2 }
 import ./shadow { Shadow }
 import ./shore { Shore }
+import ./tide { Tide }
 
 // `turning` is in radians a second, and is positive for clockwise.
 data Circuit { center: Vec2, radius: F32, turning: F32 }
 
-const circuits = [
+const first_circuits = [
   Circuit { center: vec2(210, 440), radius: 200, turning: 0.42 },
   Circuit { center: vec2(1750, 900), radius: 290, turning: -0.33 },
   Circuit { center: vec2(2650, 1500), radius: 240, turning: 0.38 },
 ]
 
-pub fn shadows_over(land: Shore, time: F64) -> List<Shadow> {
-  circuits
-    .filter(circuit => land.cell_at(circuit.center) is not none)
-    .map(circuit => circuit.shadow(time))
+// Each later center is this far from the first, and this many radians round from the one before.
+// It's the golden angle, so no circle comes twice.
+const least_drift = 70
+const most_drift = 140
+const drift_turn = 2.4
+
+pub fn shadows_over(land: Shore, time: F64, tide: Tide) -> List<Shadow> {
+  first_circuits
+    .filter(first => land.cell_at(first.center) is not none)
+    .map(first => Circuit { ..first, center: first.center_during(tide) }.shadow(time))
+}
+
+// A gull glides from one circle to the next while the tide is high.
+fn Circuit.center_during(self, tide: Tide) -> Vec2 {
+  center = @center_after(tide.floods)
+  if tide.stage != :high { return center }
+
+  @center_after(tide.floods - 1).mix(center, smoothstep(0, 1, tide.progress()))
+}
+
+fn Circuit.center_after(self, floods: Int) -> Vec2 {
+  if floods == 0 { return @center }
+
+  drift = mix(least_drift, most_drift, shading.random(floods))
+  @center + direction(angle_at(F64(floods), drift_turn) + @radius) * drift
 }
 
 // A gull mostly glides, with a few wingbeats now and then.

@@ -17,10 +17,11 @@ const overshoot = 330
 // A tide that has been called makes its clock run this much faster, until it starts to flood.
 const hurry = 40
 
-// `elapsed` is the time in seconds since this stage began.
+// `elapsed` is the time in seconds since this stage began. `floods` counts those that have finished.
 pub type Tide {
   pub readonly stage: Stage = :ebbing,
   pub readonly is_called: Bool = false,
+  pub readonly floods: Int = 0,
   elapsed: F32 = 0,
   high_level: F32,
 }
@@ -33,6 +34,7 @@ pub fn Tide.step(edit self, seconds: F32) {
 
   @stage = Stage.all[(Int(@stage) + 1) % Stage.all.size]
   (@elapsed, @is_called) = (0, false)
+  if @stage == :high { @floods += 1 }
 }
 
 // Cuts a low tide short. It does nothing at any other stage.
