@@ -4,6 +4,7 @@ import shading { Vec2 }
 import ./beach { Beach, grew_from }
 import ./crab { Crab, Mark }
 import ./gulls
+import ./hunger
 import ./sand { CrabId }
 import ./shadow { Shadow }
 import ./shore { Shore }
@@ -72,7 +73,9 @@ pub fn Colony.new(land: Shore, seed: Int) -> Colony {
 // The shaders' clock. It starts over each hour, so that an F32 can tell one frame from the next.
 pub fn Colony.time(self) -> F32 { F32(@seconds_lived % 3600.0) }
 
-pub fn Colony.gull_shadows(self) -> List<Shadow> { gulls.shadows_over(@land, @seconds_lived, @tide) }
+pub fn Colony.gull_shadows(self) -> List<Shadow> {
+  gulls.shadows_over(@land, @seconds_lived, @tide)
+}
 
 pub fn Colony.is_flooded(self, id: CrabId) -> Bool { @tide.level() > @burrow_heights[id] }
 
@@ -104,7 +107,9 @@ pub fn Colony.call_tide(edit self) { @tide.call() }
 
 pub fn Colony.step(edit self, seconds: F32) {
   @seconds_lived += seconds
+  floods = @tide.floods
   @tide.step(seconds)
+  if @tide.floods > floods { @compare_meals() }
   if @tide.stage != :low { @meet_tide() }
   for gull in @gull_shadows() { @startle(gull) }
 
@@ -122,6 +127,11 @@ pub fn Colony.startle(edit self, shadow: Shadow) {
   for edit crab in @crabs {
     if shadow.covers(crab.at()) { crab.startle() }
   }
+}
+
+fn Colony.compare_meals(edit self) {
+  median = hunger.median(@crabs.map(crab => crab.hunger.meal)) else return
+  for edit crab in @crabs { crab.digest(median) }
 }
 
 fn Colony.meet_tide(edit self) {

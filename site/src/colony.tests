@@ -168,3 +168,28 @@ test "whatever the frame rate and the frights, no pellet lies between a crab and
     }
   }
 }
+
+test "a meal is the pellets of one tide, and hunger lasts from one high tide to the next" (
+  seed: u8,
+) {
+  set_time_limit(2m)
+  var colony = Colony(cove, seed)
+  for _ in 0..2 {
+    var meals = List.filled(colony.crabs.size, 0)
+    was_hungry = colony.crabs.map(crab => crab.hunger.is_hungry)
+    while colony.tide.stage != :high {
+      expect colony.crabs.map(crab => crab.hunger.is_hungry) == was_hungry
+      for id, pattern in colony.beach.sand.patterns { meals[id] = max(meals[id], pattern.size) }
+      colony.startle(Shadow { at: colony.crabs[3].at(), ahead: shading.vec2(0, -1), size: 3 })
+      colony.step(0.25)
+    }
+
+    expect colony.crabs[3].hunger.is_hungry
+    for id, crab in colony.crabs {
+      expect crab.hunger.last_meal == meals[id]
+      expect crab.hunger.is_hungry == (meals.count(meal => meal > meals[id] * 2) * 2 > meals.size)
+    }
+
+    while colony.tide.stage == :high { colony.step(0.25) }
+  }
+}

@@ -5,6 +5,7 @@ import math { tau }
 import random { Rng }
 import shading { Vec2, mix, saturate, smoothstep }
 import ./beach { Beach, Lane, grew_from }
+import ./hunger { Hunger }
 import ./sand { CrabId }
 import ./shore { Shore }
 import ./spoke { Spoke, steps_lead_outward }
@@ -46,6 +47,7 @@ pub type Crab {
   pub readonly nerves: F32 = 0,
   pub readonly frights: Int = 0,
   pub readonly bargains: Int = 0,
+  pub readonly hunger: Hunger = Hunger(),
   turning: Int,
   first_angle: F32,
   bearing: Int = 0,
@@ -220,7 +222,7 @@ fn Crab.move_to(edit self, goal: F32, length: F32) -> Bool {
 
 fn Crab.sift(edit self, edit beach: Beach, land: Shore, edit rng: Rng) -> Mark? {
   mark = @roll_pellet(edit beach, land, edit rng)
-  if mark is none { beach.skip(@id) }
+  if mark is none { beach.skip(@id) } else { @hunger.eat() }
   if beach.lanes[@id].is_finished() { @activity = :walking_home }
   mark
 }
@@ -252,11 +254,18 @@ pub fn Crab.startle(edit self) {
   @take_cover(1.5 + shading.random(@id + @frights) * 2)
 }
 
-// A crab comes up from the tide a little wary. Some sleep in, so new patterns go on appearing long
-// after the water has left.
+// A crab comes up from the tide a little wary. Some sleep in, unless they're hungry, so new
+// patterns go on appearing long after the water has left.
 pub fn Crab.sit_out_tide(edit self) {
   @nerves = max(@nerves, 0.25)
-  @take_cover(3 + shading.random(@id).powi(3) * 90)
+  @take_cover(3 + if @hunger.is_hungry { 0 } else { shading.random(@id).powi(3) * 90 })
+}
+
+// At high tide a crab finds out whether it's hungry, which decides how long it will sleep.
+pub fn Crab.digest(edit self, median_meal: Int) {
+  @hunger = @hunger.after_tide(median_meal)
+  @pause = 0
+  @sit_out_tide()
 }
 
 // Runs home, and stays there until at least this long from now.

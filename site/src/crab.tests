@@ -58,3 +58,16 @@ test "a crab that takes cover is home within a second, and comes out again later
   hermit.run_for(4)
   expect hermit.crab.activity == :sifting
 }
+
+test "a crab that would sleep in doesn't when it's hungry, and does again once it has been fed" {
+  var rng = random.new(1), beach = Beach(plot, 100)
+  sleeper = List.filled_by(100, id => id).first_where(id => shading.random(id) > 0.9)
+    else panic("nobody sleeps in")
+  var crab = Crab(sleeper, home, edit rng)
+  for (median_meal, is_up) in [(0, false), (100, true), (0, false)] {
+    crab.sit_out_tide()
+    crab.digest(median_meal)
+    for _ in 0..13 { _ = crab.step(0.25, edit beach, plot, edit rng) }
+    expect (crab.activity == :watching) == is_up
+  }
+}

@@ -38,6 +38,8 @@ pub view Card(portrait: Portrait) {
       <dd>"{portrait.frights}"</dd>
       <dt>"Bargains"</dt>
       <dd>"{portrait.bargains}"</dd>
+      <dt>"Last meal"</dt>
+      <dd>{portrait.last_meal}</dd>
     </dl>
   </section>
 }

@@ -1,6 +1,7 @@
 // What the page says in words about the colony.
 import ./colony { Colony }
 import ./crab { Activity }
+import ./hunger { Hunger }
 import ./sand { CrabId, grains_per_cell }
 import ./tide { Tide }
 
@@ -49,6 +50,7 @@ pub data Portrait {
   pellets: Int,
   frights: Int,
   bargains: Int,
+  last_meal: Text,
 }
 
 pub fn Portrait.new(colony: Colony, id: CrabId) -> Portrait {
@@ -60,7 +62,13 @@ pub fn Portrait.new(colony: Colony, id: CrabId) -> Portrait {
     pellets: colony.beach.sand.patterns[id].size,
     frights: crab.frights,
     bargains: crab.bargains,
+    last_meal: describe_meal(crab.hunger),
   }
+}
+
+fn describe_meal(hunger: Hunger) -> Text {
+  meal = hunger.last_meal else return "None yet"
+  meal.with_noun("pellet") + if hunger.is_hungry { ", hungry" } else { "" }
 }
 
 table describe_activity(activity: Activity, is_waving: Bool) -> Str {
