@@ -1,5 +1,5 @@
-// The sand, and the lanes that crabs hold on it. A crab that's out has a lane from its burrow to
-// the far end of the spoke that it's working, and that lane is its way home.
+// The sand, and the burrows and lanes that crabs hold on it. A crab that's out has a lane from its
+// burrow to the far end of the spoke that it's working, and that lane is its way home.
 import ./sand { Cell, CrabId, Mouthful, Pellet, Sand, nobody }
 import ./shore { Shore }
 
@@ -43,6 +43,7 @@ pub type Beach {
   pub readonly land: Shore,
   pub readonly sand: Sand,
   pub readonly lanes: List<Lane>,
+  pub readonly burrows: Set<Cell> = Set(),
   held_by: List<u16>,
 }
   claim @held_by.size == @sand.loose.size and @sand.loose.size == @land.columns * @land.rows
@@ -54,6 +55,8 @@ pub type Beach {
     every cell in lane.corners { @sand.is_clear(cell) }
   }
   claim every lane in @lanes { lane.is_unbroken(@land) }
+  // Nor does one ever lie on a burrow.
+  claim every cell in @burrows { @sand.is_clear(cell) }
   // The sand ahead of a crab stays fresh until that crab sifts it.
   claim every lane in @lanes {
     every step in lane.next..lane.cells.size { @sand.is_fresh(lane.cells[step]) }
@@ -71,6 +74,7 @@ pub type Beach {
       and @lanes.size == old @lanes.size
       and @sand.patterns.size == old @sand.patterns.size
   }
+  claim every method except [dig, fill_in] { identical(@burrows, old @burrows) }
   // Only washing takes a pellet away, or moves it.
   claim every method except [wash] {
     every maker, pattern in old @sand.patterns { grew_from(pattern, @sand.patterns[maker]) }
@@ -144,12 +148,12 @@ pub fn Beach.start_spoke(edit self, crab: CrabId, lane: Lane) -> Bool {
   true
 }
 
-// Sifts the next cell of a crab's spoke, and drops the pellet on the cell `at`. If that isn't open,
-// or the spoke is finished, it does nothing and returns false.
+// Sifts the next cell of a crab's spoke, and drops the pellet on the cell `at`. If that isn't open
+// or has a burrow, or the spoke is finished, it does nothing and returns false.
 pub fn Beach.sift(edit self, crab: CrabId, at: Cell, grains: Mouthful) -> Bool {
   spec lane = old @lanes[crab]
 
-  claim result == (not lane.is_finished() and old @is_open(at))
+  claim result == (not lane.is_finished() and old @is_open(at) and not @burrows.has(at))
   claim if result {
     @sand.patterns[crab]
       == old @sand.patterns[crab] + [Pellet { from: lane.cells[lane.next], at, grains }]
@@ -165,7 +169,7 @@ pub fn Beach.sift(edit self, crab: CrabId, at: Cell, grains: Mouthful) -> Bool {
   claim every other, held in old @lanes { other == crab or @lanes[other] == held }
 
   from = @lanes[crab].cells.get(@lanes[crab].next) else return false
-  if not @is_open(at) { return false }
+  if not @is_open(at) or @burrows.has(at) { return false }
   @sand.roll(crab, Pellet { from, at, grains })
   @lanes[crab].next += 1
   true
@@ -191,6 +195,20 @@ pub fn Beach.release(edit self, crab: CrabId) {
   for cell in @lanes[crab].cells { @held_by[cell] = nobody }
   for cell in @lanes[crab].corners { @held_by[cell] = nobody }
   @lanes[crab] = Lane {}
+}
+
+// Digging takes no grains, and leaves the sand as fresh as it was.
+pub fn Beach.dig(edit self, cell: Cell) {
+  proved require @sand.is_clear(cell)
+  claim identical(@sand, old @sand) and @lanes == old @lanes
+
+  @burrows.add(cell)
+}
+
+pub fn Beach.fill_in(edit self, cell: Cell) {
+  claim identical(@sand, old @sand) and @lanes == old @lanes
+
+  _ = @burrows.swap_remove(cell)
 }
 
 // The tide smooths one crab's pattern away.

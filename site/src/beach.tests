@@ -70,3 +70,11 @@ test "a lane can't jump a cell, or run off one side of the beach and on at the o
   expect not beach.start_spoke(0, Lane { cells: [2, 3] })
   expect beach.start_spoke(0, Lane { cells: [2, 5, 4] })
 }
+
+test "a pellet can't be dropped on a burrow, though its crab holds no lane, until it's filled in" {
+  var beach = beach_with_a_spoke()
+  beach.dig(5)
+  expect not beach.sift(0, 5, 50)
+  beach.fill_in(5)
+  expect beach.sift(0, 5, 50)
+}

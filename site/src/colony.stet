@@ -4,6 +4,7 @@ import shading { Vec2 }
 import ./beach { Beach, grew_from }
 import ./crab { Crab, Mark }
 import ./gulls
+import ./homes { Homes }
 import ./hunger
 import ./sand { CrabId }
 import ./shadow { Shadow }
@@ -25,6 +26,7 @@ pub type Colony {
   pub readonly land: Shore,
   pub readonly beach: Beach,
   pub readonly crabs: List<Crab>,
+  pub readonly homes: Homes,
   pub readonly territories: Territories,
   pub readonly tide: Tide,
   seconds_lived: F64 = 0.0,
@@ -36,6 +38,11 @@ pub type Colony {
   claim @beach.lanes.size == @crabs.size and @beach.land == @land
   // A crab that's away from its burrow always holds a lane, so the beach keeps its way home clear.
   claim every id, crab in @crabs { crab.id == id and crab.holds(@beach.lanes[id], @land) }
+  // Each crab lives in its one home, which the beach keeps free of pellets.
+  claim @homes.burrows.size == @crabs.size and @homes.land == @land
+  claim every id, home in @homes.burrows {
+    identical(@crabs[id].spoke.burrow, @land.middle_of(home)) and @beach.burrows.has(home)
+  }
   // A pellet stays as it is until the tide is deep over its maker's burrow.
   claim every method {
     every id, pattern in old @beach.sand.patterns {
@@ -47,22 +54,31 @@ spec fn is_deep(tide: Tide, height: F32) -> Bool {
   tide.stage != :low and tide.level() - washing_depth > height
 }
 
-// A colony begins under water, as the tide starts to ebb.
 pub fn Colony.new(land: Shore, seed: Int) -> Colony {
-  var rng = random.new(seed), crabs = List<Crab>()
+  var rng = random.new(seed)
   burrows = territory.dig_burrows(land, edit rng)
+  Colony.living_in(burrows, land, rng)
+}
+
+// A colony begins under water, as the tide starts to ebb. Each burrow is in the middle of a cell.
+pub fn Colony.living_in(burrows: [Vec2], land: Shore, take rng: Rng) -> Colony {
+  var crabs = List<Crab>(), homes = Homes(land), beach = Beach(land, burrows.size)
   for id, burrow in burrows {
     invariant crabs.size == id and every index, crab in crabs {
       crab.id == index and crab.activity == :hiding and crab.distance == 0
     }
 
-    crabs.push(Crab(id, burrow, edit rng))
+    cell = land.cell_at(burrow) else panic("a burrow is off the beach")
+    homes.add(cell)
+    beach.dig(cell)
+    crabs.push(Crab(id, land.middle_of(cell), edit rng))
   }
 
   Colony {
     land,
-    beach: Beach(land, burrows.size),
+    beach,
     crabs,
+    homes,
     territories: Territories(burrows),
     tide: Tide(land),
     burrow_heights: burrows.map(shore.height),
