@@ -32,29 +32,46 @@ pub fn dig_burrows(land: Shore, edit rng: Rng) -> List<Vec2> {
 // A neighbor as one crab sees it. `side` is the side of the border that the one who looks is on.
 pub data Neighbor { crab: CrabId, toward: Vec2, border: Size, side: Side }
 
-pub type Territories { pub readonly neighbors: List<List<Neighbor>>, borders: List<Border> }
+// `spare_borders` are the places in `borders` that crabs who moved away have left unused.
+pub type Territories {
+  pub readonly neighbors: List<List<Neighbor>>,
+  borders: List<Border> = [],
+  spare_borders: List<Size> = [],
+}
 
 pub fn Territories.new(burrows: [Vec2]) -> Territories {
-  var neighbors = List.filled(burrows.size, List<Neighbor>()), borders = List<Border>()
-  for second, burrow in burrows {
-    for first in 0..second {
-      gap = (burrow - burrows[first]).length()
-      if gap >= longest_reach * 2 { continue }
-
-      toward = (burrow - burrows[first]) / gap
-      neighbors[first].push(Neighbor { crab: second, toward, border: borders.size, side: :first })
-      neighbors[second].push(Neighbor {
-        crab: first,
-        toward: -toward,
-        border: borders.size,
-        side: :second,
-      })
-
-      borders.push(Border(gap.to_int_clamped()))
-    }
+  var territories = Territories { neighbors: List.filled(burrows.size, List<Neighbor>()) }
+  for second in 0..burrows.size {
+    for first in 0..second { territories.draw_border(first, second, burrows) }
   }
 
-  Territories { neighbors, borders }
+  territories
+}
+
+// A crab has moved to its place in `burrows`. Its old borders go, and it gets new ones.
+pub fn Territories.resettle(edit self, crab: CrabId, burrows: [Vec2]) {
+  for former in replace(edit @neighbors[crab], []) {
+    @neighbors[former.crab].retain(neighbor => neighbor.crab != crab)
+    @spare_borders.push(former.border)
+  }
+
+  for other in 0..burrows.size {
+    if other != crab { @draw_border(other, crab, burrows) }
+  }
+}
+
+// Puts a border halfway between two crabs, if they're near enough to need one.
+fn Territories.draw_border(edit self, first: CrabId, second: CrabId, burrows: [Vec2]) {
+  gap = (burrows[second] - burrows[first]).length()
+  if gap >= longest_reach * 2 { return }
+
+  halfway = Border(gap.to_int_clamped())
+  border = @spare_borders.pop() else @borders.size
+  if border < @borders.size { @borders[border] = halfway } else { @borders.push(halfway) }
+
+  toward = (burrows[second] - burrows[first]) / gap
+  @neighbors[first].push(Neighbor { crab: second, toward, border, side: :first })
+  @neighbors[second].push(Neighbor { crab: first, toward: -toward, border, side: :second })
 }
 
 // The distance from a crab's burrow to its border with this neighbor.

@@ -34,3 +34,43 @@ test "burrows are dug in dry sand, with room for a rosette each" (seed: u32) {
     expect burrows[..index].all(other => (other - at).length() >= 22)
   }
 }
+
+// Each crab's neighbors, and how much room it has toward them.
+fn rooms(claims: Territories) -> List<List<(Int, F32)>> {
+  claims.neighbors.map(neighbors => {
+    neighbors.map(neighbor => (Int(neighbor.crab), claims.room(neighbor))).sorted_by(room => room.0)
+  })
+}
+
+test "a crab that moves loses its old borders, and its new ones start halfway" {
+  var claims = Territories([vec2(500, 400), vec2(560, 400)])
+  expect claims.bargain(claims.neighbors[0][0], east * 38, 12, Vec2.zero())
+  claims.resettle(0, [vec2(520, 400), vec2(560, 400)])
+  expect rooms(claims) == [[(1, 20)], [(0, 20)]]
+  claims.resettle(0, [vec2(500, 460), vec2(560, 400)])
+  expect rooms(claims) == [[], []]
+}
+
+test "a move leaves the bargains between other crabs alone" {
+  var claims = Territories([vec2(0, 0), vec2(50, 0), vec2(100, 0)])
+  expect claims.bargain(claims.neighbors[2][0], east * -30.5, 12, Vec2.zero())
+  claims.resettle(0, [vec2(100, 60), vec2(50, 0), vec2(100, 0)])
+  expect rooms(claims) == [[(1, 39), (2, 30)], [(0, 39), (2, 18)], [(0, 30), (1, 32)]]
+}
+
+type Place = Int where 0 <= it < 25
+
+test "after any moves, the borders are those of a beach that began that way" (
+  moves: [(Place, Place)],
+) {
+  places = List.filled_by(25, place => vec2(F32(place % 5), F32(place / 5)) * 40)
+  var burrows = places[..6].map(at => at)
+  var claims = Territories(burrows)
+  for (who, place) in moves {
+    if burrows.has(places[place]) { continue }
+
+    burrows[who % 6] = places[place]
+    claims.resettle(who % 6, burrows)
+    expect rooms(claims) == rooms(Territories(burrows)) and claims.borders.size <= 15
+  }
+}
