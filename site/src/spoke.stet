@@ -7,12 +7,21 @@ import ./shore { Shore }
 // A crab leaves the sand within this many cells of its burrow alone.
 pub const doorstep: F32 = 4
 
+// A crab stays this far from the edge of a pool.
+pub const pool_clearance: F32 = 3
+
 // `stride` is the length of a step. Each moves by a whole row or a whole column, so that no two
 // steps land on the same cell.
 pub data Spoke { burrow: Vec2, outward: Vec2, stride: F32 } where 0 < stride < 2
 
 pub fn Spoke.new(burrow: Vec2, angle: F32) -> Spoke {
   outward = direction(angle)
+  Spoke { burrow, outward, stride: 1 / outward.max_abs_component() }
+}
+
+// The spoke from the middle of one cell to the middle of another, which one of its steps lands on.
+pub fn Spoke.toward(burrow: Vec2, site: Vec2) -> Spoke {
+  outward = (site - burrow).normalize_or_zero()
   Spoke { burrow, outward, stride: 1 / outward.max_abs_component() }
 }
 
@@ -31,6 +40,11 @@ pub spec fn Spoke.runs_over(self, cells: [Cell], land: Shore) -> Bool {
   every step, cell in cells { land.cell_at(@point(@distance_of(step))) == cell }
 }
 
+// Whether this spoke starts at `burrow`, and the lane follows it with nothing to sift.
+pub spec fn Spoke.leads_from(self, burrow: Vec2, lane: Lane, land: Shore) -> Bool {
+  identical(@burrow, burrow) and @runs_over(lane.cells, land) and 0 < lane.next == lane.cells.size
+}
+
 // A place in the cell that the spoke cuts across on its way to this step, which is a diagonal one.
 fn Spoke.corner_before(self, step: Int) -> Vec2 {
   (from, to) = (@point(@distance_of(step - 1)), @point(@distance_of(step)))
@@ -42,7 +56,7 @@ fn Spoke.corner_before(self, step: Int) -> Vec2 {
 // Shortens a length until the spoke ends clear of any pool.
 pub fn Spoke.dry_length(self, wanted: F32) -> F32 {
   var length = wanted
-  while length > doorstep and shore.pool_depth(@point(length)) > -3 { length -= 3 }
+  while length > doorstep and shore.pool_depth(@point(length)) > -pool_clearance { length -= 3 }
   length
 }
 
@@ -77,4 +91,25 @@ pub fn Spoke.survey(self, reach: F32, beach: Beach, land: Shore) -> Lane {
   cells.truncate(best_to)
   corners.truncate(best_corners)
   Lane { cells, corners, next: best_from }
+}
+
+// The lane for a walk of this many steps, unless it meets a pellet or a rival's lane.
+pub fn Spoke.clear_way(self, steps: Size, beach: Beach) -> Lane? {
+  claim if result is some(lane) { @leads_from(@burrow, lane, beach.land) }
+
+  var cells = List<Cell>(), corners = List<Cell>()
+  while cells.size <= steps {
+    cell = try beach.land.cell_at(@point(@distance_of(cells.size)))
+    if not beach.is_open(cell) { return none }
+
+    if cells.last() is some(last) and not beach.land.share_an_edge(last, cell) {
+      corner = try beach.land.cell_at(@corner_before(cells.size))
+      if not beach.is_open(corner) { return none }
+      corners.push(corner)
+    }
+
+    cells.push(cell)
+  }
+
+  Lane { next: cells.size, cells, corners }
 }

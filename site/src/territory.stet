@@ -14,13 +14,17 @@ const lowest_burrow = 165
 // Pellets fall beside a spoke, so it stops this far inside a border.
 const margin: F32 = 1.5
 
+pub fn can_have_burrow(at: Vec2) -> Bool {
+  shore.height(at) >= lowest_burrow and shore.pool_depth(at) <= -12
+}
+
 // Tries places at random, and keeps those that are dry and not too near another. Some stretches of
 // the beach are more crowded than others.
 pub fn dig_burrows(land: Shore, edit rng: Rng) -> List<Vec2> {
   var burrows = List<Vec2>()
   for _ in 0..land.cell_count() / 450 {
     at = vec2(F32(rng.below(land.columns)), F32(rng.below(land.rows))) + 0.5
-    if shore.height(at) < lowest_burrow or shore.pool_depth(at) > -12 { continue }
+    if not can_have_burrow(at) { continue }
 
     spacing = 30 + noise(at * 0.003) * 14
     if burrows.all(other => (other - at).length_squared() > spacing * spacing) { burrows.push(at) }
