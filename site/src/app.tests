@@ -167,7 +167,8 @@ test "tapping a crab brings it close, and tells its story" {
   pellets = visit.twin.beach.sand.patterns[crab.id].size
   expect visit.has_crab_at(crab.at()) and visit.tab.is_visible("Crab {crab.id + 1}")
   expect visit.tab.is_visible("Sifting sand into pellets")
-  expect visit.tab.texts(css(".portrait dd")) == ["Bold", "{pellets}", "0", "{crab.bargains}", "None yet"]
+  expect visit.tab.texts(css(".portrait dd"))
+    == ["Bold", "{pellets}", "0", "{crab.bargains}", "None yet"]
 
   visit.tab.click("Pause")
   visit.point_at(crab.at())

@@ -1,5 +1,6 @@
 // The sand, and the burrows and lanes that crabs hold on it. A crab that's out has a lane from its
-// burrow to the far end of the spoke that it's working, and that lane is its way home.
+// burrow to the far end of the spoke that it's working, or to the site that it's moving to, and
+// that lane is its way home.
 import ./sand { Cell, CrabId, Mouthful, Pellet, Sand, nobody }
 import ./shore { Shore }
 
@@ -132,9 +133,23 @@ pub fn Beach.start_spoke(edit self, crab: CrabId, lane: Lane) -> Bool {
   claim identical(@sand, old @sand)
   claim every other, held in old @lanes { other == crab or @lanes[other] == held }
 
-  if not @lanes[crab].cells.is_empty() or lane.is_finished() or lane.crosses_itself() {
-    return false
+  not lane.is_finished() and @hold(crab, lane)
+}
+
+// Gives a lane to a crab that has none, if all of it is open, and what's left to sift is fresh.
+pub fn Beach.hold(edit self, crab: CrabId, lane: Lane) -> Bool {
+  spec is_usable = not lane.crosses_itself() and lane.is_unbroken(old @land)
+  spec is_open = every cell in lane.cells + lane.corners { (old self).is_open(cell) }
+  spec is_fresh = every step in lane.next..lane.cells.size {
+    (old @sand).is_fresh(lane.cells[step])
   }
+
+  claim result == (old @lanes[crab].cells.is_empty() and is_usable and is_open and is_fresh)
+  claim if result { @lanes[crab] == lane } else { identical(self, old self) }
+  claim identical(@sand, old @sand)
+  claim every other, held in old @lanes { other == crab or @lanes[other] == held }
+
+  if not @lanes[crab].cells.is_empty() or lane.crosses_itself() { return false }
 
   for step, cell in lane.cells {
     if not @is_open(cell) or (step >= lane.next and not @sand.is_fresh(cell)) { return false }

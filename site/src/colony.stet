@@ -9,8 +9,9 @@ import ./hunger
 import ./sand { CrabId }
 import ./shadow { Shadow }
 import ./shore { Shore }
+import ./site { Outlook, Walk }
 import ./territory { Territories }
-import ./tide { Tide }
+import ./tide { Tide, wave_reach }
 
 // A crab takes at most one mouthful in a step, so steps of more seconds than this would slow it.
 pub const longest_step: F32 = 0.25
@@ -42,6 +43,12 @@ pub type Colony {
   claim @homes.burrows.size == @crabs.size and @homes.land == @land
   claim every id, home in @homes.burrows {
     identical(@crabs[id].spoke.burrow, @land.middle_of(home)) and @beach.burrows.has(home)
+  }
+  // A crab that's moving house has a site, and its lane ends there.
+  claim every id, crab in @crabs {
+    if crab.is_bound_for_site() {
+      @homes.sites[id] is some(site) and @beach.lanes[id].cells.last() == site
+    }
   }
   // A pellet stays as it is until the tide is deep over its maker's burrow.
   claim every method {
@@ -130,18 +137,23 @@ pub fn Colony.step(edit self, seconds: F32) {
   for gull in @gull_shadows() { @startle(gull) }
 
   for id in 0..@crabs.size {
+    if @crabs[id].wants_site() { @look_for_site(id) }
     if @crabs[id].wants_spoke() {
       @ask_for_room(id)
       @crabs[id].choose_spoke(edit @beach, @territories, @land, edit @rng)
     }
 
     if @crabs[id].step(seconds, edit @beach, @land, edit @rng) is some(mark) { @marks.push(mark) }
+    if @crabs[id].has_dug() { @settle(id) }
   }
 }
 
 pub fn Colony.startle(edit self, shadow: Shadow) {
-  for edit crab in @crabs {
-    if shadow.covers(crab.at()) { crab.startle() }
+  for id in 0..@crabs.size {
+    if shadow.covers(@crabs[id].at()) {
+      @crabs[id].startle()
+      @free_site(id)
+    }
   }
 }
 
@@ -158,10 +170,59 @@ fn Colony.meet_tide(edit self) {
 
   level = @tide.level()
   warning: F32 = if @tide.stage == :flooding { flood_warning } else { 0 }
-  for id, height in @burrow_heights {
-    if level + warning > height { @crabs[id].sit_out_tide() }
+  for id in 0..@crabs.size {
+    // A crab that's moving toward the sea would meet the water before its burrow did.
+    height = @burrow_heights[id]
+    site_height = @homes.sites[id].map(site => shore.height(@land.middle_of(site))) else height
+    if level + warning > min(height, site_height) {
+      @crabs[id].sit_out_tide()
+      @free_site(id)
+    }
+
     if level - washing_depth > height { @beach.wash(id) }
   }
+}
+
+// A crab doesn't set out for sand that the waves still reach, or that the flood would send it home
+// from at once.
+fn Colony.look_for_site(edit self, id: CrabId) {
+  proved require id < @crabs.size and @crabs[id].is_looking()
+
+  waterline = @tide.level() + if @tide.stage == :flooding { flood_warning } else { wave_reach }
+  found = Outlook(id, @homes, waterline).find_walk(@crabs[id].looks, @beach)
+  @crabs[id].finish_look()
+  if found is some(walk) { @set_out(id, walk) }
+}
+
+fn Colony.set_out(edit self, id: CrabId, walk: Walk) {
+  proved require id < @crabs.size and @crabs[id].is_looking()
+  proved require walk.spoke.leads_from(@crabs[id].spoke.burrow, walk.lane, @land)
+  claim identical(@beach.sand, old @beach.sand)
+
+  if not @homes.reserve(id, walk.site()) { return }
+  if not @crabs[id].set_out(walk, edit @beach, @land) { @homes.free_site(id) }
+}
+
+// A crab that has turned for home has no more use for its site.
+fn Colony.free_site(edit self, id: CrabId) {
+  proved require id < @crabs.size and not @crabs[id].is_bound_for_site()
+
+  @homes.free_site(id)
+}
+
+// The hole that a crab has dug becomes its home, for its neighbors and for the tide.
+fn Colony.settle(edit self, id: CrabId) {
+  proved require id < @crabs.size and @crabs[id].has_dug()
+  claim identical(@beach.sand, old @beach.sand)
+
+  @beach.fill_in(@homes.burrows[id])
+  @homes.settle(id)
+  @beach.dig(@homes.burrows[id])
+
+  burrow = @land.middle_of(@homes.burrows[id])
+  @crabs[id].settle(burrow, edit @beach)
+  @burrow_heights[id] = shore.height(burrow)
+  @territories.resettle(id, @crabs.map(crab => crab.spoke.burrow))
 }
 
 // If a border cuts a crab's next spoke short, it bargains with the neighbor on the other side.
@@ -172,7 +233,10 @@ fn Colony.ask_for_room(edit self, id: CrabId) {
   // A rival cares less for the sand on this side while it's working the other way.
   rival = @crabs[neighbor.crab]
   rival_wants = rival.reach() * (0.75 - rival.spoke.outward.dot(neighbor.toward) * 0.25)
-  if @territories.bargain(neighbor, outward * reach, rival_wants, @lane_span(rival)) {
+
+  // A walk to a new home isn't a spoke, and may cross claims, so a bargain needn't spare it.
+  in_use = if rival.is_on_trip { Vec2.zero() } else { @lane_span(rival) }
+  if @territories.bargain(neighbor, outward * reach, rival_wants, in_use) {
     @crabs[id].strike_bargain()
     @crabs[neighbor.crab].strike_bargain()
   }

@@ -1,4 +1,6 @@
+import ./crab { Activity }
 import ./sand { Sand }
+import ./water { Sea }
 
 const cove = Shore { columns: 240, rows: 400 }
 
@@ -192,4 +194,178 @@ test "a meal is the pellets of one tide, and hunger lasts from one high tide to 
 
     while colony.tide.stage == :high { colony.step(0.25) }
   }
+}
+
+// ## Moving house
+
+const shoreline = Shore { columns: 700, rows: 600 }
+
+fn middle(column: Int, row: Int) -> Vec2 { shading.vec2(F32(column), F32(row)) + 0.5 }
+
+// A colony at low tide, whose crabs are still underground, and whose first few are hungry.
+fn street(burrows: [Vec2], hungry: Int = 1, land: Shore = shoreline) -> Colony {
+  var colony = Colony.living_in(burrows, land, random.new(1))
+  while colony.tide.stage != :low { colony.tide.step(0.25) }
+  for id in 0..hungry { colony.crabs[id].digest(100) }
+  colony
+}
+
+fn two_neighbors() -> Colony { street([middle(500, 400), middle(560, 400)]) }
+
+fn Colony.run_until(edit self, is_over: fn(Colony) -> Bool) {
+  for _ in 0..400 * 4 {
+    if is_over(self) { return }
+    @step(0.25)
+  }
+
+  panic("it didn't happen in a whole tide")
+}
+
+// Sends a hungry crab to a site of the test's choosing, before it can look for its own.
+fn Colony.send(edit self, id: CrabId, site: Vec2) {
+  @run_until(colony => colony.crabs[id].is_looking())
+  @set_out(id, Outlook(id, @homes, 0).walk_to(site, @beach) else panic("that's no site"))
+}
+
+fn Colony.frighten(edit self, id: CrabId) {
+  @startle(Shadow { at: @crabs[id].at(), ahead: shading.vec2(0, -1), size: 3 })
+}
+
+fn Colony.rooms(self, id: CrabId) -> List<F32> {
+  @territories.neighbors[id].map(neighbor => @territories.room(neighbor))
+}
+
+test "a hungry crab walks to its site, digs for three seconds, and only then lives and sifts there" {
+  (site, rooms) = each((middle(500, 460), List<F32>()), (middle(520, 400), List.filled(1, F32(20))))
+  var colony = two_neighbors()
+  colony.run_until(now => now.crabs[0].is_looking())
+  colony.frighten(0)
+  colony.send(0, site)
+  (setting_out, sand) = (colony.crabs[0], colony.beach.sand)
+  walk = site - middle(500, 400)
+  expect (colony.lane_span(setting_out) - walk).length() < 0.01
+
+  var activities = List<Activity>()
+  while colony.crabs[0].moves == 0 {
+    expect colony.crabs[0].spoke.burrow == middle(500, 400)
+    activities.push(colony.crabs[0].activity)
+    colony.frighten(1)  // This keeps the neighbor from sifting.
+    colony.step(0.25)
+  }
+
+  walking_steps = (walk.length() / 22 * 4).ceil().to_int_clamped()
+  expect activities
+    == List.filled(walking_steps, Activity.moving) + List.filled(12, Activity.digging)
+
+  crab = colony.crabs[0]
+  expect crab.spoke.burrow == site and crab.at() == site and crab.moves == 1
+  expect crab.frights == 1 and setting_out.nerves - 0.05 < crab.nerves < setting_out.nerves
+  expect colony.rooms(0) == rooms and colony.rooms(1) == rooms
+  expect colony.beach.sand == sand and colony.beach.lanes[0].cells.is_empty()
+
+  // It's still hungry, but one move is enough.
+  colony.run_until(now => now.tide.stage == :flooding)
+  expect colony.crabs[0].moves == 1 and colony.beach.sand.patterns[0].size > 200
+}
+
+test "a crab that's startled as it digs runs all the way home, and gives up after the third time" {
+  var colony = street([middle(500, 400), middle(660, 400)])
+  for _ in 0..3 {
+    colony.run_until(now => now.crabs[0].activity == :digging and now.crabs[0].dug == 2)
+    (before, lane) = (colony.rooms(0), colony.beach.lanes[0])
+    colony.frighten(0)
+    expect colony.homes.sites[0] is none
+    while colony.crabs[0].activity == :fleeing {
+      expect colony.beach.lanes[0] == lane
+      colony.step(0.25)
+    }
+
+    expect colony.crabs[0].at() == middle(500, 400) and colony.crabs[0].moves == 0
+    expect colony.rooms(0) == before and colony.beach.sand.patterns[0].is_empty()
+    expect colony.beach.burrows.size == 2 and colony.beach.burrows.has(lane.cells[0])
+  }
+
+  colony.run_until(now => now.crabs[0].is_on_trip or now.tide.stage == :flooding)
+  expect not colony.crabs[0].is_on_trip and colony.beach.sand.patterns[0].size > 100
+}
+
+// The rows of this beach before the 167th are too low for a burrow.
+const nook = Shore { columns: 1, rows: 260 }
+
+test "of two crabs that want one gap, the second only sets out once the first has been startled" {
+  var colony = street([middle(0, 180), middle(0, 250)], hungry: 2, land: nook)
+  colony.crabs[1].startle()
+  colony.send(0, middle(0, 215))
+  while not (colony.crabs[0].activity == :digging and colony.crabs[0].dug > 2.5) {
+    expect not colony.crabs[1].is_on_trip
+    colony.step(0.25)
+  }
+
+  expect colony.crabs[1].looks > 0
+  for _ in 0..60 {
+    colony.frighten(0)
+    colony.step(0.25)
+  }
+
+  expect colony.crabs.map(crab => crab.moves) == [0, 1]
+  expect 210 < colony.crabs[1].spoke.burrow.y < 231
+}
+
+test "a crab that finds no site gives up after 20 seconds of looking, not counting time in hiding" {
+  var colony = street([middle(0, 180), middle(0, 220)], land: nook)
+  var looking: F32 = 0
+  while colony.crabs[0].hunger.wants_to_move() {
+    expect colony.beach.lanes[0].cells.is_empty()
+    if colony.crabs[0].is_looking() { looking += 0.25 }
+    colony.step(0.25)
+    if looking == 10 and colony.crabs[0].frights == 0 { colony.frighten(0) }
+  }
+
+  expect looking == 20 and colony.crabs[0].frights == 1
+}
+
+test "the flood warns a crab, and washes its pattern, by where it now lives" {
+  var colony = street([middle(500, 400), middle(600, 400)], hungry: 2)
+  colony.crabs[1].startle()
+  colony.send(0, middle(500, 320))
+  colony.crabs[1].sit_out_tide()
+  colony.send(1, middle(600, 480))
+  colony.run_until(now => now.tide.stage == :flooding)
+  expect colony.crabs.map(crab => crab.spoke.burrow) == [middle(500, 320), middle(600, 480)]
+
+  var tops: List<F32> = [0, 0]
+  while colony.tide.stage == :flooding {
+    colony.step(0.25)
+    for id, crab in colony.crabs {
+      pattern = colony.beach.sand.patterns[id]
+      for pellet in pattern {
+        tops[id] = max(tops[id], shore.height(shoreline.middle_of(pellet.at)))
+      }
+
+      expect not pattern.is_empty() or 0 < tops[id] < colony.tide.level()
+      if colony.tide.level() + 160 > shore.height(crab.spoke.burrow) + 20 {
+        expect crab.activity == :hiding
+      }
+    }
+  }
+
+  expect colony.beach.sand == Sand(shoreline.cell_count(), 2)
+}
+
+test "the flood sends a crab home from a walk toward the sea, before the waves can reach it" {
+  tall = Shore { columns: 700, rows: 2100 }
+  var colony = street([middle(500, 1230)], land: tall)
+  site = middle(500, 1150)
+  lead = F32(each(170, 220, 270, 320))
+  while colony.tide.level() + lead < shore.height(site) { colony.tide.step(0.25) }
+  colony.send(0, site)
+  while colony.tide.stage == :flooding {
+    colony.step(0.25)
+    crab = colony.crabs[0]
+    expect crab.activity == :hiding
+      or shore.height(crab.at()) > colony.tide.level() + Sea(colony.tide).swing()
+    expect crab.is_bound_for_site() == (colony.homes.sites[0] is not none)
+  }
+
+  expect colony.crabs[0].moves == 0 and colony.crabs[0].at() == middle(500, 1230)
 }

@@ -8,6 +8,7 @@ import ./beach { Beach, Lane, grew_from }
 import ./hunger { Hunger }
 import ./sand { CrabId }
 import ./shore { Shore }
+import ./site { Walk }
 import ./spoke { Spoke, steps_lead_outward }
 import ./territory { Territories, longest_reach }
 
@@ -19,6 +20,8 @@ const shortest_reach = 12
 const fewest_mouthfuls = 4
 const mouthful_seconds = 0.32
 pub const wave_seconds = 1.6
+pub const digging_seconds = 3
+const seconds_between_looks = 0.5
 
 // A fright adds this much to a crab's nerves, and the worst nerves take this long to wear off.
 const fright = 0.45
@@ -28,14 +31,24 @@ const calming_seconds = 150
 const walking_speed = 22
 const running_speed = 60
 
-pub type Activity = hiding | watching | walking_out | sifting | walking_home | fleeing
+pub type Activity =
+  | hiding
+  | watching
+  | walking_out
+  | sifting
+  | walking_home
+  | fleeing
+  | moving
+  | digging
 
 // What a mouthful leaves to be seen: a scrape between two places, and a pellet beside it.
 pub data Mark { from: Vec2, to: Vec2, pellet: Vec2, grains: F32 }
 
 // `turning` is 1 if the crab works clockwise, and -1 if not. It's `distance` along its spoke, and
 // stays home until `pause` has run out. That and `waving` count down in seconds. `emergence` goes
-// from 0 underground to 1 on the surface, and `nerves` from 0 for bold to 1 for terrified.
+// from 0 underground to 1 on the surface, and `nerves` from 0 for bold to 1 for terrified. It
+// `is_on_trip` from setting out for a site until it has settled there or is home again, and its
+// spoke is then the walk. It has `dug` there for that many seconds.
 pub type Crab {
   pub readonly id: CrabId,
   pub readonly size: F32,
@@ -48,14 +61,17 @@ pub type Crab {
   pub readonly frights: Int = 0,
   pub readonly bargains: Int = 0,
   pub readonly hunger: Hunger = Hunger(),
+  pub readonly moves: Int = 0,
+  pub readonly is_on_trip: Bool = false,
+  pub readonly dug: F32 = 0,
+  pub readonly looks: Size = 0,
   turning: Int,
   first_angle: F32,
   bearing: Int = 0,
   pause: F32 = 0,
 }
-  claim every method {
-    @id == old @id and identical(@spoke.burrow, old @spoke.burrow)
-  }
+  claim every method { @id == old @id }
+  claim every method except [settle] { identical(@spoke.burrow, old @spoke.burrow) }
 
 pub fn Crab.new(id: CrabId, burrow: Vec2, edit rng: Rng) -> Crab {
   claim result.id == id and result.activity == :hiding and result.distance == 0
@@ -102,7 +118,9 @@ pub spec fn leaves_others_alone(id: CrabId, before: Beach, now: Beach) -> Bool {
 
 // ## Choosing a spoke
 
-pub fn Crab.wants_spoke(self) -> Bool { @activity == :watching and @pause <= 0 }
+pub fn Crab.wants_spoke(self) -> Bool {
+  @activity == :watching and @pause <= 0 and not @hunger.wants_to_move()
+}
 
 // How far from home it's willing to go.
 pub fn Crab.reach(self) -> F32 {
@@ -160,6 +178,51 @@ pub fn Crab.strike_bargain(edit self) {
   @bargains += 1
 }
 
+// ## Moving house
+
+pub fn Crab.is_looking(self) -> Bool { @activity == :watching and @hunger.wants_to_move() }
+
+pub fn Crab.wants_site(self) -> Bool { @is_looking() and @pause <= 0 }
+
+pub fn Crab.is_bound_for_site(self) -> Bool { @activity is :moving | :digging }
+
+pub fn Crab.has_dug(self) -> Bool { @activity == :digging and @dug >= digging_seconds }
+
+pub fn Crab.finish_look(edit self) {
+  @looks += 1
+  @pause = seconds_between_looks
+}
+
+// Takes the whole walk as its lane. Returns false, and stays at home, if the beach refuses that.
+pub fn Crab.set_out(edit self, walk: Walk, edit beach: Beach, land: Shore) -> Bool {
+  proved require @is_looking() and @id < beach.lanes.size and @holds(beach.lanes[@id], land)
+  proved require walk.spoke.leads_from(@spoke.burrow, walk.lane, land)
+  claim @holds(beach.lanes[@id], land) and leaves_others_alone(@id, old beach, beach)
+  claim identical(beach.sand, old beach.sand)
+  claim result == @is_bound_for_site() and if result { beach.lanes[@id] == walk.lane }
+
+  if not beach.hold(@id, walk.lane) { return false }
+  (@spoke, @activity, @is_on_trip) = (walk.spoke, :moving, true)
+  proof steps_lead_outward(@spoke, 0, walk.lane.cells.size - 1)
+  true
+}
+
+pub fn Crab.settle(edit self, burrow: Vec2, edit beach: Beach) {
+  proved require @has_dug() and @id < beach.lanes.size
+  claim @holds(beach.lanes[@id], beach.land) and leaves_others_alone(@id, old beach, beach)
+  claim identical(beach.sand, old beach.sand) and identical(@spoke.burrow, burrow)
+
+  // It keeps its nerves and its counts.
+  claim identical(@nerves, old @nerves) and @frights == old @frights and @bargains == old @bargains
+  claim @moves == old @moves + 1
+
+  beach.release(@id)
+  (@spoke, @distance) = (Spoke { ..@spoke, burrow }, 0)
+  (@activity, @is_on_trip, @pause) = (:watching, false, seconds_between_looks)
+  @hunger.finish_move()
+  @moves += 1
+}
+
 // ## Working
 
 pub fn Crab.step(edit self, seconds: F32, edit beach: Beach, land: Shore, edit rng: Rng) -> Mark? {
@@ -176,7 +239,7 @@ pub fn Crab.step(edit self, seconds: F32, edit beach: Beach, land: Shore, edit r
     :hiding => if @pause <= 0 {
       (@activity, @pause) = (:watching, between(0.6, 1.4, edit rng))
     }
-    :watching => {}
+    :watching => if @is_looking() { @hunger.look_for(seconds) }
     :walking_out => {
       start = @spoke.distance_of(beach.lanes[@id].next - 1)
       proof steps_lead_outward(@spoke, beach.lanes[@id].next - 1, beach.lanes[@id].cells.size - 1)
@@ -193,8 +256,13 @@ pub fn Crab.step(edit self, seconds: F32, edit beach: Beach, land: Shore, edit r
     }
     :fleeing => if @move_to(0, running_speed * seconds) {
       beach.release(@id)
-      @activity = :hiding
+      (@activity, @is_on_trip) = (:hiding, false)
     }
+    :moving => {
+      site = @spoke.distance_of(beach.lanes[@id].cells.size - 1)
+      if @move_to(site, walking_speed * seconds) { (@activity, @dug) = (:digging, 0) }
+    }
+    :digging => @dug += seconds
   }
 
   none
@@ -261,15 +329,15 @@ pub fn Crab.sit_out_tide(edit self) {
   @take_cover(3 + if @hunger.is_hungry { 0 } else { shading.random(@id).powi(3) * 90 })
 }
 
-// At high tide a crab finds out whether it's hungry, which decides how long it will sleep.
+// At high tide a crab finds out whether it's hungry, and its sleep is timed afresh.
 pub fn Crab.digest(edit self, median_meal: Int) {
-  @hunger = @hunger.after_tide(median_meal)
-  @pause = 0
-  @sit_out_tide()
+  @take_cover(0)
+  (@hunger, @pause) = (@hunger.after_tide(median_meal), 0)
 }
 
 // Runs home, and stays there until at least this long from now.
 fn Crab.take_cover(edit self, seconds: F32) {
+  if @is_bound_for_site() { @hunger.fail_trip() }
   if @activity != :hiding { @activity = :fleeing }
   @pause = max(@pause, seconds)
 }

@@ -67,6 +67,7 @@ test "a crab that would sleep in doesn't when it's hungry, and does again once i
   for (median_meal, is_up) in [(0, false), (100, true), (0, false)] {
     crab.sit_out_tide()
     crab.digest(median_meal)
+    crab.sit_out_tide()
     for _ in 0..13 { _ = crab.step(0.25, edit beach, plot, edit rng) }
     expect (crab.activity == :watching) == is_up
   }

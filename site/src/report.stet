@@ -57,7 +57,7 @@ pub fn Portrait.new(colony: Colony, id: CrabId) -> Portrait {
   crab = colony.crabs[id]
   Portrait {
     number: id + 1,
-    doing: describe_activity(crab.activity, crab.waving > 0),
+    doing: describe_activity(crab.activity, crab.hunger.wants_to_move(), crab.waving > 0),
     mood: if crab.nerves < 0.15 { "Bold" } else if crab.nerves < 0.55 { "Wary" } else { "Nervous" },
     pellets: colony.beach.sand.patterns[id].size,
     frights: crab.frights,
@@ -71,12 +71,15 @@ fn describe_meal(hunger: Hunger) -> Text {
   meal.with_noun("pellet") + if hunger.is_hungry { ", hungry" } else { "" }
 }
 
-table describe_activity(activity: Activity, is_waving: Bool) -> Str {
-  :hiding       | _    => "Hiding in its burrow"
-  :fleeing      | _    => "Running for home"
-  _             | true => "Waving to seal a bargain"
-  :watching     | _    => "Looking for fresh sand"
-  :walking_out  | _    => "Setting out on a new spoke"
-  :sifting      | _    => "Sifting sand into pellets"
-  :walking_home | _    => "Walking home along its lane"
+table describe_activity(activity: Activity, wants_to_move: Bool, is_waving: Bool) -> Str {
+  :hiding       | _    | _    => "Hiding in its burrow"
+  :fleeing      | _    | _    => "Running for home"
+  :moving       | _    | _    => "Moving house"
+  :digging      | _    | _    => "Digging a new burrow"
+  :watching     | true | _    => "Looking for a new home"
+  _             | _    | true => "Waving to seal a bargain"
+  :watching     | _    | _    => "Looking for fresh sand"
+  :walking_out  | _    | _    => "Setting out on a new spoke"
+  :sifting      | _    | _    => "Sifting sand into pellets"
+  :walking_home | _    | _    => "Walking home along its lane"
 }

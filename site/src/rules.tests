@@ -1,5 +1,6 @@
-// The three rules of SPEC.md, as someone who watched the beach through whole tides would check
-// them. The watcher knows where crabs and pellets are, and nothing of lanes or the sand's indexes.
+// The three rules of SPEC.md, and those of moving house, as someone who watched the beach through
+// whole tides would check them. The watcher knows where crabs and pellets are, and nothing of lanes
+// or the sand's indexes.
 import random
 import shading { Vec2, vec2 }
 import ./colony { Colony, longest_step }
@@ -43,51 +44,136 @@ test "the rules hold on the full beach, where the flood is fastest" {
   set_time_limit(5m)
   var colony = Colony(controls.full_beach, 1)
   var watcher = Watcher(colony)
-  while colony.tide.stage != :high {
-    colony.step(longest_step)
-    _ = colony.take_marks()
-    watcher.look_at(colony)
-    for crab in colony.crabs { watcher.check_way_home(crab, colony.land) }
+  for floods in 1..=2 {
+    while colony.tide.floods < floods {
+      colony.step(longest_step)
+      _ = colony.take_marks()
+      watcher.look_at(colony)
+      for crab in colony.crabs { watcher.check_way_home(crab, colony.land) }
+    }
+
+    watcher.see_high_water(colony)
+    expect watcher.pellets_seen > 500_000 * floods
   }
 
-  watcher.see_high_water(colony)
-  expect watcher.pellets_seen > 500_000
+  expect colony.crabs.sum(crab => crab.moves) > 50
 }
 
-// `sifted` has every cell that has been sifted since the last high water.
+// Frights hold the moves up, so that some come after the neighbors have begun, or in the flood.
+test "the rules hold when nearly half of the crabs move house at once" (seed: u32) {
+  set_time_limit(5m)
+  land = Shore { columns: 260, rows: 340 }
+  var colony = Colony(land, seed), rng = random.new(seed)
+  var watcher = Watcher(colony)
+  starved = colony.crabs.map(crab => crab.id).filter(id => id % 5 >= 3)
+  for floods in 1..=3 {
+    held_until = starved.map(_ => F32(rng.below(400)))
+    while colony.tide.floods < floods {
+      for index, id in starved {
+        if colony.tide.seconds_since_high() < held_until[index] or floods == 1 {
+          colony.startle(Shadow { at: colony.crabs[id].at(), ahead: vec2(0, -1), size: 3 })
+        }
+      }
+
+      if rng.chance(0.1) {
+        at = vec2(F32(rng.below(land.columns)), F32(rng.below(land.rows)))
+        colony.startle(Shadow { at, ahead: vec2(0, -1), size: 30 })
+      }
+
+      if floods == 3 and seed % 2 == 0 { colony.call_tide() }
+      colony.step(F32(rng.float() * 1.4 - 0.1).clamp(0, 1) * longest_step)
+      watcher.look_at(colony)
+      for crab in colony.crabs { watcher.check_way_home(crab, land) }
+    }
+
+    watcher.see_high_water(colony)
+  }
+
+  expect colony.crabs.any(crab => crab.moves > 0)
+}
+
+// `sifted` has every cell that has been sifted since the last high water, and `movers` every crab
+// that has moved since then. `newcomers` has, for each crab, those that settled while it was out.
 type Watcher {
   patterns: List<List<Pellet>>,
+  burrows: List<Vec2>,
+  newcomers: List<List<Int>>,
+  burrow_cells: Set<Cell?>,
+  movers: Set<Int> = Set(),
   covered: Set<Cell> = Set(),
   sifted: Set<Cell> = Set(),
   grains_in_pellets: Int = 0,
   pellets_seen: Int = 0,
 }
 
-fn Watcher.new(colony: Colony) -> Watcher { Watcher { patterns: colony.beach.sand.patterns } }
+fn Watcher.new(colony: Colony) -> Watcher {
+  burrows = colony.crabs.map(crab => crab.spoke.burrow)
+  Watcher {
+    patterns: colony.beach.sand.patterns,
+    newcomers: List.filled(burrows.size, List<Int>()),
+    burrow_cells: Set.of(burrows.map(burrow => colony.land.cell_at(burrow))),
+    burrows,
+  }
+}
 
 fn Watcher.look_at(edit self, colony: Colony) {
   level = colony.tide.level()
+  for id, crab in colony.crabs {
+    if crab.spoke.burrow != @burrows[id] { @see_moved(crab, colony) }
+  }
+
   for id, pattern in colony.beach.sand.patterns {
     if pattern.size < @patterns[id].size { @see_washed(id, level, colony.land) }
     for pellet in pattern[@patterns[id].size..] { @see_dropped(id, pellet) }
 
     crab = colony.crabs[id]
-    if crab.activity != :hiding { check_footing(crab, colony) }
+    expect pattern.is_empty() or not crab.hunger.wants_to_move()
+    if not crab.is_out() { @newcomers[id].clear() }
+    if crab.activity != :hiding { @check_footing(crab, colony) }
   }
 
   expect colony.beach.sand.grains_on_beach + @grains_in_pellets == colony.land.cell_count() * 200
 }
 
-// A crab that's above ground is never in the sea, a pool or a rival's claim.
-fn check_footing(crab: Crab, colony: Colony) {
+fn Watcher.see_moved(edit self, mover: Crab, colony: Colony) {
+  (from, to) = (@burrows[mover.id], mover.spoke.burrow)
+  expect mover.hunger.is_hungry and not @movers.has(mover.id) and @patterns[mover.id].is_empty()
+  expect 20 <= (to - from).length() <= 80 and @is_bare(to, colony.land)
+  expect shore.height(to) >= 165 and shore.pool_depth(to) <= -12
+  for crab in colony.crabs {
+    if crab.id == mover.id { continue }
+
+    gap = (crab.spoke.burrow - to).length()
+    expect gap >= 30
+    expect colony.territories.neighbors[crab.id].count(neighbor => neighbor.crab == mover.id)
+      == Int(gap < 84)
+    if crab.is_out() { @newcomers[crab.id].push(mover.id) }
+  }
+
+  @burrows[mover.id] = to
+  _ = @burrow_cells.swap_remove(colony.land.cell_at(from))
+  @burrow_cells.add(colony.land.cell_at(to))
+  @movers.add(mover.id)
+}
+
+// A crab that's above ground is never in the sea or a pool. It's only in a rival's claim if it's
+// moving house, or finishing a spoke that it began before that rival came.
+fn Watcher.check_footing(self, crab: Crab, colony: Colony) {
   expect shore.height(crab.at()) > colony.tide.level() and shore.pool_depth(crab.at()) < 0
+  if crab.is_on_trip {
+    expect crab.hunger.is_hungry and @patterns[crab.id].is_empty()
+    return
+  }
+
   for neighbor in colony.territories.neighbors[crab.id] {
+    if @newcomers[crab.id].has(neighbor.crab) { continue }
     expect (crab.at() - crab.spoke.burrow).dot(neighbor.toward) < colony.territories.room(neighbor)
   }
 }
 
 fn Watcher.see_dropped(edit self, id: Int, pellet: Pellet) {
   expect not @sifted.has(pellet.from) and not @covered.has(pellet.at)
+  expect not @burrow_cells.has(pellet.at)
   @patterns[id].push(pellet)
   @sifted.add(pellet.from)
   @covered.add(pellet.at)
@@ -110,7 +196,7 @@ fn height_of(cell: Cell, land: Shore) -> F32 {
 
 fn Watcher.see_high_water(edit self, colony: Colony) {
   expect @covered.size == 0 and colony.beach.sand.loose.all(grains => grains == 200)
-  @sifted = Set()
+  (@sifted, @movers) = (Set(), Set())
 }
 
 fn Watcher.check_way_home(self, crab: Crab, land: Shore) {

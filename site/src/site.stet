@@ -2,7 +2,7 @@
 import shading { Vec2, vec2 }
 import ./beach { Beach, Lane }
 import ./homes { Homes, least_gap }
-import ./sand { CrabId }
+import ./sand { Cell, CrabId }
 import ./shapes
 import ./shore { Shore }
 import ./spoke { Spoke }
@@ -21,6 +21,8 @@ const look_spacing = 4
 
 // The lane runs along the spoke, from a crab's burrow to its site.
 pub data Walk { spoke: Spoke, lane: Lane }
+
+pub fn Walk.site(self) -> Cell { @lane.cells[@lane.cells.size - 1] }
 
 // What a crab can see from its `home`. `burrows` are those of the others nearby, and `taken` has
 // their sites too. Sand that's no higher than `waterline` counts as covered.

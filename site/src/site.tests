@@ -127,7 +127,7 @@ test "the walk to any site is an unbroken lane that ends there, with every cell 
 test "a crab prefers a roomy site" (look: u8) {
   street = Street([middle(500, 400), middle(530, 400), middle(500, 440), middle(500, 360)])
   walk = street.outlook().find_walk(look, street.beach) else panic("it found no site")
-  site = land.middle_of(walk.lane.cells[walk.lane.cells.size - 1])
+  site = land.middle_of(walk.site())
   expect street.homes.burrows[1..].all(burrow => (land.middle_of(burrow) - site).length() >= 80)
 }
 

@@ -11,13 +11,17 @@ pub table Stage | seconds: F32 {
 
 pub const low_level = 106
 
+// Even when the tide isn't rising, its waves run this far above its level.
+pub const wave_reach = 18
+
 // How far the tide rises past the last row, so that it covers the highest bar there.
 const overshoot = 330
 
 // A tide that has been called makes its clock run this much faster, until it starts to flood.
 const hurry = 40
 
-// `elapsed` is the time in seconds since this stage began. `floods` counts those that have finished.
+// `elapsed` is the time in seconds since this stage began. `floods` counts those that have
+// finished.
 pub type Tide {
   pub readonly stage: Stage = :ebbing,
   pub readonly is_called: Bool = false,

@@ -8,7 +8,7 @@ import ./ground { Surface }
 import ./scene { Scene }
 import ./shapes
 import ./shore
-import ./tide { Tide }
+import ./tide { Tide, wave_reach }
 
 const wave_seconds = 6
 const draining_seconds = 3.5
@@ -31,7 +31,7 @@ pub data Sea { level: F32, speed: F32 }
 pub fn Sea.new(tide: Tide) -> Sea { Sea { level: tide.level(), speed: tide.speed() } }
 
 // How far a wave runs above the tide's level.
-pub fn Sea.swing(self) -> F32 { 18 + max(@speed, 0) * 1.3 }
+pub fn Sea.swing(self) -> F32 { wave_reach + max(@speed, 0) * 1.3 }
 
 // The water at one place. The depths are negative where it's dry. `wave` counts the waves that have
 // come in here, and `smoothed` is how far they have melted the pellets, from 0 to 1.
