@@ -369,3 +369,34 @@ test "the flood sends a crab home from a walk toward the sea, before the waves c
 
   expect colony.crabs[0].moves == 0 and colony.crabs[0].at() == middle(500, 1230)
 }
+
+test "a neighbor finishes its spoke over a new border, and then keeps to it" {
+  var colony = street([middle(510, 400), middle(590, 400)])
+  while colony.lane_span(colony.crabs[1]).x > -30 {
+    colony.frighten(0)
+    colony.step(0.25)
+  }
+
+  lane = colony.beach.lanes[1]
+  colony.send(0, middle(560, 400))
+  colony.run_until(now => now.crabs[0].moves == 1)
+  expect colony.crabs[1].activity == :sifting and colony.rooms(1) == [15]
+
+  colony.run_until(now => now.crabs[1].activity == :walking_home)
+  expect colony.beach.lanes[1].cells == lane.cells and colony.beach.lanes[1].is_finished()
+  expect 590.5 - colony.crabs[1].at().x > colony.rooms(1)[0]
+  colony.run_until(now => not now.crabs[1].is_out())
+  while colony.tide.stage == :low {
+    colony.step(0.25)
+    expect 590.5 - colony.crabs[1].at().x < colony.rooms(1)[0]
+  }
+}
+
+test "a bargain doesn't spare a walk, as it would a spoke" {
+  var colony = street([middle(500, 400), middle(540, 404)])
+  colony.send(0, middle(580, 400))
+  expect colony.rooms(1) == [20] and colony.crabs[1].spoke_ahead(0).outward.x < -0.7
+  colony.crabs[0].startle()
+  colony.ask_for_room(1)
+  expect colony.rooms(1)[0] > 20
+}

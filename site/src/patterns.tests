@@ -2,6 +2,7 @@
 import math { tau }
 import shading { Vec2, direction, vec2 }
 import ./colony { Colony }
+import ./controls
 import ./shadow { Shadow }
 import ./shore { Shore }
 
@@ -38,6 +39,50 @@ test "pellets lie in rays from the burrow, in fans and in rosettes" (seed: u8) {
   set_time_limit(2m)
   expect share_of(shapes_after(70, seed, each(none, some(7))), shape => shape.rayedness() > 0.45)
     > 0.9
+}
+
+// The gulls catch fewer crabs in longer steps than these, so fewer go hungry.
+test "on the full beach, crabs move in each tide but the first, and each gull still leaves rosettes" {
+  set_time_limit(10m)
+  var colony = Colony(controls.full_beach, 1)
+  for tide in 1..=5 {
+    hungry = colony.crabs.count(crab => crab.hunger.is_hungry)
+    moves_before = colony.crabs.sum(crab => crab.moves)
+    while colony.tide.stage != :flooding {
+      colony.step(0.1)
+      _ = colony.take_marks()
+    }
+
+    if tide == 5 {
+      expect rosettes_under_gulls(colony).all(count => count >= 10)
+    }
+
+    while colony.tide.stage != :high { colony.step(0.1) }
+
+    moved = colony.crabs.sum(crab => crab.moves) - moves_before
+    expect colony.crabs.size == 2023 and moved <= hungry
+    expect if tide == 1 { hungry == 0 } else { moved * 2 > hungry }
+    if tide == 2 { expect 135 < hungry < 165 }
+  }
+}
+
+// For each gull, how many closed, tight patterns it flies over in the next twenty seconds.
+fn rosettes_under_gulls(colony: Colony) -> List<Int> {
+  var later = copy colony, flights = List.filled(3, List<Vec2>())
+  for _ in 0..200 {
+    later.step(0.1)
+    for index, gull in later.gull_shadows() { flights[index].push(gull.at) }
+  }
+
+  flights.map(flight => {
+    colony.crabs.count(crab => {
+      burrow = crab.spoke.burrow
+      pattern = colony.beach.sand.patterns[crab.id]
+      shape = Shape { pellets: pattern.map(pellet => colony.land.middle_of(pellet.at) - burrow) }
+      flight.any(at => (at - burrow).length() < 40)
+        and shape.outline().count(radius => 6 < radius < 16) >= 6
+    })
+  })
 }
 
 fn share_of(shapes: [Shape], is_wanted: fn(Shape) -> Bool) -> F32 {
