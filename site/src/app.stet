@@ -65,6 +65,13 @@ task play {
 }
 
 fn pass_input(edit world: World, camera: Camera2d, seconds: F32) {
+  // The shadow is taken away first, or it would sweep over the crab as the view went there.
+  if controls.take_mover_request() and world.colony.mover_to_watch() is some(mover) {
+    controls.leave()
+    world.withdraw_hand()
+    controls.watch(mover)
+  }
+
   world.move_hand(controls.place_pointed_at(), camera, seconds)
   if controls.take_tide_call() { world.call_tide() }
   if controls.take_tap() is some(at) { controls.watch(world.colony.crab_near(at)) }

@@ -168,7 +168,7 @@ test "tapping a crab brings it close, and tells its story" {
   expect visit.has_crab_at(crab.at()) and visit.tab.is_visible("Crab {crab.id + 1}")
   expect visit.tab.is_visible("Sifting sand into pellets")
   expect visit.tab.texts(css(".portrait dd"))
-    == ["Bold", "{pellets}", "0", "{crab.bargains}", "None yet"]
+    == ["Bold", "{pellets}", "0", "{crab.bargains}", "None yet", "0"]
 
   visit.tab.click("Pause")
   visit.point_at(crab.at())

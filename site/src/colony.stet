@@ -112,6 +112,19 @@ fn distance_to(crab: Crab, at: Vec2) -> F32 {
   min((crab.at() - at).length(), (crab.spoke.burrow - at).length())
 }
 
+// Whether a crab is hungry and uncovered, and has neither moved nor given up.
+pub fn Colony.is_moving_house(self, crab: Crab) -> Bool {
+  crab.hunger.wants_to_move() and not @is_flooded(crab.id)
+}
+
+// The one of those that's most worth watching, which is the walker with the farthest to go, if any.
+pub fn Colony.mover_to_watch(self) -> Crab? {
+  @crabs.filter(crab => @is_moving_house(crab)).max_by(crab => {
+    way_left = @lane_span(crab).length() - crab.distance
+    (crab.activity == :moving, crab.activity == :digging, crab.is_looking(), way_left)
+  })
+}
+
 pub fn Colony.take_marks(edit self) -> List<Mark> { replace(edit @marks, []) }
 
 // A mark for each pellet that's on the beach. The sand only knows their cells, so these lie in the

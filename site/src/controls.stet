@@ -41,6 +41,7 @@ pub var sight = Viewpoint(@land, window_size())
 
 var prefers_stillness = Window.matches_media("(prefers-reduced-motion: reduce)")
 var has_called_tide = false
+var wants_mover = false
 var tap: Vec2? = none
 var pointers = gestures.Pointers()
 var pointer: Vec2? = none
@@ -89,6 +90,10 @@ pub fn watch(chosen: Crab?) {
   @watched = chosen?.id
   if chosen is some(crab) { @sight.lean_over(crab.spoke.burrow) }
 }
+
+pub fn ask_for_mover() { @wants_mover = true }
+
+pub fn take_mover_request() -> Bool { replace(edit @wants_mover, false) }
 
 pub fn leave() { @pointer = none }
 

@@ -20,6 +20,14 @@ pub view Ledger(report: Report) {
       <dd class="total">{(report.grains_in_pellets + report.grains_on_beach).with_commas()}</dd>
     </dl>
   </details>
+  if report.moves is some(moves) {
+    <p class="moves">
+      <span>{moves}</span>
+      if report.can_watch_mover {
+        <button class="small" on.click={controls.ask_for_mover()}>"Watch one"</button>
+      }
+    </p>
+  }
 }
 
 pub view Card(portrait: Portrait) {
@@ -40,6 +48,8 @@ pub view Card(portrait: Portrait) {
       <dd>"{portrait.bargains}"</dd>
       <dt>"Last meal"</dt>
       <dd>{portrait.last_meal}</dd>
+      <dt>"Moves"</dt>
+      <dd>"{portrait.moves}"</dd>
     </dl>
   </section>
 }

@@ -1,4 +1,8 @@
 import test_tabs { BrowserTab, css, open_blank_tab, open_tab, wait }
+import ./colony { Colony }
+import ./controls
+import ./shore
+import ./world
 
 with test_tabs
 
@@ -135,4 +139,76 @@ test "the last pattern that the flood leaves is counted in the singular" {
   wait(50s)
   while numbers_in(tab, "summary")[1] > 1 { wait(250ms) }
   expect tab.texts(css("summary"))[0].ends_with(" pellets in 1 pattern")
+}
+
+// Calls the first tide, and waits until the second begins to ebb. Returns a twin of the colony.
+fn reach_second_ebb(tab: BrowserTab) -> Colony {
+  var twin = world.colony_on_arrival(controls.small_beach), frames = 0
+  for _ in 0..4 { twin.step(0.25) }
+  tab.click("Call the tide")
+  twin.call_tide()
+  while twin.tide.stage != :ebbing {
+    twin.step(0.25)
+    frames += 1
+  }
+
+  wait(250ms * frames)
+  twin
+}
+
+test "the top panel counts the uncovered crabs that are moving house, and then those that moved" {
+  set_time_limit(12m)
+  tab = open_beach("/?small")
+  var twin = reach_second_ebb(tab), most_moving = 0
+  expect twin.crabs.any(crab => crab.hunger.is_hungry) and not tab.is_visible(css(".moves"))
+  for _ in 0..20 {
+    wait(3s)
+    for _ in 0..12 { twin.step(0.25) }
+    moved = twin.crabs.sum(crab => crab.moves)
+    moving = twin.crabs.count(crab => {
+      crab.hunger.wants_to_move() and shore.height(crab.spoke.burrow) >= twin.tide.level()
+    })
+
+    shown = if moving > 0 { [moving] } else { [moved] }
+    expect numbers_in(tab, ".moves span") == shown.filter(count => count > 0)
+    expect tab.is_visible("Watch one") == (moving > 0)
+    most_moving = max(most_moving, moving)
+  }
+
+  expect most_moving > 5
+  expect tab.is_visible("{twin.crabs.sum(crab => crab.moves)} crabs moved this tide")
+}
+
+test "Watch one opens a walker's card without startling it, even if the shadow is on the beach" {
+  set_time_limit(12m)
+  tab = open_beach("/?small")
+  var twin = reach_second_ebb(tab)
+  while not twin.crabs.any(crab => crab.activity == :moving) {
+    wait(250ms)
+    twin.step(0.25)
+  }
+
+  // The shadow comes down in the middle of the window, which is where the crab is about to be.
+  walker = twin.crabs.first_where(crab => crab.activity == :moving) else panic("nobody walks")
+  tab.click("Pause")
+  tab.press("shift+down")
+  wait(1s)
+  tab.press_in("Watch one", "enter")
+  tab.press_in(test_tabs.role(:button, "Pause"), "enter")
+
+  var story = List<Text>()
+  for _ in 0..8 * 4 {
+    wait(250ms)
+    doing = tab.texts(css(".portrait p"))[0]
+    if not story.has(doing) { story.push(doing) }
+    facts = tab.texts(css(".portrait dd"))
+    if story.size <= 2 {
+      expect (facts[1], facts[2], facts[5]) == ("0", "{walker.frights}", "0")
+    }
+  }
+
+  expect tab.is_visible("Crab {walker.id + 1}")
+  expect story[..2] == ["Moving house", "Digging a new burrow"]
+  expect tab.texts(css(".portrait dd"))[4..]
+    == ["{walker.hunger.last_meal else 0} pellets, hungry", "1"]
 }

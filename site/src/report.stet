@@ -12,6 +12,8 @@ pub data Report {
   grains_on_beach: Int,
   tide: Text,
   can_call_tide: Bool,
+  moves: Text?,
+  can_watch_mover: Bool,
 }
 
 pub fn Report.new(colony: Colony) -> Report {
@@ -22,6 +24,7 @@ pub fn Report.new(colony: Colony) -> Report {
     == colony.land.columns * colony.land.rows * grains_per_cell
 
   sand = colony.beach.sand
+  moving = colony.crabs.count(crab => colony.is_moving_house(crab))
   Report {
     patterns: sand.patterns.count(pattern => not pattern.is_empty()),
     pellets: sand.patterns.sum(pattern => pattern.size),
@@ -29,6 +32,8 @@ pub fn Report.new(colony: Colony) -> Report {
     grains_on_beach: sand.grains_on_beach,
     tide: describe_tide(colony.tide),
     can_call_tide: colony.tide.stage == :low and not colony.tide.is_called,
+    moves: describe_moves(moving, colony.crabs.count(crab => crab.hunger.has_moved)),
+    can_watch_mover: moving > 0,
   }
 }
 
@@ -42,6 +47,14 @@ fn describe_tide(tide: Tide) -> Text {
   }
 }
 
+fn describe_moves(moving: Int, moved: Int) -> Text? {
+  if moving > 0 {
+    return "{moving.with_noun("crab is", "crabs are")} moving house"
+  }
+
+  if moved > 0 { "{moved.with_noun("crab")} moved this tide" } else { none }
+}
+
 // The story of the one crab that the viewer is watching.
 pub data Portrait {
   number: Int,
@@ -51,6 +64,7 @@ pub data Portrait {
   frights: Int,
   bargains: Int,
   last_meal: Text,
+  moves: Int,
 }
 
 pub fn Portrait.new(colony: Colony, id: CrabId) -> Portrait {
@@ -63,6 +77,7 @@ pub fn Portrait.new(colony: Colony, id: CrabId) -> Portrait {
     frights: crab.frights,
     bargains: crab.bargains,
     last_meal: describe_meal(crab.hunger),
+    moves: crab.moves,
   }
 }
 

@@ -12,3 +12,19 @@ test last_meal {
 }
 
 expect describe_meal(Hunger()) == "None yet"
+
+test describe_activity {
+  :watching, true, true   => "Looking for a new home"
+  :watching, false, false => "Looking for fresh sand"
+  :moving, true, true     => "Moving house"
+  :digging, true, true    => "Digging a new burrow"
+  :fleeing, true, false   => "Running for home"
+}
+
+test describe_moves {
+  12, 3 => some("12 crabs are moving house")
+  1, 0  => some("1 crab is moving house")
+  0, 14 => some("14 crabs moved this tide")
+  0, 1  => some("1 crab moved this tide")
+  0, 0  => none
+}

@@ -54,6 +54,9 @@ pub fn World.move_hand(edit self, pointer: Vec2?, camera: Camera2d, seconds: F32
   @hand.follow(pointer, 6 + camera.size.length() * 0.052, seconds)
 }
 
+// The hand goes at once, since crabs would notice it fading.
+pub fn World.withdraw_hand(edit self) { @hand = Hand() }
+
 // What the viewer has chosen to see.
 pub data Framing { camera: Camera2d, shows_claims: Bool, watched: CrabId? }
 
