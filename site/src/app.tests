@@ -329,3 +329,53 @@ test "a shadow that sweeps quickly over a crab frightens it, even on a slow scre
   wait(1s)
   expect visit.tab.texts(css(".portrait dd"))[2] == "1"
 }
+
+test "a move shows as a lane, a crab that digs, a new hole, and footprints back to a dimple" {
+  set_time_limit(12m)
+  var visit = Visit(has_pellets: false)
+  visit.reach_high_tide()
+
+  // This one will move at its first try, farther than any spoke reaches, and all of it in view.
+  var later = copy visit.twin
+  for _ in 0..60 * 4 { later.step(0.25) }
+  trail = later.trails().first_where(trail => {
+    walk = trail.to - trail.from
+    trail.is_empty
+      and walk.length() > 55
+      and walk.y.abs() < 45
+      and trail.from.x > 100
+      and later.trails().count(other => (other.from - trail.from).length() < 20) == 1
+  }) else panic("nobody makes such a move")
+
+  mover = visit.twin.crab_near(trail.from) else panic("nobody lives there")
+
+  visit.tab.click("Pause")
+  visit.tab.click("Show all")
+  visit.sight.zoom_by(0.0)
+  visit.tap_crab(mover)
+  visit.tab.hover("Pause")
+  visit.tab.press("escape")
+  visit.tab.click("Claims")
+  visit.tab.click("Pause")
+  visit.play_until(twin => twin.crabs[mover.id].activity == :moving)
+  lane = visit.color_at(trail.from.mix(trail.to, 0.95))
+  expect lane.g > lane.r + 60 and visit.color_at(trail.from.mix(trail.to, -0.1)).g < lane.g
+
+  visit.tab.click("Claims")
+  visit.play_until(twin => twin.crabs[mover.id].dug == 2.5)
+  ahead = (trail.to - trail.from).normalize_or_zero()
+  expect visit.color_at(trail.from).r < 70 and visit.color_at(trail.to).r < 70
+  expect visit.has_crab_at(trail.to - ahead * (3.4 * mover.size))
+
+  visit.play_until(twin => twin.crabs[mover.id].moves == 1 and twin.crabs[mover.id].distance > 9)
+  dimple = visit.color_at(trail.from)
+  expect visit.color_at(trail.to).r < 70
+    and 70 < dimple.r < visit.color_at(trail.from - ahead * 5).r - 10
+
+  // One pace has a footprint on each side of the walk, and none farther out.
+  for side in [ahead.perpendicular() * mover.size, ahead.perpendicular() * -mover.size] {
+    pace = List.filled_by(6, k => trail.from + ahead * (20 + F32(k) * 0.4))
+    darkest = pace.map(at => visit.color_at(at + side * 1.3).r).min() else 255
+    expect pace.all(at => visit.color_at(at + side * 3).r > darkest + 10)
+  }
+}

@@ -48,7 +48,7 @@ pub fn draw(edit pass: RenderPass, crabs: [Crab], colony: Colony, scene: Scene) 
   pass.draw_quads(
     gpu.Buffer.of(claims),
     :premultiplied,
-    held => Quad.square(held.burrow, held.reach + 3),
+    held => Quad.square(held.burrow, max(held.reach, held.lane.length()) + 3),
     (pixel, held) => held.color_at(pixel.position_2d() - held.burrow, all_fences, scene),
   )
 }

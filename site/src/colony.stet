@@ -2,7 +2,7 @@
 import random { Rng }
 import shading { Vec2 }
 import ./beach { Beach, grew_from }
-import ./crab { Crab, Mark }
+import ./crab { Crab, Mark, Trail }
 import ./gulls
 import ./homes { Homes }
 import ./hunger
@@ -22,7 +22,8 @@ const flood_warning = 160
 // When a burrow is this deep, even the uphill end of its pattern is under water.
 const washing_depth = 110
 
-// `marks` are those that have been made since they were last taken.
+// `marks` are those that have been made since they were last taken, and `old_trails` those of
+// this tide's trips that are over.
 pub type Colony {
   pub readonly land: Shore,
   pub readonly beach: Beach,
@@ -33,6 +34,7 @@ pub type Colony {
   seconds_lived: F64 = 0.0,
   burrow_heights: List<F32>,
   marks: List<Mark> = [],
+  old_trails: List<Trail> = [],
   rng: Rng,
 }
   claim @burrow_heights.size == @crabs.size and @beach.sand.patterns.size == @crabs.size
@@ -139,13 +141,25 @@ pub fn Colony.retrace_marks(self) -> List<Mark> {
   })
 }
 
+pub fn Colony.trails(self) -> List<Trail> {
+  @old_trails + @crabs.filter(crab => crab.is_bound_for_site()).map(crab => crab.trail())
+}
+
 pub fn Colony.call_tide(edit self) { @tide.call() }
 
 pub fn Colony.step(edit self, seconds: F32) {
   @seconds_lived += seconds
   floods = @tide.floods
   @tide.step(seconds)
-  if @tide.floods > floods { @compare_meals() }
+  if @tide.floods > floods {
+    @compare_meals()
+    @old_trails.clear()
+  }
+
+  for edit trail in @old_trails {
+    if trail.is_empty { trail.seconds_empty += seconds }
+  }
+
   if @tide.stage != :low { @meet_tide() }
   for gull in @gull_shadows() { @startle(gull) }
 
@@ -220,6 +234,7 @@ fn Colony.set_out(edit self, id: CrabId, walk: Walk) {
 fn Colony.free_site(edit self, id: CrabId) {
   proved require id < @crabs.size and not @crabs[id].is_bound_for_site()
 
+  if @homes.sites[id] is not none { @old_trails.push(@crabs[id].trail()) }
   @homes.free_site(id)
 }
 
@@ -228,6 +243,7 @@ fn Colony.settle(edit self, id: CrabId) {
   proved require id < @crabs.size and @crabs[id].has_dug()
   claim identical(@beach.sand, old @beach.sand)
 
+  @old_trails.push(Trail { ..@crabs[id].trail(), is_empty: true })
   @beach.fill_in(@homes.burrows[id])
   @homes.settle(id)
   @beach.dig(@homes.burrows[id])

@@ -400,3 +400,23 @@ test "a bargain doesn't spare a walk, as it would a spoke" {
   colony.ask_for_room(1)
   expect colony.rooms(1)[0] > 20
 }
+
+test "footprints follow a crab, only a finished move leaves a dimple, and high tide leaves neither" {
+  var colony = two_neighbors()
+  colony.send(0, middle(440, 400))
+  for _ in 0..4 { colony.step(0.25) }
+  colony.frighten(0)
+  colony.send(0, middle(500, 460))
+  for _ in 0..8 { colony.step(0.25) }
+  expect colony.trail_ends() == [(478, 400, false), (500, 444, false)]
+
+  colony.run_until(now => now.tide.stage == :flooding)
+  expect colony.trail_ends() == [(478, 400, false), (500, 460, true)]
+  expect colony.trails().all(trail => trail.from == middle(500, 400))
+  colony.run_until(now => now.tide.stage == :high)
+  expect colony.trails().is_empty()
+}
+
+fn Colony.trail_ends(self) -> List<(Int, Int, Bool)> {
+  @trails().map(trail => (trail.to.x.to_int_clamped(), trail.to.y.to_int_clamped(), trail.is_empty))
+}

@@ -44,6 +44,10 @@ pub type Activity =
 // What a mouthful leaves to be seen: a scrape between two places, and a pellet beside it.
 pub data Mark { from: Vec2, to: Vec2, pellet: Vec2, grains: F32 }
 
+// What a trip leaves to be seen: footprints from a burrow to as far as the crab got. If it moved,
+// the burrow `is_empty`, and has been for `seconds_empty`.
+pub data Trail { from: Vec2, to: Vec2, size: F32, is_empty: Bool = false, seconds_empty: F32 = 0 }
+
 // `turning` is 1 if the crab works clockwise, and -1 if not. It's `distance` along its spoke, and
 // stays home until `pause` has run out. That and `waving` count down in seconds. `emergence` goes
 // from 0 underground to 1 on the surface, and `nerves` from 0 for bold to 1 for terrified. It
@@ -187,6 +191,8 @@ pub fn Crab.wants_site(self) -> Bool { @is_looking() and @pause <= 0 }
 pub fn Crab.is_bound_for_site(self) -> Bool { @activity is :moving | :digging }
 
 pub fn Crab.has_dug(self) -> Bool { @activity == :digging and @dug >= digging_seconds }
+
+pub fn Crab.trail(self) -> Trail { Trail { from: @spoke.burrow, to: @at(), size: @size } }
 
 pub fn Crab.finish_look(edit self) {
   @looks += 1

@@ -2,8 +2,8 @@
 import gpu
 import graphics { RenderPass }
 import math { pi }
-import shading { Quad, Rgba, Vec2, abs, direction, noise, sin, smoothstep, srgb, vec2 }
-import ./crab { Crab, wave_seconds }
+import shading { Quad, Rgba, Vec2, abs, direction, fract, noise, sin, smoothstep, srgb, vec2 }
+import ./crab { Crab, digging_seconds, wave_seconds }
 import ./scene { Scene }
 import ./shapes { to_segment }
 
@@ -12,9 +12,10 @@ const freckle_color = srgb(0x9cc4d6)
 const leg_color = srgb(0xb8502e)
 const claw_color = srgb(0xff8f5e)
 const eye_color = srgb(0x14100e)
+const spoil_color = srgb(0x6e5638)
 
 // `gait` and `chewing` are angles in the cycles of its legs and its claws. `raised` is how far its
-// claws are lifted, from 0 to 1.
+// claws are lifted, from 0 to 1, and `stoop` how far it has turned to dig.
 data Figure {
   at: Vec2,
   facing: Vec2,
@@ -23,10 +24,11 @@ data Figure {
   gait: F32,
   chewing: F32,
   raised: F32,
+  stoop: F32 = 0,
 }
 
 fn Figure.new(crab: Crab) -> Figure {
-  Figure {
+  figure = Figure {
     at: crab.at(),
     facing: crab.facing(),
     radius: crab.size * (0.7 + crab.emergence * 1.2),
@@ -34,6 +36,22 @@ fn Figure.new(crab: Crab) -> Figure {
     gait: crab.distance * if crab.activity == :sifting { 3 } else { 1.6 },
     chewing: if crab.activity == :sifting { crab.distance * 4 } else { 0 },
     raised: abs(sin(crab.waving / wave_seconds * 3 * pi)),
+  }
+
+  if crab.activity == :digging { figure.digging(crab) } else { figure }
+}
+
+// A crab backs a little way along its lane, turns to face the hole, and scoops it out.
+fn Figure.digging(self, crab: Crab) -> Figure {
+  stoop = smoothstep(0, 0.3, min(crab.dug, digging_seconds - crab.dug))
+  Figure {
+    ..self,
+    at: @at - crab.spoke.outward * (stoop * crab.size * (3.6 + sin(crab.dug * 9) * 0.4)),
+    facing: @facing.mix(crab.spoke.outward, stoop).normalize_or_zero(),
+    gait: @gait + crab.dug * 14,
+    chewing: crab.dug * 18,
+    raised: 0,
+    stoop,
   }
 }
 
@@ -66,7 +84,24 @@ fn Figure.color_at(self, at: Vec2, scene: Scene) -> Rgba {
   )
   color = color.mix((shell + gleam).opaque(), scene.cover(parts.shell * @radius))
   color = color.mix(eye_color.opaque(), scene.cover(parts.eyes * @radius) * scene.detail(0.8))
+  if @stoop > 0 {
+    spoil = to_spoil(@on_body(offset), @chewing)
+    color = color.mix(scene.lit(spoil_color, 1).opaque(), scene.cover(spoil * @radius) * @stoop)
+  }
+
   color * smoothstep(0, 0.5, @emergence)
+}
+
+// Clods of wet sand, which fly out to either side from a digging crab's claws, and crumble away.
+fn to_spoil(place: Vec2, chewing: F32) -> F32 {
+  var nearest: F32 = 9
+  for clod in 0..8 {
+    flight = fract(chewing * 0.09 + F32(clod) * 0.38)
+    thrown = direction(F32(clod % 2) * pi + F32(clod / 2) * 0.3 - 0.45) * (0.8 + flight * 2)
+    nearest = min(nearest, (place - vec2(0, 1.6) - thrown).length() - 0.34 + flight * 0.22)
+  }
+
+  nearest
 }
 
 // The distance from a place to each part of a crab.

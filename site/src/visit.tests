@@ -59,6 +59,29 @@ pub fn Visit.play(edit self, frames: Int, steps_per_frame: Int = 1) {
   for _ in 0..frames * steps_per_frame { @twin.step(0.25) }
 }
 
+// Plays until the twin says so.
+pub fn Visit.play_until(edit self, is_over: fn(Colony) -> Bool) {
+  var frames = 0
+  while not is_over(@twin) {
+    @twin.step(0.25)
+    frames += 1
+  }
+
+  @skip_ahead(250ms * frames)
+}
+
+// Calls the first tide, and hurries on until it's high. Nothing is drawn.
+pub fn Visit.reach_high_tide(edit self) {
+  @tab.set_gpu_drawing(false)
+  @tab.click("Call the tide")
+  @twin.call_tide()
+  @tab.click("Hurry")
+  wait(250ms * 70)
+  for _ in 0..70 * 5 { @twin.step(0.25) }
+  @tab.click("Hurry")
+  expect @twin.tide.stage == :high
+}
+
 pub fn Visit.point_at(self, at: Vec2) {
   (x, y) = @pixel_of(at)
   @tab.point_at(css("canvas"), x, y)

@@ -59,6 +59,11 @@ pub fn Sea.water_at(self, at: Vec2, scene: Scene) -> Water {
   }
 }
 
+// How much is left here of a mark that has been made since the ebb, from 0 to 1.
+pub fn Sea.spares(self, at: Vec2, scene: Scene) -> F32 {
+  if @speed < 0 { 1 } else { 1 - @water_at(at, scene).smoothed }
+}
+
 fn Water.depth(self) -> F32 { max(@sea_depth, @pool_depth) }
 
 // The place on the bottom that's seen through the ripples here.

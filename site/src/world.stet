@@ -14,7 +14,9 @@ import ./sand { CrabId }
 import ./scene { Scene }
 import ./shadow
 import ./shore { Shore }
+import ./site { longest_walk }
 import ./traces { Traces }
+import ./trails
 import ./viewpoint
 import ./water { Sea }
 
@@ -76,13 +78,22 @@ pub fn World.draw(edit self, canvas: HTMLCanvasElement, framing: Framing) {
 
 fn World.draw_layers(self, edit pass: RenderPass, framing: Framing, scene: Scene) {
   sea = Sea(@colony.tide)
-  in_view = @colony.crabs.filter(crab => viewpoint.is_near(framing.camera, crab.spoke.burrow, 50))
+  in_view = @colony.crabs.filter(crab => {
+    viewpoint.is_near(
+      framing.camera,
+      crab.spoke.burrow,
+      if crab.is_on_trip { longest_walk + 8 } else { 50 },
+    )
+  })
+
+  trails_left = @colony.trails()
   outlined = in_view.filter(crab => framing.outlines(crab.id) and not @colony.is_flooded(crab.id))
 
   pass.camera = framing.camera
   pass.fill(pixel => beach_color(pixel.position_2d(), @traces, sea, scene))
+  trails.draw(edit pass, trails_left, sea, scene)
   claims.draw(edit pass, outlined, @colony, scene)
-  burrows.draw(edit pass, in_view, sea, scene)
+  burrows.draw(edit pass, in_view, trails_left, sea, scene)
   figures.draw(edit pass, in_view, scene)
   shadow.draw(edit pass, @colony.gull_shadows() + [@hand.shadow()], scene)
 }
