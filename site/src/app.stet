@@ -2,11 +2,12 @@
 import browser
 import gpu
 import graphics
-import shading { Camera2d }
+import shading { Camera2d, vec2 }
 import ./controls
 import ./panels
 import ./report { Portrait, Report }
-import ./viewpoint
+import ./sand { CrabId }
+import ./viewpoint { Cover }
 import ./world { Framing, World }
 
 const most_pixels = 2_600_000
@@ -55,6 +56,7 @@ task play {
 
     controls.watch_tide(world.colony.tide)
     viewpoint.glide(edit camera, controls.sight.camera(), seconds)
+    if controls.watched is some(id) { follow_crab(id, edit world, edit camera) }
     graphics.resize_to_display(canvas, most_pixels)
     world.draw(canvas, Framing {
       camera,
@@ -75,6 +77,32 @@ fn pass_input(edit world: World, camera: Camera2d, seconds: F32) {
   world.move_hand(controls.place_pointed_at(), camera, seconds)
   if controls.take_tide_call() { world.call_tide() }
   if controls.take_tap() is some(at) { controls.watch(world.colony.crab_near(at)) }
+}
+
+// Keeps a watched crab clear of the panels while it moves house, and its burrow until the viewer
+// looks elsewhere.
+fn follow_crab(id: CrabId, edit world: World, edit camera: Camera2d) {
+  crab = world.colony.crabs[id]
+  (at, is_on_trip) = (crab.whereabouts(), crab.is_on_trip)
+  if not is_on_trip and not controls.sight.is_leaning { return }
+
+  covers = measure_covers()
+  world.carry_hand(controls.keep_in_sight(at, covers))
+
+  // A crab that's running, or hurried, would outpace the camera's glide.
+  if is_on_trip {
+    camera.top_left += controls.sight.slide_to_show(at, camera, covers)
+  }
+}
+
+fn measure_covers() -> List<Cover> {
+  document.query_selector_all(".panel:not(.hint), button:not(.panel *)").map(element => {
+    box = element.get_bounding_client_rect()
+    Cover {
+      top_left: vec2(F32(box.left), F32(box.top)),
+      bottom_right: vec2(F32(box.right), F32(box.bottom)),
+    }
+  })
 }
 
 view Page() {

@@ -379,3 +379,37 @@ test "a move shows as a lane, a crab that digs, a new hole, and footprints back 
     expect pace.all(at => visit.color_at(at + side * 3).r > darkest + 10)
   }
 }
+
+// The first walker lives in the beach's corner, and the other would walk out of the window.
+test "on a phone, a crab is in sight for all of its walk and its digging, and then so is its burrow" {
+  set_time_limit(12m)
+  var visit = Visit(has_pellets: false, width: 375, height: 667)
+  visit.reach_high_tide()
+  is_first = each(true, false)
+  visit.play_until(twin => {
+    twin.mover_to_watch() is some(crab)
+      and crab.activity == :moving
+      and (is_first or twin.lane_span(crab).x < -50)
+  })
+
+  mover = visit.twin.mover_to_watch() else panic("nobody's moving")
+  expect not is_first or mover.at().y > 560
+  visit.tab.click("Pause")
+  visit.tab.click("Watch one")
+  visit.sight.lean_over(mover.at())
+  visit.skip_ahead(1500ms)
+  expect visit.tab.is_visible("Crab {mover.id + 1}") and visit.follows_in_the_clear(mover.at())
+
+  visit.tab.click("Pause")
+  while visit.twin.crabs[mover.id].moves == 0 {
+    visit.play(1)
+    crab = visit.twin.crabs[mover.id]
+    expect visit.follows_in_the_clear(crab.at())
+    expect visit.has_crab_between(crab.at() - crab.spoke.outward * 4, crab.at())
+  }
+
+  expect visit.tab.texts(css(".portrait dd"))[2] == "{mover.frights}"
+  visit.play_until(twin => twin.crabs[mover.id].distance > 7)
+  burrow = visit.twin.crabs[mover.id].spoke.burrow
+  expect visit.follows_in_the_clear(burrow) and visit.color_at(burrow).r < 70
+}

@@ -6,7 +6,7 @@ import ./crab { Crab }
 import ./sand { CrabId }
 import ./shore { Shore }
 import ./tide { Tide }
-import ./viewpoint { Viewpoint }
+import ./viewpoint { Cover, Viewpoint }
 
 pub const full_beach = Shore { columns: 3360, rows: 2100 }
 
@@ -88,8 +88,10 @@ pub fn take_tap() -> Vec2? { @tap.take() }
 
 pub fn watch(chosen: Crab?) {
   @watched = chosen?.id
-  if chosen is some(crab) { @sight.lean_over(crab.spoke.burrow) }
+  if chosen is some(crab) { @sight.lean_over(crab.whereabouts()) }
 }
+
+pub fn keep_in_sight(at: Vec2, covers: [Cover]) -> Vec2 { @sight.keep_in_sight(at, covers) }
 
 pub fn ask_for_mover() { @wants_mover = true }
 

@@ -192,6 +192,11 @@ pub fn Crab.is_bound_for_site(self) -> Bool { @activity is :moving | :digging }
 
 pub fn Crab.has_dug(self) -> Bool { @activity == :digging and @dug >= digging_seconds }
 
+// Where someone who's watching it should look.
+pub fn Crab.whereabouts(self) -> Vec2 {
+  if @is_on_trip { @at() } else { @spoke.burrow }
+}
+
 pub fn Crab.trail(self) -> Trail { Trail { from: @spoke.burrow, to: @at(), size: @size } }
 
 pub fn Crab.finish_look(edit self) {

@@ -36,6 +36,11 @@ pub fn Hand.follow(edit self, pointer: Vec2?, size: F32, seconds: F32) {
   @presence = saturate(@presence + if pointer is none { seconds * -4 } else { seconds * 3 })
 }
 
+// Takes the hand along with the view, so that a pointer that's held still frightens nobody.
+pub fn Hand.carry(edit self, slide: Vec2) {
+  if @has_pointer { (@at, @came_from) = (@at + slide, @came_from + slide) }
+}
+
 fn Hand.is_passing(self) -> Bool { 0 < @presence < 1 or @velocity.length() > creeping_speed }
 
 // The shadows that crabs notice in this frame. They lie all along the way that the hand has come,

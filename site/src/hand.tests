@@ -56,3 +56,14 @@ test "a finger that lifts and comes down elsewhere isn't noticed in between" (ra
     expect not hand.passing_shadows().any(shadow => shadow.covers(vec2(200, 0)))
   }
 }
+
+test "a hand that the view carries along isn't noticed" {
+  var hand = Hand(), pointer = vec2(100, 100)
+  for _ in 0..60 { hand.follow(pointer, 16, 0.02) }
+  for _ in 0..60 {
+    pointer += vec2(1, 0)
+    hand.carry(vec2(1, 0))
+    hand.follow(pointer, 16, 0.02)
+    expect hand.passing_shadows().is_empty() and hand.shadow().at == pointer
+  }
+}

@@ -91,6 +91,9 @@ fn stamp_scrapes(edit pass: RenderPass, marks: gpu.Buffer<Mark>, camera: Camera2
 
 // Adds the scrapes and pellets at this place to the bare sand that's there.
 pub fn Traces.over(self, bare: Surface, at: Vec2, scene: Scene) -> Surface {
+  // The view may go past the beach's edge to follow a crab.
+  if at.x < 0 or at.y < 0 or at.x > @size.x or at.y > @size.y { return bare }
+
   scraped = @scraped(bare, at, scene)
   sharpness = scene.detail(0.9)
   if sharpness == 0 { return @distant_pellets(scraped, at, scene) }

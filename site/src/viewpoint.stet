@@ -12,9 +12,23 @@ const closest_span = 45
 
 const opening_middle = vec2(510, 232)
 
+// A watched crab is kept this many pixels from any panel, or as many of them as there's room for.
+const elbow_rooms: List<F32> = [56, 28, 14, 0]
+
+// A part of the window that's hidden by a panel or a button.
+pub data Cover { top_left: Vec2, bottom_right: Vec2 }
+
 // `window` is in CSS pixels. At a scale of 1 the beach just covers it. It `is_steered` once the
-// viewer has moved it.
-pub type Viewpoint { land: Vec2, window: Vec2, zoom: Zoom = Zoom(), is_steered: Bool = false }
+// viewer has moved it, and `is_leaning` over a crab until they move it again. Only then can it have
+// an `overhang`, which is how many cells it has gone past the beach's edge to show that crab.
+pub type Viewpoint {
+  land: Vec2,
+  window: Vec2,
+  zoom: Zoom = Zoom(),
+  is_steered: Bool = false,
+  pub readonly is_leaning: Bool = false,
+  overhang: Vec2 = Vec2.zero(),
+}
 
 pub fn Viewpoint.new(land: Shore, window: Vec2) -> Viewpoint {
   var viewpoint = Viewpoint { land: land.size(), window }
@@ -50,13 +64,59 @@ pub fn Viewpoint.watch_tide(edit self, tide: Tide) {
 }
 
 pub fn Viewpoint.follow(edit self, motion: Motion) {
-  @is_steered = true
+  (@is_steered, @is_leaning, @overhang) = (true, false, Vec2.zero())
   @move(motion)
 }
 
-pub fn Viewpoint.lean_over(edit self, burrow: Vec2) {
-  @is_steered = true
-  @look_at(burrow, one_crab_span)
+pub fn Viewpoint.lean_over(edit self, at: Vec2) {
+  (@is_steered, @is_leaning, @overhang) = (true, true, Vec2.zero())
+  @look_at(at, one_crab_span)
+}
+
+// Slides the view just far enough to show a place clear of the covers. Returns how far that was.
+pub fn Viewpoint.keep_in_sight(edit self, at: Vec2, covers: [Cover]) -> Vec2 {
+  @is_leaning = true
+  camera = @camera()
+  slide = @slide_to_show(at, camera, covers)
+  if slide == Vec2.zero() { return slide }
+
+  middle = (camera.top_left + slide + camera.size / 2) / @land
+  (@zoom, @overhang) = (Zoom(@zoom.scale, middle.x, middle.y), Vec2.zero())
+  @keep_on_beach()
+  @overhang = camera.top_left + slide - @camera().top_left
+  slide
+}
+
+// How many cells a camera has to slide by, to show a place in this window clear of the covers.
+pub fn Viewpoint.slide_to_show(self, at: Vec2, camera: Camera2d, covers: [Cover]) -> Vec2 {
+  pixel = (at - camera.top_left) / camera.size * @window
+  for room in elbow_rooms {
+    if @nearest_clear(pixel, covers, room) is some(clear) {
+      return (pixel - clear) / @window * camera.size
+    }
+  }
+
+  Vec2.zero()
+}
+
+// The nearest pixel that has this much room from the covers and the window's edges. In each
+// direction, it's either level with the given pixel or just beside one of those.
+fn Viewpoint.nearest_clear(self, pixel: Vec2, covers: [Cover], room: F32) -> Vec2? {
+  (first, last) = (vec2(room, room), @window - room)
+  padded = covers.map(cover => Cover {
+    top_left: cover.top_left - room,
+    bottom_right: cover.bottom_right + room,
+  })
+
+  guides = padded.flat_map(cover => [cover.top_left, cover.bottom_right]) + [pixel, first, last]
+  guides
+    .flat_map(across => guides.map(down => vec2(across.x, down.y)))
+    .filter(at => at.max(first).min(last) == at and not padded.any(cover => cover.hides(at)))
+    .min_by(at => (at - pixel).length_squared())
+}
+
+fn Cover.hides(self, pixel: Vec2) -> Bool {
+  @top_left.x < pixel.x < @bottom_right.x and @top_left.y < pixel.y < @bottom_right.y
 }
 
 pub fn Viewpoint.zoom_by(edit self, factor: F64) {
@@ -84,7 +144,7 @@ pub fn Viewpoint.can_zoom_out(self) -> Bool { @zoom.scale > 1.001 }
 
 pub fn Viewpoint.camera(self) -> Camera2d {
   size = @window / (@pixels_per_cell() * F32(@zoom.scale))
-  Camera2d { top_left: vec2(F32(@zoom.x), F32(@zoom.y)) * @land - size / 2, size }
+  Camera2d { top_left: vec2(F32(@zoom.x), F32(@zoom.y)) * @land - size / 2 + @overhang, size }
 }
 
 pub fn Viewpoint.place_under(self, pixel: Vec2) -> Vec2 {

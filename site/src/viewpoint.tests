@@ -40,3 +40,63 @@ test "the view takes in the whole beach at high tide, unless the viewer has move
   expect (idle.camera().size - vec2(3000, 2000)).length() < 0.1
   expect steered.camera() == chosen
 }
+
+// These are roughly the top panel, the card and the buttons, on a phone that's upright or on its
+// side.
+fn phone(is_upright: Bool) -> (Vec2, List<Cover>) {
+  if is_upright {
+    (vec2(375, 667), [cover(12, 12, 308, 135), cover(123, 352, 363, 547), cover(46, 567, 375, 659)])
+  } else {
+    (vec2(667, 375), [cover(12, 12, 308, 135), cover(415, 12, 655, 207), cover(192, 327, 659, 367)])
+  }
+}
+
+fn cover(left: F32, top: F32, right: F32, bottom: F32) -> Cover {
+  Cover { top_left: vec2(left, top), bottom_right: vec2(right, bottom) }
+}
+
+type Column = Int where 0 <= it < 3000
+type Row = Int where 0 <= it < 2000
+
+test "a crab is kept clear of the panels wherever it goes, even in the beach's corners" (
+  is_upright: Bool,
+  walk: [(Column, Row, u8)],
+) {
+  (window, covers) = phone(is_upright)
+  var viewpoint = Viewpoint(land, window)
+  for (column, row, zoom) in walk {
+    at = vec2(F32(column), F32(row))
+    if zoom % 2 == 1 { viewpoint.zoom_by(F64(zoom) / 20.0) }
+    before = viewpoint.camera()
+    slide = viewpoint.keep_in_sight(at, covers)
+
+    camera = viewpoint.camera()
+    pixel = (at - camera.top_left) / camera.size * window
+    expect 55 < pixel.x < window.x - 55 and 55 < pixel.y < window.y - 55
+    expect covers.all(
+      cover => (pixel - pixel.max(cover.top_left).min(cover.bottom_right)).length() > 55
+    )
+    expect camera.size == before.size
+      and (camera.top_left - before.top_left - slide).length() < 0.01
+  }
+}
+
+test "the view slides no farther than it has to, and is back on the beach once the viewer moves it" {
+  (window, covers) = phone(true)
+  var viewpoint = Viewpoint(land, window)
+  viewpoint.lean_over(vec2(1000, 1000))
+  expect viewpoint.keep_in_sight(vec2(1000, 980), covers) == Vec2.zero()
+  slide = viewpoint.keep_in_sight(vec2(1000, 1000), covers)
+  expect slide.x == 0 and (viewpoint.place_under(vec2(187.5, 352 - 56)).y - 1000).abs() < 0.01
+
+  _ = viewpoint.keep_in_sight(vec2(2999, 1999), covers)
+  expect viewpoint.place_under(window).y > 2000
+  viewpoint.zoom_by(1.0)
+  expect viewpoint.place_under(window).y < 2000.01 and not viewpoint.is_leaning
+}
+
+test "a crab is shown in a gap between the panels, however narrow" {
+  var viewpoint = Viewpoint(land, vec2(320, 400))
+  _ = viewpoint.keep_in_sight(vec2(1000, 1000), [cover(0, 0, 320, 200), cover(0, 230, 320, 400)])
+  expect viewpoint.place_under(vec2(0, 210)).y < 1000 < viewpoint.place_under(vec2(0, 220)).y
+}

@@ -4,42 +4,53 @@ import test_tabs { BrowserTab, TestColor, css, open_blank_tab, wait }
 import ./colony { Colony }
 import ./controls
 import ./crab { Crab, Mark }
-import ./viewpoint { Viewpoint }
+import ./viewpoint { Cover, Viewpoint }
 import ./world
-
-pub const window = vec2(800, 500)
 
 // A tab that shows the small beach. `twin` is a colony with the same seed as the page's, and
 // `sight` has the page's view, so together they say where in the picture each thing should be.
-pub data Visit { tab: BrowserTab, twin: Colony, first_marks: List<Mark>, sight: Viewpoint }
+pub data Visit {
+  tab: BrowserTab,
+  twin: Colony,
+  first_marks: List<Mark>,
+  sight: Viewpoint,
+  window: Vec2,
+}
 
 // The pellets so far are all stamped in the first frame, so they're missing if that isn't drawn.
-pub fn Visit.new(has_pellets: Bool = true) -> Visit {
+pub fn Visit.new(has_pellets: Bool = true, width: Int = 800, height: Int = 500) -> Visit {
   tab = open_blank_tab()
   tab.add_gpu()
   tab.set_reduced_motion(true)  // Otherwise the view would move with the tide.
-  tab.resize(800, 500)
+  tab.resize(width, height)
   tab.set_frame_rate(4)
   tab.set_gpu_drawing(has_pellets)
   tab.visit("/?small")
 
-  land = controls.small_beach
+  (land, window) = (controls.small_beach, vec2(F32(width), F32(height)))
   var twin = world.colony_on_arrival(land)
   first_marks = twin.take_marks()
-  var visit = Visit { tab, twin, first_marks: first_marks[..3000], sight: Viewpoint(land, window) }
+  var visit = Visit {
+    tab,
+    twin,
+    first_marks: first_marks[..3000],
+    sight: Viewpoint(land, window),
+    window,
+  }
+
   visit.play(2)
   visit
 }
 
 pub fn Visit.pixel_of(self, at: Vec2) -> (F64, F64) {
   camera = @sight.camera()
-  pixel = (at - camera.top_left) / camera.size * window
+  pixel = (at - camera.top_left) / camera.size * @window
   (pixel.x, pixel.y)
 }
 
 pub fn Visit.shows(self, at: Vec2) -> Bool {
   (x, y) = @pixel_of(at)
-  0 < x < window.x and 0 < y < window.y
+  0 < x < @window.x and 0 < y < @window.y
 }
 
 pub fn Visit.shows_uncovered(self, at: Vec2) -> Bool {
@@ -93,8 +104,8 @@ pub fn Visit.steer_to(self, at: Vec2) {
   @tab.set_gpu_drawing(false)
   @tab.key_down("shift")
   for (pixels, back, forth) in [
-    (x - window.x / 2, "left", "right"),
-    (y - window.y / 2, "up", "down"),
+    (x - @window.x / 2, "left", "right"),
+    (y - @window.y / 2, "up", "down"),
   ] {
     (key, steps) =
       (if pixels < 0 { back } else { forth }, (pixels.abs() / 20).round().to_int_clamped())
@@ -114,6 +125,22 @@ pub fn Visit.tap_crab(edit self, crab: Crab) {
   @tab.pointer_up()
   @sight.lean_over(crab.spoke.burrow)
   @skip_ahead(1s)
+}
+
+// Follows a place as the page should, and says whether it then has no panel or button near it.
+pub fn Visit.follows_in_the_clear(edit self, at: Vec2) -> Bool {
+  covers = @tab.bounding_boxes(css(".heading, .portrait, .toolbar, button")).map(box => Cover {
+    top_left: vec2(F32(box.x), F32(box.y)),
+    bottom_right: vec2(F32(box.x + box.width), F32(box.y + box.height)),
+  })
+
+  _ = @sight.keep_in_sight(at, covers)
+  (x, y) = @pixel_of(at)
+  pixel = vec2(F32(x), F32(y))
+  @shows(at)
+    and covers.all(
+      cover => (pixel - pixel.max(cover.top_left).min(cover.bottom_right)).length() > 25
+    )
 }
 
 // The crabs in view that are sifting, well clear of their burrows.

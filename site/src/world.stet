@@ -56,6 +56,8 @@ pub fn World.move_hand(edit self, pointer: Vec2?, camera: Camera2d, seconds: F32
   @hand.follow(pointer, 6 + camera.size.length() * 0.052, seconds)
 }
 
+pub fn World.carry_hand(edit self, slide: Vec2) { @hand.carry(slide) }
+
 // The hand goes at once, since crabs would notice it fading.
 pub fn World.withdraw_hand(edit self) { @hand = Hand() }
 
