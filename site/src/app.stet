@@ -79,15 +79,15 @@ fn pass_input(edit world: World, camera: Camera2d, seconds: F32) {
   if controls.take_tap() is some(at) { controls.watch(world.colony.crab_near(at)) }
 }
 
-// Keeps a watched crab clear of the panels while it moves house, and its burrow until the viewer
-// looks elsewhere.
+// The view goes along with a watched crab while it moves house. Otherwise it only keeps the burrow
+// clear of the panels, until the viewer looks elsewhere.
 fn follow_crab(id: CrabId, edit world: World, edit camera: Camera2d) {
   crab = world.colony.crabs[id]
   (at, is_on_trip) = (crab.whereabouts(), crab.is_on_trip)
   if not is_on_trip and not controls.sight.is_leaning { return }
 
   covers = measure_covers()
-  world.carry_hand(controls.keep_in_sight(at, covers))
+  world.carry_hand(controls.keep_in_sight(at, covers, is_on_trip))
 
   // A crab that's running, or hurried, would outpace the camera's glide.
   if is_on_trip {

@@ -398,18 +398,18 @@ test "on a phone, a crab is in sight for all of its walk and its digging, and th
   visit.tab.click("Watch one")
   visit.sight.lean_over(mover.at())
   visit.skip_ahead(1500ms)
-  expect visit.tab.is_visible("Crab {mover.id + 1}") and visit.follows_in_the_clear(mover.at())
+  expect visit.tab.is_visible("Crab {mover.id + 1}") and visit.follows_in_the_clear(mover)
 
   visit.tab.click("Pause")
   while visit.twin.crabs[mover.id].moves == 0 {
     visit.play(1)
     crab = visit.twin.crabs[mover.id]
-    expect visit.follows_in_the_clear(crab.at())
+    expect visit.follows_in_the_clear(crab)
     expect visit.has_crab_between(crab.at() - crab.spoke.outward * 4, crab.at())
   }
 
   expect visit.tab.texts(css(".portrait dd"))[2] == "{mover.frights}"
   visit.play_until(twin => twin.crabs[mover.id].distance > 7)
-  burrow = visit.twin.crabs[mover.id].spoke.burrow
-  expect visit.follows_in_the_clear(burrow) and visit.color_at(burrow).r < 70
+  settled = visit.twin.crabs[mover.id]
+  expect visit.follows_in_the_clear(settled) and visit.color_at(settled.spoke.burrow).r < 70
 }

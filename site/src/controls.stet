@@ -91,7 +91,9 @@ pub fn watch(chosen: Crab?) {
   if chosen is some(crab) { @sight.lean_over(crab.whereabouts()) }
 }
 
-pub fn keep_in_sight(at: Vec2, covers: [Cover]) -> Vec2 { @sight.keep_in_sight(at, covers) }
+pub fn keep_in_sight(at: Vec2, covers: [Cover], is_centered: Bool) -> Vec2 {
+  @sight.keep_in_sight(at, covers, is_centered)
+}
 
 pub fn ask_for_mover() { @wants_mover = true }
 

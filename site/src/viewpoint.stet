@@ -73,18 +73,21 @@ pub fn Viewpoint.lean_over(edit self, at: Vec2) {
   @look_at(at, one_crab_span)
 }
 
-// Slides the view just far enough to show a place clear of the covers. Returns how far that was.
-pub fn Viewpoint.keep_in_sight(edit self, at: Vec2, covers: [Cover]) -> Vec2 {
+// Slides the view just far enough to show a place clear of the covers. If it's to be centered, it
+// goes as near to the window's middle as they allow. Returns how many cells the view slid by.
+pub fn Viewpoint.keep_in_sight(edit self, at: Vec2, covers: [Cover], is_centered: Bool) -> Vec2 {
   @is_leaning = true
-  camera = @camera()
-  slide = @slide_to_show(at, camera, covers)
-  if slide == Vec2.zero() { return slide }
+  before = @camera()
+  var camera = copy before
+  if is_centered { camera.top_left = at - camera.size / 2 }
+  camera.top_left += @slide_to_show(at, camera, covers)
+  if camera == before { return Vec2.zero() }
 
-  middle = (camera.top_left + slide + camera.size / 2) / @land
+  middle = (camera.top_left + camera.size / 2) / @land
   (@zoom, @overhang) = (Zoom(@zoom.scale, middle.x, middle.y), Vec2.zero())
   @keep_on_beach()
-  @overhang = camera.top_left + slide - @camera().top_left
-  slide
+  @overhang = camera.top_left - @camera().top_left
+  camera.top_left - before.top_left
 }
 
 // How many cells a camera has to slide by, to show a place in this window clear of the covers.

@@ -127,14 +127,15 @@ pub fn Visit.tap_crab(edit self, crab: Crab) {
   @skip_ahead(1s)
 }
 
-// Follows a place as the page should, and says whether it then has no panel or button near it.
-pub fn Visit.follows_in_the_clear(edit self, at: Vec2) -> Bool {
+// Follows a crab as the page should, and says whether it then has no panel or button near it.
+pub fn Visit.follows_in_the_clear(edit self, crab: Crab) -> Bool {
+  at = crab.whereabouts()
   covers = @tab.bounding_boxes(css(".heading, .portrait, .toolbar, button")).map(box => Cover {
     top_left: vec2(F32(box.x), F32(box.y)),
     bottom_right: vec2(F32(box.x + box.width), F32(box.y + box.height)),
   })
 
-  _ = @sight.keep_in_sight(at, covers)
+  _ = @sight.keep_in_sight(at, covers, crab.is_on_trip)
   (x, y) = @pixel_of(at)
   pixel = vec2(F32(x), F32(y))
   @shows(at)
