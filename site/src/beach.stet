@@ -86,6 +86,13 @@ pub spec fn grew_from(before: [Pellet], now: [Pellet]) -> Bool {
   before.size <= now.size and every index, pellet in before { now[index] == pellet }
 }
 
+pub spec fn keeps_pellets(before: Beach, now: Beach) -> Bool {
+  now.sand.patterns.size == before.sand.patterns.size
+    and every maker, pattern in before.sand.patterns {
+      grew_from(pattern, now.sand.patterns[maker])
+    }
+}
+
 pub fn Beach.new(land: Shore, crab_count: Size) -> Beach {
   Beach {
     land,
@@ -133,7 +140,7 @@ pub fn Beach.start_spoke(edit self, crab: CrabId, lane: Lane) -> Bool {
   claim identical(@sand, old @sand)
   claim every other, held in old @lanes { other == crab or @lanes[other] == held }
 
-  not lane.is_finished() and @hold(crab, lane)
+  @lanes[crab].cells.is_empty() and not lane.is_finished() and @hold(crab, lane)
 }
 
 // Gives a lane to a crab that has none, if all of it is open, and what's left to sift is fresh.

@@ -1,7 +1,7 @@
 // All the crabs on a beach, their dealings with each other, and what the tide does to them.
 import random { Rng }
 import shading { Vec2 }
-import ./beach { Beach, grew_from }
+import ./beach { Beach, grew_from, keeps_pellets }
 import ./crab { Crab, Mark, Trail }
 import ./gulls
 import ./homes { Homes }
@@ -52,10 +52,11 @@ pub type Colony {
       @homes.sites[id] is some(site) and @beach.lanes[id].cells.last() == site
     }
   }
+  claim every method { @crabs.size == old @crabs.size }
   // A pellet stays as it is until the tide is deep over its maker's burrow.
   claim every method {
     every id, pattern in old @beach.sand.patterns {
-      is_deep(@tide, @burrow_heights[id]) or grew_from(pattern, @beach.sand.patterns[id])
+      is_deep(@tide, old @burrow_heights[id]) or grew_from(pattern, @beach.sand.patterns[id])
     }
   }
 
@@ -163,16 +164,35 @@ pub fn Colony.step(edit self, seconds: F32) {
   if @tide.stage != :low { @meet_tide() }
   for gull in @gull_shadows() { @startle(gull) }
 
-  for id in 0..@crabs.size {
-    if @crabs[id].wants_site() { @look_for_site(id) }
-    if @crabs[id].wants_spoke() {
-      @ask_for_room(id)
-      @crabs[id].choose_spoke(edit @beach, @territories, @land, edit @rng)
-    }
+  @step_crabs(seconds)
+}
 
-    if @crabs[id].step(seconds, edit @beach, @land, edit @rng) is some(mark) { @marks.push(mark) }
+fn Colony.step_crabs(edit self, seconds: F32) {
+  claim keeps_pellets(old @beach, @beach) and identical(@tide, old @tide)
+
+  for id in 0..@crabs.size {
+    invariant keeps_pellets(old @beach, @beach) and @crabs.size == old @crabs.size
+
+    if @crabs[id].wants_site() { @look_for_site(id) }
+    if @crabs[id].wants_spoke() { @find_spoke(id) }
+    @step_crab(id, seconds)
     if @crabs[id].has_dug() { @settle(id) }
   }
+}
+
+fn Colony.find_spoke(edit self, id: CrabId) {
+  proved require id < @crabs.size and @crabs[id].wants_spoke()
+  claim keeps_pellets(old @beach, @beach)
+
+  @ask_for_room(id)
+  @crabs[id].choose_spoke(edit @beach, @territories, @land, edit @rng)
+}
+
+fn Colony.step_crab(edit self, id: CrabId, seconds: F32) {
+  proved require id < @crabs.size
+  claim keeps_pellets(old @beach, @beach)
+
+  if @crabs[id].step(seconds, edit @beach, @land, edit @rng) is some(mark) { @marks.push(mark) }
 }
 
 pub fn Colony.startle(edit self, shadow: Shadow) {
@@ -214,6 +234,7 @@ fn Colony.meet_tide(edit self) {
 // from at once.
 fn Colony.look_for_site(edit self, id: CrabId) {
   proved require id < @crabs.size and @crabs[id].is_looking()
+  claim identical(@beach.sand, old @beach.sand)
 
   waterline = @tide.level() + if @tide.stage == :flooding { flood_warning } else { wave_reach }
   found = Outlook(id, @homes, waterline).find_walk(@crabs[id].looks, @beach)

@@ -4,7 +4,7 @@
 import math { tau }
 import random { Rng }
 import shading { Vec2, mix, saturate, smoothstep }
-import ./beach { Beach, Lane, grew_from }
+import ./beach { Beach, Lane, keeps_pellets }
 import ./hunger { Hunger }
 import ./sand { CrabId }
 import ./shore { Shore }
@@ -74,6 +74,15 @@ pub type Crab {
   bearing: Int = 0,
   pause: F32 = 0,
 }
+  // A crab only makes a trip while it wants to move, and until then it works no spoke.
+  claim if @activity is :moving | :digging { @hunger.wants_to_move() }
+  claim if @activity is :walking_out | :sifting | :walking_home { not @hunger.wants_to_move() }
+  // It moves at most once from one high tide to the next, and only if it's hungry.
+  claim every method except [digest] {
+    @hunger.is_hungry == old @hunger.is_hungry
+      and @moves - old @moves == Int(@hunger.has_moved) - Int(old @hunger.has_moved)
+      and (@moves == old @moves or (@moves > old @moves and @hunger.is_hungry))
+  }
   claim every method { @id == old @id }
   claim every method except [settle] { identical(@spoke.burrow, old @spoke.burrow) }
 
@@ -112,12 +121,8 @@ pub fn Crab.facing(self) -> Vec2 { @spoke.outward.perpendicular() * F32(@turning
 pub spec fn leaves_others_alone(id: CrabId, before: Beach, now: Beach) -> Bool {
   keeps_lanes = now.lanes.size == before.lanes.size
     and every other, lane in before.lanes { other == id or now.lanes[other] == lane }
-  keeps_pellets = now.sand.patterns.size == before.sand.patterns.size
-    and every maker, pattern in before.sand.patterns {
-      grew_from(pattern, now.sand.patterns[maker])
-    }
 
-  now.land == before.land and keeps_lanes and keeps_pellets
+  now.land == before.land and keeps_lanes and keeps_pellets(before, now)
 }
 
 // ## Choosing a spoke
@@ -300,6 +305,8 @@ fn Crab.move_to(edit self, goal: F32, length: F32) -> Bool {
 }
 
 fn Crab.sift(edit self, edit beach: Beach, land: Shore, edit rng: Rng) -> Mark? {
+  proved require @activity == :sifting
+
   mark = @roll_pellet(edit beach, land, edit rng)
   if mark is none { beach.skip(@id) } else { @hunger.eat() }
   if beach.lanes[@id].is_finished() { @activity = :walking_home }
