@@ -205,6 +205,12 @@ pub fn Colony.startle(edit self, shadow: Shadow) {
 }
 
 fn Colony.compare_meals(edit self) {
+  claim if hunger.median((old @crabs).map(crab => crab.hunger.meal)) is some(middle) {
+    every id, before in old @crabs {
+      @crabs[id].hunger.is_hungry == (before.hunger.meal * 2 < middle)
+    }
+  }
+
   median = hunger.median(@crabs.map(crab => crab.hunger.meal)) else return
   for edit crab in @crabs { crab.digest(median) }
 }

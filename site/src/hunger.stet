@@ -57,3 +57,10 @@ pub fn median(meals: [Int]) -> Int? {
   if meals.is_empty() { return none }
   meals.sorted()[(meals.size - 1) / 2]
 }
+
+// However the meals fall, most crabs aren't hungry, so the whole beach never moves at once.
+pub proof fn most_are_fed(meals: [Int], middle: Int) {
+  require median(meals) == middle and middle >= 0
+
+  claim meals.count(meal => meal * 2 < middle) * 2 < meals.size
+}
