@@ -22,7 +22,9 @@ canvas { position: absolute; width: 100%; height: 100%; touch-action: none; }
 .panel .total { border-top: 1px solid #3a2d1c40; font-weight: 600; }
 
 .heading { top: 0.75rem; left: 0.75rem; width: 18.5rem; padding: 0.6rem 0.9rem; }
-.heading .moves { display: flex; align-items: center; justify-content: space-between; gap: 0.25rem; white-space: nowrap; }
+.heading .moves { display: flex; align-items: center; justify-content: space-between; gap: 0.25rem; }
+.heading .moves button { flex: none; }
+.heading details[open] + .moves { margin-top: 0.5rem; }
 
 .portrait { top: 0.75rem; right: 0.75rem; width: 15rem; padding: 0.6rem 0.9rem; }
 .portrait button { position: absolute; top: 0.4rem; right: 0.4rem; }

@@ -6,7 +6,6 @@ import shading { Camera2d, vec2 }
 import ./controls
 import ./panels
 import ./report { Portrait, Report }
-import ./sand { CrabId }
 import ./viewpoint { Cover }
 import ./world { Framing, World }
 
@@ -55,8 +54,7 @@ task play {
     @portrait = controls.watched.map(id => Portrait(world.colony, id))
 
     controls.watch_tide(world.colony.tide)
-    viewpoint.glide(edit camera, controls.sight.camera(), seconds)
-    if controls.watched is some(id) { follow_crab(id, edit world, edit camera) }
+    move_camera(edit camera, edit world, seconds)
     graphics.resize_to_display(canvas, most_pixels)
     world.draw(canvas, Framing {
       camera,
@@ -81,17 +79,19 @@ fn pass_input(edit world: World, camera: Camera2d, seconds: F32) {
 
 // The view goes along with a watched crab while it moves house. Otherwise it only keeps the burrow
 // clear of the panels, until the viewer looks elsewhere.
-fn follow_crab(id: CrabId, edit world: World, edit camera: Camera2d) {
-  crab = world.colony.crabs[id]
-  (at, is_on_trip) = (crab.whereabouts(), crab.is_on_trip)
-  if not is_on_trip and not controls.sight.is_leaning { return }
+fn move_camera(edit camera: Camera2d, edit world: World, seconds: F32) {
+  watched = controls.watched.map(id => world.colony.crabs[id])
+  if watched is some(crab) and (crab.is_on_trip or controls.sight.is_leaning) {
+    (at, covers) = (crab.whereabouts(), measure_covers())
+    world.carry_hand(controls.keep_in_sight(at, covers, crab.is_on_trip))
+    viewpoint.glide(edit camera, controls.sight.camera(), seconds)
 
-  covers = measure_covers()
-  world.carry_hand(controls.keep_in_sight(at, covers, is_on_trip))
-
-  // A crab that's running, or hurried, would outpace the camera's glide.
-  if is_on_trip {
-    camera.top_left += controls.sight.slide_to_show(at, camera, covers)
+    // A crab that's running, or hurried, would outpace the glide.
+    if crab.is_on_trip {
+      camera.top_left += controls.sight.slide_to_show(at, camera, covers)
+    }
+  } else {
+    viewpoint.glide(edit camera, controls.sight.camera(), seconds)
   }
 }
 

@@ -405,7 +405,10 @@ test "on a phone, a crab is in sight for all of its walk and its digging, and th
     visit.play(1)
     crab = visit.twin.crabs[mover.id]
     expect visit.follows_in_the_clear(crab)
-    expect visit.has_crab_between(crab.at() - crab.spoke.outward * 4, crab.at())
+
+    // A crab stands back from the hole that it's digging.
+    stands_back: F32 = if crab.activity == :digging { 4 } else { 0 }
+    expect visit.has_crab_between(crab.at() - crab.spoke.outward * stands_back, crab.at())
   }
 
   expect visit.tab.texts(css(".portrait dd"))[2] == "{mover.frights}"

@@ -154,10 +154,10 @@ pub fn Visit.crabs_at_work(self) -> List<Crab> {
   )
 }
 
-// Nothing else on dry sand is as blue as a crab's back.
+// Nothing else on dry sand is as blue as a crab's back. A lane comes near, but is greener.
 pub fn Visit.has_crab_at(self, at: Vec2) -> Bool {
   color = @color_at(at)
-  color.b > color.r + 15
+  color.b > color.r + 15 and color.g < color.b + 30
 }
 
 pub fn Visit.has_crab_between(self, from: Vec2, to: Vec2) -> Bool {
