@@ -1,9 +1,9 @@
 # Sand Pellets at Low Tide
 
-Two thousand sand bubbler crabs sift a beach into starbursts of pellets. Each works out from its burrow along one spoke at a time, and bargains for room when a neighbor's claim is in the way. Crabs that are left in peace make broad fans. Those that are often startled, by you or by the gulls, make tight rosettes. Every six minutes the tide comes in at sunset and smooths it all, and at dawn they begin again.
+Two thousand sand bubbler crabs sift a beach into starbursts of pellets. Each works out from its burrow along one spoke at a time, and bargains for room when a neighbor's claim is in the way. Crabs that are left in peace make broad fans. Those that are often startled, by you or by the gulls, make tight rosettes. Every six minutes the tide comes in at sunset and smooths it all, and at dawn they begin again. Those that went hungry move house first.
 
 - **Move the pointer,** or one finger, to pass your hand's shadow over the crabs. Hold still and they come back out. Move slowly enough and they don't notice.
-- **Click or tap a crab** to watch it from close up.
+- **Click or tap a crab** to watch it from close up. From the second tide on, **Watch one** finds you a crab that's moving house, and takes your shadow away so that it isn't startled. The view goes along with a watched crab for the whole of its trip, clear of the panels, and past the beach's edge if it has to. At other times it keeps the burrow clear of them, until you move the view.
 - **Scroll or pinch** to zoom, and drag with the mouse or two fingers to move. The arrow keys, `+`, `-` and `0` do the same. Until you move the view, it draws back to follow the tide, unless your system asks for reduced motion.
 - **With a keyboard,** Shift and the arrows move your shadow, `W` watches the crab nearest to it, and Escape stops watching and takes the shadow away.
 - **Claims** shows each crab's room, its nerves and its lane home. The other buttons pause, hurry, and call the tide early.
@@ -14,9 +14,14 @@ It needs a browser that has WebGPU. Add `?small` to the address for a smaller be
     stet prove          # proves the claims
     stet test           # runs the tests, some of them in Chromium
 
+## Open questions for the owner
+
+- **Should the number of hungry crabs depend on the frame rate?** The gulls catch fewer crabs in long steps, as they always have. At the first high tide 156 are hungry at ten steps a second, and 104 at four. The page takes its head start at four, so at 60 frames a second it has about 115 then, and more in later tides. A finer head start would bring that to about 150, but the page would open more slowly.
+- **Should the view also follow a watched crab along its spokes?** It only follows a move. On a phone, a long spoke can still take the crab under its card.
+
 ## The rules
 
-The beach is a grid of cells, each about as wide as a pellet. A crab that's out holds a *lane*, which is the cells from its burrow to the end of its spoke. Each diagonal step cuts the corner of a third cell, and the lane has that one too. The proofs say nothing of a call that panics.
+The beach is a grid of cells, each about as wide as a pellet. A crab that's out holds a *lane*, which is the cells from its burrow to the end of its spoke, or to the site that it's moving to. Each diagonal step cuts the corner of a third cell, and the lane has that one too. The proofs say nothing of a call that panics.
 
 **A crab never drops a pellet in its own way home.**
 - It's proved that a crab that's away from its burrow always holds a lane, whatever the tide and the shadows do, that the lane's steps are the cells under its spoke, starting at the burrow, and that the crab stays between its two ends. Each step joins the next along an edge, directly or by a corner cell. No pellet, whoever made it, ever lies on any cell of a lane, so no lane slips between two pellets that meet at a corner. Two lanes never share a cell.
@@ -30,7 +35,7 @@ The beach is a grid of cells, each about as wide as a pellet. A crab that's out 
 - This is proved, of the sum over every cell and every pellet, and so is that the two counts given to the page equal those sums. A sifted cell lacks just the grains of the pellet that came from it.
 - It's only tested that the page shows those counts.
 
-**A bargain is fair.** It's proved that two neighbors' shares add up to the gap that their border was made with, and that each keeps at least 11 cells. The asker gains no more than it asked for, gets all of that if there's enough for both, and takes none that the neighbor is said to be using. If there isn't enough, it gains only until they're equally short, to within a cell, and it gets that far unless the neighbor can spare no more. Measuring that gap, which is the distance between the burrows in whole cells, working out what each wants and uses, and keeping crabs inside their borders, are only tested.
+**A bargain is fair.** It's proved that two neighbors' shares add up to the gap that their border was made with, and that each keeps at least 11 cells. The asker gains no more than it asked for, gets all of that if there's enough for both, and takes none that the neighbor is said to be using. If there isn't enough, it gains only until they're equally short, to within a cell, and it gets that far unless the neighbor can spare no more. Measuring that gap, which is the distance between the burrows in whole cells, working out what each wants and uses, and keeping crabs inside their borders, are only tested. Two may be outside them: a crab that's moving house, and one that's finishing a spoke when a newcomer settles.
 
 **The owner has settled four questions.**
 - A crab may walk over sifted sand to reach its spoke, which starts where the sifting does.
@@ -38,22 +43,25 @@ The beach is a grid of cells, each about as wide as a pellet. A crab that's out 
 - A bargain spares only the spoke that the neighbor is using, so pellets that it has already made may end up in another's claim.
 - A lane keeps its width of one cell, though a pellet beside it may overhang it in the picture.
 
-Everything else is at most tested: rosettes and fans, shadows, the tide's timing, the controls and the picture. The picture is tested on a software GPU, so its speed on a real one hasn't been measured. The shaders' clock starts over each hour, when the ripples and minnows jump once.
-
 ## Moving house
 
-- **Hunger.** A crab's meal is the number of pellets that it rolled in a tide. At high tide, those whose meal is less than half the median become hungry, and no others. Of two middle meals, the median is the lower. Nobody is hungry in the first tide.
+- **Hunger.** A crab's meal is the number of pellets that it rolled in a tide. At high tide, those whose meal is less than half the median become hungry, and no others. Of two middle meals, the median is the lower. Nobody is hungry in the first tide. A crab stays hungry until the next high tide, even if it moves.
 - **Looking.** A hungry crab doesn't sleep in. Once the ebb uncovers it, it looks for a site, and sifts nothing until it has moved or given up. It prefers roomy sites, but needn't find the best.
-- **A site** is 20 to 80 cells from its burrow, on uncovered sand as high and as clear of pools as first burrows need. It's at least 30 cells from every other crab's burrow, and from any site that another is heading for or digging. The straight walk there meets no water, pellet or lane, and keeps 4 cells from other burrows. It may cross claims.
-- **Moving.** The crab walks there at its usual pace, and digs for three seconds. Until it has finished, the old burrow is its home, and the whole walk is its lane. A shadow or the flood sends it running back, and frees the site. After three failed trips, or 20 seconds of looking in all, it gives up for this tide and sifts at home.
+- **A site** is 20 to 80 cells from its burrow, on uncovered sand as high and as clear of pools as first burrows need. It's at least 30 cells from every other crab's burrow, and from any site that another is heading for or digging. The straight walk there meets no water, pellet or lane, and keeps 4 cells from other burrows. It may cross claims, and a bargain doesn't spare it. Sand that the waves still reach counts as water, and so does sand that the flood is near enough to send a crab home from.
+- **Moving.** The crab walks there at its usual pace, and digs for three seconds. Until it has finished, the old burrow is its home, and the whole walk is its lane. A shadow or the flood sends it running back, and frees the site. After three failed trips, or 20 seconds of looking in all, it gives up for this tide and sifts at home. Time in hiding or on a trip isn't looking.
 - **Settling.** Its old borders go, and new ones start halfway to its new neighbors. A neighbor that's out may finish its spoke. The crab keeps its number, nerves and counts. The tide warns it, and washes its pattern, by where it now lives. It moves once a tide at most.
-- **Traces.** The old hole slumps to a dimple, and footprints join it to the new one, until the flood covers them. They and the digging take no grains, and leave the sand fresh.
+- **Traces.** The old hole slumps to a dimple, and footprints join it to the new one, until the flood covers them. A failed trip leaves footprints too, but no hole. They and the digging take no grains, and leave the sand fresh.
 - **Gulls.** From each high tide, every gull glides to a new circle of the same size. Its center is at least 60 cells from the last, and at most 150 from its first.
 
-These must always hold:
-- Every crab has exactly one home, at least 30 cells from every other's, and no pellet ever lies on it.
-- A moving crab has a clear way home.
-- Moving breaks none of the rules above, and every flood smooths everything.
+**Every crab always has exactly one home, at least 30 cells from every other's, and no pellet ever lies on it.** This is proved, and so is that a site is as far from every other crab's home and site. That the first burrows are far enough apart is checked each time a beach is made.
+
+**A moving crab always has a clear way home.** It's proved that its walk is a lane like any other, from its old burrow to its site, which no pellet or other lane touches, and that the crab stays on it until it has settled or is home again. That the walk is dry, and that the flood warns the crab in time, are only tested.
+
+**Moving breaks none of the old rules, and every flood still smooths everything.** The proofs under "The rules" cover crabs that move, and it's proved that setting out and settling leave the sand just as it was. That each flood takes every pellet, footprint and dimple is only tested, as is recording a new burrow's height for the tide.
+
+It's also proved that comparing meals makes just those crabs hungry whose meal is under half the lower median, that a crab works no spoke while it wants to move, and that it only moves if it's hungry, and once at most until meals are next compared. Counting a meal, comparing them at high tide, the rest of what makes a site, finding one, giving up, the new borders and the gulls' circles are only tested.
+
+Everything else is at most tested too: rosettes and fans, shadows, the tide's timing, the controls and the picture. The picture is tested on a software GPU, so its speed on a real one hasn't been measured. The shaders' clock starts over each hour, when the ripples and minnows jump once.
 
 ## The code
 
@@ -61,11 +69,11 @@ It's all in site/src.
 
 | Part | Files |
 |-|-|
-| The proved rules, in whole numbers | sand, beach, border |
-| What lives and moves, with the claims that tie crabs and tides to those rules | colony (start here), crab, spoke, territory, tide, shore, gulls, hand |
-| The picture | world (start here), scene, daylight, ground, traces, water, pool_life, burrows, figures, claims, shadow, shapes |
+| The proved rules, in whole numbers | sand, beach, border, homes, hunger |
+| What lives and moves, with the claims that tie crabs and tides to those rules | colony (start here), crab, spoke, site, territory, tide, shore, gulls, hand |
+| The picture | world (start here), scene, daylight, ground, traces, trails, water, pool_life, burrows, figures, claims, shadow, shapes |
 | The page | app, controls, viewpoint, panels, report |
 
-rules.tests watches the first three rules from outside: through three tides with random frights, uneven frames and called tides, and through one tide on the full beach. patterns.tests measures the shapes of fans and rosettes. app.tests runs a twin of the page's colony, and looks in the picture for each thing where the twin says it should be.
+rules.tests watches the first three rules and those of moving from outside: through three tides with random frights, uneven frames and called tides, through three in which two crabs in five are kept from eating, and through two on the full beach. patterns.tests measures the shapes of fans and rosettes, and follows the full beach for five tides. app.tests runs a twin of the page's colony, and looks in the picture for each thing where the twin says it should be.
 
 The page uses Stet's look, icons, tooltips, shortcuts and gestures, and extra/zoomable's rules and buttons. It leaves the `Zoomable` view, which would stretch the canvas's pixels where the shaders can draw finer ones.
