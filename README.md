@@ -55,7 +55,7 @@ The beach is a grid of cells, each about as wide as a pellet. A crab that's out 
 
 **Every crab always has exactly one home, at least 30 cells from every other's, and no pellet ever lies on it.** This is proved, and so is that a site is as far from every other crab's home and site. That the first burrows are far enough apart is checked each time a beach is made.
 
-**A moving crab always has a clear way home.** It's proved that its walk is a lane like any other, from its old burrow to its site, which no pellet or other lane touches, and that the crab stays on it until it has settled or is home again. That the walk is dry, and that the flood warns the crab in time, are only tested.
+**A moving crab always has a clear way home.** It's proved that its walk is a lane like any other, from its old burrow to its site, with no pellet or other lane on any of its cells, and that the crab stays on it until it has settled or is home again. That the walk is dry, and that the flood warns the crab in time, are only tested.
 
 **Moving breaks none of the old rules, and every flood still smooths everything.** The proofs under "The rules" cover crabs that move, and it's proved that setting out and settling leave the sand just as it was. That each flood takes every pellet, footprint and dimple is only tested, as is recording a new burrow's height for the tide.
 

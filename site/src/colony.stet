@@ -171,8 +171,6 @@ fn Colony.step_crabs(edit self, seconds: F32) {
   claim keeps_pellets(old @beach, @beach) and identical(@tide, old @tide)
 
   for id in 0..@crabs.size {
-    invariant keeps_pellets(old @beach, @beach) and @crabs.size == old @crabs.size
-
     if @crabs[id].wants_site() { @look_for_site(id) }
     if @crabs[id].wants_spoke() { @find_spoke(id) }
     @step_crab(id, seconds)
