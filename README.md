@@ -16,8 +16,7 @@ It needs a browser that has WebGPU. Add `?small` to the address for a smaller be
 
 ## Open questions for the owner
 
-- **Should the number of hungry crabs depend on the frame rate?** The gulls catch fewer crabs in long steps, as they always have. At the first high tide 156 are hungry at ten steps a second, and 104 at four. The page takes its head start at four, so at 60 frames a second it has about 115 then, and more in later tides. A finer head start would bring that to about 150, but the page would open more slowly.
-- **Should the view also follow a watched crab along its spokes?** It only follows a move. On a phone, a long spoke can still take the crab under its card.
+- **Should a crab sift brushed sand again?** For now it doesn't, until the tide has been over it. The sand lies level, but SPEC.md has a spoke start only on sand that hasn't been sifted since the last tide, and the ticket doesn't lift that. So a crab that's brushed late in the tide walks over sand that looks untouched, and may find little more to roll.
 
 ## The rules
 
@@ -37,11 +36,13 @@ The beach is a grid of cells, each about as wide as a pellet. A crab that's out 
 
 **A bargain is fair.** It's proved that two neighbors' shares add up to the gap that their border was made with, and that each keeps at least 11 cells. The asker gains no more than it asked for, gets all of that if there's enough for both, and takes none that the neighbor is said to be using. If there isn't enough, it gains only until they're equally short, to within a cell, and it gets that far unless the neighbor can spare no more. Measuring that gap, which is the distance between the burrows in whole cells, working out what each wants and uses, and keeping crabs inside their borders, are only tested. Two may be outside them: a crab that's moving house, and one that's finishing a spoke when a newcomer settles.
 
-**The owner has settled four questions.**
+**The owner has settled six questions.**
 - A crab may walk over sifted sand to reach its spoke, which starts where the sifting does.
 - A fan may close. An undisturbed crab keeps working round its burrow, and most end up with broad starbursts.
 - A bargain spares only the spoke that the neighbor is using, so pellets that it has already made may end up in another's claim.
 - A lane keeps its width of one cell, though a pellet beside it may overhang it in the picture.
+- The number of hungry crabs may vary with the frame rate, since the gulls catch fewer crabs in long steps.
+- The view follows a watched crab when it moves house, and not along its spokes.
 
 ## Moving house
 
@@ -60,6 +61,20 @@ The beach is a grid of cells, each about as wide as a pellet. A crab that's out 
 **Moving breaks none of the old rules, and every flood still smooths everything.** The proofs under "The rules" cover crabs that move, and it's proved that setting out and settling leave the sand just as it was. That each flood takes every pellet, footprint and dimple is only tested, as is recording a new burrow's height for the tide.
 
 It's also proved that comparing meals makes just those crabs hungry whose meal is under half the lower median, that a crab works no spoke while it wants to move, and that it only moves if it's hungry, and once at most until meals are next compared. Counting a meal, comparing them at high tide, the rest of what makes a site, finding one, giving up, the new borders and the gulls' circles are only tested.
+
+## Brushing
+
+- **Brush away,** on a crab's card, crumbles every pellet that it has on the beach, even those in another's claim. Their grains go back into the scrapes that they came from. Those pellets and scrapes leave the picture at once, and the counts change to match.
+- **When.** It works at any stage of the tide, and while the beach is paused. The button is disabled while the crab has no pellet on the beach.
+- **Brushed sand is level, but it has still been sifted.** No crab sifts it again until the tide has washed it. The cells that the pellets lay on are clear at once.
+- **Nothing else changes.** Nobody is startled, and a crab that's out carries on with its spoke. Burrows, borders, footprints and dimples stay, and so does the card.
+- **"Pellets this tide"** is the crab's meal so far. Neither brushing nor the flood lowers it, and it goes back to 0 at high tide.
+
+**Brushing loses no grain and makes none.**
+
+**Brushing one crab's pellets never moves or removes another's, on the beach or in the picture.**
+
+**Brushing never changes a crab's meal.**
 
 Everything else is at most tested too: rosettes and fans, shadows, the tide's timing, the controls and the picture. The picture is tested on a software GPU, so its speed on a real one hasn't been measured. The shaders' clock starts over each hour, when the ripples and minnows jump once.
 
