@@ -73,7 +73,7 @@ pub fn Portrait.new(colony: Colony, id: CrabId) -> Portrait {
     number: id + 1,
     doing: describe_activity(crab.activity, crab.hunger.wants_to_move(), crab.waving > 0),
     mood: if crab.nerves < 0.15 { "Bold" } else if crab.nerves < 0.55 { "Wary" } else { "Nervous" },
-    pellets: colony.beach.sand.patterns[id].size,
+    pellets: crab.hunger.meal,
     frights: crab.frights,
     bargains: crab.bargains,
     last_meal: describe_meal(crab.hunger),

@@ -1,3 +1,5 @@
+import ./shore { Shore }
+
 fn last_meal(pellets: Int, median: Int) -> Text {
   var hunger = Hunger()
   for _ in 0..pellets { hunger.eat() }
@@ -27,4 +29,19 @@ test describe_moves {
   0, 14 => some("14 crabs moved this tide")
   0, 1  => some("1 crab moved this tide")
   0, 0  => none
+}
+
+test "the card counts a crab's pellets until high tide, even once the flood has taken them" {
+  var colony = Colony(Shore { columns: 240, rows: 400 }, 1), rolled = 0
+  while colony.tide.stage != :high {
+    rolled = max(rolled, colony.beach.sand.patterns[0].size)
+    expect Portrait(colony, 0).pellets == rolled
+    if colony.tide.stage == :flooding and colony.tide.seconds_left() < 5 {
+      expect rolled > 100 and colony.beach.sand.patterns[0].is_empty()
+    }
+
+    colony.step(0.25)
+  }
+
+  expect Portrait(colony, 0).pellets == 0
 }
