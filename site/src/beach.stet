@@ -1,7 +1,7 @@
 // The sand, and the burrows and lanes that crabs hold on it. A crab that's out has a lane from its
 // burrow to the far end of the spoke that it's working, or to the site that it's moving to, and
 // that lane is its way home.
-import ./sand { Cell, CrabId, Mouthful, Pellet, Sand, nobody }
+import ./sand { Cell, CrabId, Mouthful, Pellet, Sand, is_brushed_away, nobody }
 import ./shore { Shore }
 
 // `cells` run outward from the burrow. The crab walks over those before `next`, and the rest are
@@ -76,9 +76,10 @@ pub type Beach {
       and @sand.patterns.size == old @sand.patterns.size
   }
   claim every method except [dig, fill_in] { identical(@burrows, old @burrows) }
-  // Only washing takes a pellet away, or moves it.
-  claim every method except [wash] {
-    every maker, pattern in old @sand.patterns { grew_from(pattern, @sand.patterns[maker]) }
+  // Only washing and brushing take a pellet away, or change which sand is brushed.
+  claim every method except [wash, brush] {
+    @sand.brushed == old @sand.brushed
+      and every maker, pattern in old @sand.patterns { grew_from(pattern, @sand.patterns[maker]) }
   }
 
 // Whether a pattern still has every pellet that it had before, just as it was.
@@ -88,6 +89,7 @@ pub spec fn grew_from(before: [Pellet], now: [Pellet]) -> Bool {
 
 pub spec fn keeps_pellets(before: Beach, now: Beach) -> Bool {
   now.sand.patterns.size == before.sand.patterns.size
+    and now.sand.brushed == before.sand.brushed
     and every maker, pattern in before.sand.patterns {
       grew_from(pattern, now.sand.patterns[maker])
     }
@@ -233,12 +235,20 @@ pub fn Beach.fill_in(edit self, cell: Cell) {
   _ = @burrows.swap_remove(cell)
 }
 
+pub fn Beach.brush(edit self, crab: CrabId) {
+  claim is_brushed_away(crab, old @sand, @sand) and @lanes == old @lanes
+
+  @sand.brush(crab)
+}
+
 // The tide smooths one crab's pattern away.
 pub fn Beach.wash(edit self, crab: CrabId) {
-  claim @sand.patterns[crab].is_empty() and @lanes == old @lanes
+  claim @sand.patterns[crab].is_empty() and @sand.brushed[crab].is_empty() and @lanes == old @lanes
   claim every other, pattern in old @sand.patterns {
     other == crab or @sand.patterns[other] == pattern
   }
+
+  claim every other, cells in old @sand.brushed { other == crab or @sand.brushed[other] == cells }
 
   @sand.wash(crab)
 }

@@ -6,7 +6,7 @@ import ./crab { Crab, Mark, Trail }
 import ./gulls
 import ./homes { Homes }
 import ./hunger
-import ./sand { CrabId }
+import ./sand { CrabId, is_brushed_away }
 import ./shadow { Shadow }
 import ./shore { Shore }
 import ./site { Outlook, Walk }
@@ -53,10 +53,13 @@ pub type Colony {
     }
   }
   claim every method { @crabs.size == old @crabs.size }
-  // A pellet stays as it is until the tide is deep over its maker's burrow.
-  claim every method {
+  // Unless it's brushed away, a pellet stays as it is until the tide is deep over its maker's
+  // burrow. Brushed sand stays sifted for just as long.
+  claim every method except [brush] {
     every id, pattern in old @beach.sand.patterns {
-      is_deep(@tide, old @burrow_heights[id]) or grew_from(pattern, @beach.sand.patterns[id])
+      is_deep(@tide, old @burrow_heights[id])
+        or (grew_from(pattern, @beach.sand.patterns[id])
+          and @beach.sand.brushed[id] == old @beach.sand.brushed[id])
     }
   }
 
@@ -148,6 +151,16 @@ pub fn Colony.trails(self) -> List<Trail> {
 
 pub fn Colony.call_tide(edit self) { @tide.call() }
 
+pub fn Colony.brush(edit self, id: CrabId) {
+  claim is_brushed_away(id, old @beach.sand, @beach.sand)
+
+  // No crab's meal, nerves or spoke changes, and nor does any burrow, border or trail.
+  claim identical(self, Colony { ..old self, beach: @beach })
+  claim @beach.lanes == old @beach.lanes
+
+  @beach.brush(id)
+}
+
 pub fn Colony.step(edit self, seconds: F32) {
   @seconds_lived += seconds
   floods = @tide.floods
@@ -216,7 +229,9 @@ fn Colony.compare_meals(edit self) {
 fn Colony.meet_tide(edit self) {
   proved require @tide.stage != :low
   claim every id, height in @burrow_heights {
-    if is_deep(@tide, height) { @beach.sand.patterns[id].is_empty() }
+    if is_deep(@tide, height) {
+      @beach.sand.patterns[id].is_empty() and @beach.sand.brushed[id].is_empty()
+    }
   }
 
   level = @tide.level()

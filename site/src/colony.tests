@@ -1,4 +1,5 @@
 import ./crab { Activity }
+import ./report { Portrait }
 import ./sand { Sand }
 import ./water { Sea }
 
@@ -419,4 +420,54 @@ test "footprints follow a crab, only a finished move leaves a dimple, and high t
 
 fn Colony.trail_ends(self) -> List<(Int, Int, Bool)> {
   @trails().map(trail => (trail.to.x.to_int_clamped(), trail.to.y.to_int_clamped(), trail.is_empty))
+}
+
+// ## Brushing
+
+test "a crab that's brushed with five cells to go rolls those five, and a second brush takes them" {
+  var colony = street([middle(500, 400), middle(660, 400)], hungry: 0)
+  colony.run_until(now => now.crabs[0].hunger.meal > 0 and now.beach.lanes[0].left_to_sift() == 5)
+  (crab, lane) = (colony.crabs[0], colony.beach.lanes[0])
+  colony.brush(0)
+  expect colony.crabs[0] == crab and colony.beach.sand.patterns[0].is_empty()
+
+  colony.run_until(now => now.crabs[0].activity != :sifting)
+  expect colony.crabs[0].activity == :walking_home and colony.crabs[0].frights == crab.frights
+  expect colony.beach.sand.patterns[0].map(pellet => pellet.from) == lane.cells[lane.next..]
+
+  before = colony.beach.sand.patterns.sum(pattern => pattern.size)
+  colony.brush(0)
+  expect colony.beach.sand.patterns.sum(pattern => pattern.size) == before - 5
+  expect colony.crabs[0].hunger.meal == crab.hunger.meal + 5
+}
+
+test "300 pellets that are brushed away before the flood are still a meal, where the median is 458" {
+  var colony = street([middle(500, 400), middle(600, 400), middle(550, 500)], hungry: 0)
+  while colony.tide.stage != :high {
+    for id, meal in [300, 458, 460] {
+      if colony.crabs[id].hunger.meal == meal { colony.crabs[id].sit_out_tide() }
+    }
+
+    if colony.tide.stage == :flooding and colony.tide.progress() > 0.1 {
+      colony.brush(0)
+      expect Portrait(colony, 0).pellets == 300
+    }
+
+    colony.step(0.25)
+  }
+
+  expect colony.crabs.map(crab => crab.hunger.last_meal else 0) == [300, 458, 460]
+  expect (Portrait(colony, 0).pellets, Portrait(colony, 0).last_meal) == (0, "300 pellets")
+  expect not colony.crabs[0].hunger.is_hungry
+}
+
+test "brushing a crab that has moved leaves its new hole, its trail and its borders" {
+  var colony = two_neighbors()
+  colony.send(0, middle(520, 400))
+  colony.run_until(now => now.crabs[0].hunger.meal == 10)
+  rooms = colony.rooms(0)
+  colony.brush(0)
+  expect colony.beach.sand.patterns[0].is_empty() and colony.rooms(0) == rooms
+  expect colony.trail_ends() == [(520, 400, true)] and colony.crabs[0].moves == 1
+  expect colony.beach.burrows.has(400 * shoreline.columns + 520)
 }

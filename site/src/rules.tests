@@ -6,7 +6,7 @@ import shading { Vec2, vec2 }
 import ./colony { Colony, longest_step }
 import ./controls
 import ./crab { Crab }
-import ./sand { Cell, Pellet }
+import ./sand { Cell, Pellet, Sand }
 import ./shadow { Shadow }
 import ./shore { Shore }
 
@@ -90,6 +90,31 @@ test "the rules hold when nearly half of the crabs move house at once" (seed: u3
   }
 
   expect colony.crabs.any(crab => crab.moves > 0)
+}
+
+test "the rules hold however often the crabs are brushed, at any stage of the tide" (seed: u32) {
+  set_time_limit(5m)
+  var colony = Colony(cove, seed), rng = random.new(seed), brushed = 0
+  var watcher = Watcher(colony)
+  for floods in 1..=2 {
+    while colony.tide.floods < floods {
+      if rng.chance(0.02) {
+        id = rng.below(colony.crabs.size)
+        brushed += colony.beach.sand.patterns[id].size
+        colony.brush(id)
+        watcher.see_brushed(id, colony)
+      }
+
+      colony.step(F32(rng.float() * 1.4 - 0.1).clamp(0, 1) * longest_step)
+      watcher.look_at(colony)
+      for crab in colony.crabs { watcher.check_way_home(crab, cove) }
+    }
+
+    watcher.see_high_water(colony)
+    expect colony.beach.sand == Sand(cove.cell_count(), colony.crabs.size)
+  }
+
+  expect brushed > 100
 }
 
 // `sifted` has every cell that has been sifted since the last high water, and `movers` every crab
@@ -188,6 +213,17 @@ fn Watcher.see_washed(edit self, id: Int, level: F32, land: Shore) {
     _ = @covered.swap_remove(pellet.at)
     @grains_in_pellets -= pellet.grains
   }
+}
+
+// The cells that these pellets came from stay in `sifted`, so nobody may sift them again.
+fn Watcher.see_brushed(edit self, id: Int, colony: Colony) {
+  for pellet in replace(edit @patterns[id], []) {
+    expect colony.beach.sand.loose[pellet.from] == 200
+    _ = @covered.swap_remove(pellet.at)
+    @grains_in_pellets -= pellet.grains
+  }
+
+  expect colony.beach.sand.patterns == @patterns
 }
 
 fn height_of(cell: Cell, land: Shore) -> F32 {

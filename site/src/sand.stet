@@ -1,6 +1,6 @@
 // The sand and the pellets that are made of it, counted in whole grains. The beach is a list of
-// cells, each about as wide as a pellet. Other modules can only move grains by `roll` and `wash`,
-// so the rules here hold whatever the crabs and the tide do.
+// cells, each about as wide as a pellet. Other modules can only move grains by `roll`, `brush` and
+// `wash`, so the rules here hold whatever the crabs, the viewer and the tide do.
 
 pub const grains_per_cell = 200
 
@@ -14,11 +14,13 @@ pub type Mouthful = Int where 1 <= it <= grains_per_cell
 // A pellet's grains were sifted out of the cell `from`, and it lies on the cell `at`.
 pub data Pellet { from: Cell, at: Cell, grains: Mouthful }
 
-// Each crab has a pattern, which is the pellets that it has made since the last tide. `sifted_by`
-// and `covered_by` index the patterns by cell, so that nobody has to search a million pellets.
+// Each crab has a pattern, which is its pellets on the beach. Its `brushed` cells are those that
+// it has sifted since the last tide, and whose pellets have been brushed away. `sifted_by` and
+// `covered_by` index these by cell, so that nobody has to search a million pellets.
 pub type Sand {
   pub readonly loose: List<u8>,
   pub readonly patterns: List<List<Pellet>>,
+  pub readonly brushed: List<List<Cell>>,
   pub readonly grains_on_beach: Int,
   pub readonly grains_in_pellets: Int = 0,
   sifted_by: List<u16>,
@@ -42,6 +44,16 @@ pub type Sand {
     every pellet in pattern { @loose[pellet.from] + pellet.grains == grains_per_cell }
   }
   claim every cell, crab in @sifted_by { crab != nobody or @loose[cell] == grains_per_cell }
+  // A brushed cell has all of its grains back, but it has still been sifted.
+  claim @brushed.size == @patterns.size
+  claim every crab, cells in @brushed {
+    every cell in cells {
+      cell < @loose.size
+        and @loose[cell] == grains_per_cell
+        and @sifted_by[cell] == crab
+        and crab != nobody
+    }
+  }
   // A crab never sifts a cell twice, or puts two pellets on one. The indexes keep rivals off it.
   claim every pattern in @patterns {
     every later in 0..pattern.size {
@@ -50,9 +62,10 @@ pub type Sand {
       }
     }
   }
-  // The indexes name no pellet that isn't there.
+  // The indexes name no pellet or brushed cell that isn't there.
   claim every cell, crab in @sifted_by {
     crab == nobody
+      or (crab < @brushed.size and @brushed[crab].has(cell))
       or (crab < @patterns.size and any pellet in @patterns[crab] { pellet.from == cell })
   }
   claim every cell, crab in @covered_by {
@@ -67,6 +80,7 @@ pub fn Sand.new(cell_count: Size, crab_count: Size) -> Sand {
   Sand {
     loose: List.filled(cell_count, grains_per_cell),
     patterns: List.filled(crab_count, List<Pellet>()),
+    brushed: List.filled(crab_count, List<Cell>()),
     grains_on_beach: cell_count * grains_per_cell,
     sifted_by: List.filled(cell_count, nobody),
     covered_by: List.filled(cell_count, nobody),
@@ -79,8 +93,10 @@ pub fn Sand.is_fresh(self, cell: Cell) -> Bool {
     every pellet in pattern { pellet.from != cell }
   }
 
-  claim result == (cell < @loose.size and has_given_no_pellet)
-  claim result == (cell < @loose.size and @loose[cell] == grains_per_cell)
+  spec is_unbrushed = every cells in @brushed { not cells.has(cell) }
+
+  claim result == (cell < @loose.size and has_given_no_pellet and is_unbrushed)
+  claim result == (cell < @loose.size and @loose[cell] == grains_per_cell and is_unbrushed)
 
   cell < @loose.size and @sifted_by[cell] == nobody
 }
@@ -100,7 +116,7 @@ pub fn Sand.is_clear(self, cell: Cell) -> Bool {
 pub fn Sand.roll(edit self, crab: CrabId, pellet: Pellet) {
   proved require @is_fresh(pellet.from) and @is_clear(pellet.at)
   claim @loose.size == old @loose.size and @patterns.size == old @patterns.size
-  claim @patterns[crab] == old @patterns[crab] + [pellet]
+  claim @patterns[crab] == old @patterns[crab] + [pellet] and @brushed == old @brushed
   claim every other, pattern in old @patterns { other == crab or @patterns[other] == pattern }
   claim every cell: Cell {
     @is_fresh(cell) == ((old self).is_fresh(cell) and cell != pellet.from)
@@ -118,33 +134,25 @@ pub fn Sand.roll(edit self, crab: CrabId, pellet: Pellet) {
   @covered_by[pellet.at] = u16(crab)
 }
 
-// The tide melts one crab's pellets back into the hollows that they came from.
-pub fn Sand.wash(edit self, crab: CrabId) {
-  claim @loose.size == old @loose.size and @patterns.size == old @patterns.size
-  claim @patterns[crab].is_empty()
-  claim every other, pattern in old @patterns { other == crab or @patterns[other] == pattern }
+// Crumbles one crab's pellets back into the hollows that they came from. That makes no sand fresh.
+pub fn Sand.brush(edit self, crab: CrabId) {
+  claim is_brushed_away(crab, old self, self)
   claim every cell: Cell {
     if (old self).is_clear(cell) { @is_clear(cell) }
   }
 
-  claim every cell: Cell {
-    if (old self).is_fresh(cell) { @is_fresh(cell) }
-  }
-
-  claim every pellet in old @patterns[crab] { @is_fresh(pellet.from) and @is_clear(pellet.at) }
-
-  melting = replace(edit @patterns[crab], [])
-  for done, pellet in melting {
+  crumbling = replace(edit @patterns[crab], [])
+  for done, pellet in crumbling {
     invariant every cell in 0..@loose.size {
-      if any index in 0..done { melting[index].from == cell } {
-        @sifted_by[cell] == nobody and @loose[cell] == grains_per_cell
+      if any index in 0..done { crumbling[index].from == cell } {
+        @loose[cell] == grains_per_cell
       } else {
-        @sifted_by[cell] == (old @sifted_by)[cell] and @loose[cell] == (old @loose)[cell]
+        @loose[cell] == (old @loose)[cell]
       }
     }
 
     invariant every cell in 0..@loose.size {
-      if any index in 0..done { melting[index].at == cell } {
+      if any index in 0..done { crumbling[index].at == cell } {
         @covered_by[cell] == nobody
       } else {
         @covered_by[cell] == (old @covered_by)[cell]
@@ -154,14 +162,60 @@ pub fn Sand.wash(edit self, crab: CrabId) {
     @grains_in_pellets -= pellet.grains
     @loose[pellet.from] += u8(pellet.grains)
     @grains_on_beach += pellet.grains
-    @sifted_by[pellet.from] = nobody
     @covered_by[pellet.at] = nobody
   }
+
+  @brushed[crab].extend(crumbling.map(pellet => pellet.from))
 }
 
-// Once the tide has taken every pattern, the whole beach is fresh, clear and level.
+// Whether this crab's pellets have all gone, and left their sand level but no fresher, while every
+// other crab's are just as they were.
+pub spec fn is_brushed_away(crab: CrabId, before: Sand, now: Sand) -> Bool {
+  gone = before.patterns[crab]
+  keeps_others = every other, pattern in before.patterns {
+    other == crab
+      or (now.patterns[other] == pattern and now.brushed[other] == before.brushed[other])
+  }
+
+  is_level = every pellet in gone {
+    now.loose[pellet.from] == grains_per_cell and now.is_clear(pellet.at)
+  }
+
+  now.loose.size == before.loose.size
+    and now.patterns.size == before.patterns.size
+    and now.patterns[crab].is_empty()
+    and now.brushed[crab] == before.brushed[crab] + gone.map(pellet => pellet.from)
+    and now.grains_on_beach == before.grains_on_beach + gone.sum(pellet => pellet.grains)
+    and keeps_others
+    and is_level
+    and every cell: Cell { now.is_fresh(cell) == before.is_fresh(cell) }
+}
+
+// The tide melts one crab's pellets in the same way, and freshens all the sand that it has sifted.
+pub fn Sand.wash(edit self, crab: CrabId) {
+  claim @loose.size == old @loose.size and @patterns.size == old @patterns.size
+  claim @patterns[crab].is_empty() and @brushed[crab].is_empty()
+  claim every other, pattern in old @patterns { other == crab or @patterns[other] == pattern }
+  claim every other, cells in old @brushed { other == crab or @brushed[other] == cells }
+  claim every cell: Cell {
+    if (old self).is_clear(cell) { @is_clear(cell) }
+  }
+
+  claim every cell: Cell {
+    if (old self).is_fresh(cell) { @is_fresh(cell) }
+  }
+
+  claim every pellet in old @patterns[crab] { @is_fresh(pellet.from) and @is_clear(pellet.at) }
+  claim every cell in old @brushed[crab] { @is_fresh(cell) }
+
+  @brush(crab)
+  for cell in replace(edit @brushed[crab], []) { @sifted_by[cell] = nobody }
+}
+
+// Once the tide has washed every crab's sand, the whole beach is fresh, clear and level.
 pub proof fn washed_sand_is_smooth(sand: Sand) {
   require every pattern in sand.patterns { pattern.is_empty() }
+  require every cells in sand.brushed { cells.is_empty() }
 
   claim every cell, grains in sand.loose {
     sand.is_fresh(cell) and sand.is_clear(cell) and grains == grains_per_cell

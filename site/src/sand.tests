@@ -17,6 +17,21 @@ test "washing one crab's pattern leaves its neighbor's" {
   expect not sand.is_fresh(2) and not sand.is_clear(3)
 }
 
+test "brushing levels one crab's sand and clears its pellets, but only the tide makes it fresh" {
+  var sand = Sand(4, 2)
+  sand.roll(0, Pellet { from: 0, at: 1, grains: 70 })
+  sand.roll(1, Pellet { from: 2, at: 3, grains: 40 })
+  sand.brush(0)
+  expect sand.loose == [200, 200, 160, 200]
+  expect [0, 1, 2, 3].map(cell => sand.is_clear(cell)) == [true, true, true, false]
+  expect [0, 1, 2, 3].map(cell => sand.is_fresh(cell)) == [false, true, false, true]
+
+  sand.wash(1)
+  expect not sand.is_fresh(0)
+  sand.wash(0)
+  expect sand == Sand(4, 2)
+}
+
 type Few = Int where 0 <= it < 6
 
 test "the tide leaves the sand as if no crab had been there" (rolls: [(Few, Few, Few, Mouthful)]) {
