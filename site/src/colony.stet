@@ -3,6 +3,7 @@ import random { Rng }
 import shading { Vec2 }
 import ./beach { Beach, grew_from, keeps_pellets }
 import ./crab { Crab, Mark, Trail }
+import ./furrows { Furrow }
 import ./gulls
 import ./homes { Homes }
 import ./hunger
@@ -23,7 +24,7 @@ const flood_warning = 160
 const washing_depth = 110
 
 // `marks` are those that have been made since they were last taken, and `old_trails` those of
-// this tide's trips that are over.
+// this tide's trips that are over. Each crab's `furrows` are those that haven't been brushed away.
 pub type Colony {
   pub readonly land: Shore,
   pub readonly beach: Beach,
@@ -31,6 +32,7 @@ pub type Colony {
   pub readonly homes: Homes,
   pub readonly territories: Territories,
   pub readonly tide: Tide,
+  pub readonly furrows: List<List<Furrow>>,
   seconds_lived: F64 = 0.0,
   burrow_heights: List<F32>,
   marks: List<Mark> = [],
@@ -94,6 +96,7 @@ pub fn Colony.living_in(burrows: [Vec2], land: Shore, take rng: Rng) -> Colony {
     homes,
     territories: Territories(burrows),
     tide: Tide(land),
+    furrows: List.filled(burrows.size, List<Furrow>()),
     burrow_heights: burrows.map(shore.height),
     rng,
   }
@@ -134,13 +137,13 @@ pub fn Colony.mover_to_watch(self) -> Crab? {
 pub fn Colony.take_marks(edit self) -> List<Mark> { replace(edit @marks, []) }
 
 // A mark for each pellet that's on the beach. The sand only knows their cells, so these lie in the
-// middles of those, and not quite where the first marks did.
+// middles of those, and not quite where the first marks did. Their scrapes have no length, since
+// the furrows have those.
 pub fn Colony.retrace_marks(self) -> List<Mark> {
   @crabs.flat_map(crab => {
     @beach.sand.patterns[crab.id].map(pellet => {
       to = @land.middle_of(pellet.from)
-      from = to - (to - crab.spoke.burrow).normalize_or_zero()
-      Mark { from, to, pellet: @land.middle_of(pellet.at), grains: F32(pellet.grains) }
+      Mark { from: to, to, pellet: @land.middle_of(pellet.at), grains: F32(pellet.grains) }
     })
   })
 }
@@ -155,10 +158,11 @@ pub fn Colony.brush(edit self, id: CrabId) {
   claim is_brushed_away(id, old @beach.sand, @beach.sand)
 
   // No crab's meal, nerves or spoke changes, and nor does any burrow, border or trail.
-  claim identical(self, Colony { ..old self, beach: @beach })
+  claim identical(self, Colony { ..old self, beach: @beach, furrows: @furrows })
   claim @beach.lanes == old @beach.lanes
 
   @beach.brush(id)
+  @furrows[id].clear()
 }
 
 pub fn Colony.step(edit self, seconds: F32) {
@@ -168,6 +172,7 @@ pub fn Colony.step(edit self, seconds: F32) {
   if @tide.floods > floods {
     @compare_meals()
     @old_trails.clear()
+    for edit own in @furrows { own.clear() }
   }
 
   for edit trail in @old_trails {
@@ -203,7 +208,10 @@ fn Colony.step_crab(edit self, id: CrabId, seconds: F32) {
   proved require id < @crabs.size
   claim keeps_pellets(old @beach, @beach)
 
-  if @crabs[id].step(seconds, edit @beach, @land, edit @rng) is some(mark) { @marks.push(mark) }
+  if @crabs[id].step(seconds, edit @beach, @land, edit @rng) is some(mark) {
+    furrows.record(edit @furrows[id], mark)
+    @marks.push(mark)
+  }
 }
 
 pub fn Colony.startle(edit self, shadow: Shadow) {

@@ -4,10 +4,11 @@ import gpu
 import graphics { RenderPass, Sampler, Texture, create_texture_by_drawing }
 import math { tau }
 import shading {
-  Camera2d, Vec2, direction, floor, fract, gray, rgba, saturate, smoothstep, srgb, transparent,
-  vec2,
+  Camera2d, Quad, Rgba, Vec2, direction, floor, fract, gray, rgba, saturate, smoothstep, srgb,
+  transparent, vec2,
 }
 import ./crab { Mark }
+import ./furrows { Furrow }
 import ./ground { Surface }
 import ./scene { Scene }
 import ./shapes
@@ -48,11 +49,19 @@ pub fn Traces.clear(self) {
 pub fn Traces.stamp(self, new_marks: [Mark]) {
   if new_marks.is_empty() { return }
 
-  marks = gpu.Buffer.of(new_marks)
-  camera = Camera2d { top_left: Vec2.zero(), size: @size }
+  (marks, camera) = (gpu.Buffer.of(new_marks), @camera())
   @pellets.redraw(none, (edit pass) => stamp_pellets(edit pass, marks, camera))
   @scrapes.redraw(none, (edit pass) => stamp_scrapes(edit pass, marks, camera))
 }
+
+// Puts back the pellets of these marks, and the scrapes of these furrows.
+pub fn Traces.restore(self, old_marks: [Mark], furrows: [Furrow]) {
+  (marks, camera) = (gpu.Buffer.of(old_marks), @camera())
+  @pellets.redraw(none, (edit pass) => stamp_pellets(edit pass, marks, camera))
+  @scrapes.redraw(none, (edit pass) => stamp_furrows(edit pass, furrows, camera))
+}
+
+fn Traces.camera(self) -> Camera2d { Camera2d { top_left: Vec2.zero(), size: @size } }
 
 // These two draw all the marks as one instance, which is far quicker than an instance for each.
 fn stamp_pellets(edit pass: RenderPass, marks: gpu.Buffer<Mark>, camera: Camera2d) {
@@ -83,10 +92,22 @@ fn stamp_scrapes(edit pass: RenderPass, marks: gpu.Buffer<Mark>, camera: Camera2
       at = mark.from.mix(mark.to, 0.5) + direction(F32(corner % 3) * tau / 3) * 4
       (camera.project(at), (at - mark.from, mark.to - mark.from))
     },
-    (_, (at, span), _) => {
-      gray(smoothstep(scrape_radius, 0, shapes.to_segment(at, Vec2.zero(), span))).opaque()
-    },
+    (_, (at, span), _) => scrape_texel(at, Vec2.zero(), span),
   )
+}
+
+fn stamp_furrows(edit pass: RenderPass, furrows: [Furrow], camera: Camera2d) {
+  pass.camera = camera
+  pass.draw_quads(
+    gpu.Buffer.of(furrows),
+    :max,
+    furrow => Quad.stroke(furrow.from, furrow.to, scrape_radius),
+    (texel, furrow) => scrape_texel(texel.position_2d(), furrow.from, furrow.to),
+  )
+}
+
+fn scrape_texel(at: Vec2, from: Vec2, to: Vec2) -> Rgba {
+  gray(smoothstep(scrape_radius, 0, shapes.to_segment(at, from, to))).opaque()
 }
 
 // Adds the scrapes and pellets at this place to the bare sand that's there.

@@ -46,7 +46,7 @@ pub fn World.step(edit self, seconds: F32) {
 // The traces are kept on the GPU, so they have to be made again for a new one.
 pub fn World.restore_traces(edit self) {
   @traces = Traces(@colony.land)
-  @traces.stamp(@colony.retrace_marks())
+  @traces.restore(@colony.retrace_marks(), @colony.furrows.flat_map(own => own))
 }
 
 pub fn World.call_tide(edit self) { @colony.call_tide() }
