@@ -27,7 +27,8 @@ canvas { position: absolute; width: 100%; height: 100%; touch-action: none; }
 .heading details[open] + .moves { margin-top: 0.5rem; }
 
 .portrait { top: 0.75rem; right: 0.75rem; width: 15rem; padding: 0.6rem 0.9rem; }
-.portrait button { position: absolute; top: 0.4rem; right: 0.4rem; }
+.portrait button.icon { position: absolute; top: 0.4rem; right: 0.4rem; }
+.portrait .brush { width: 100%; margin-top: 0.4rem; }
 
 .hint { bottom: 3.6rem; left: 50%; translate: -50%; width: max-content; max-width: 90vw; padding: 0.3rem 0.8rem; text-align: center; pointer-events: none; }
 main:has(.portrait) .hint { display: none; }
@@ -40,4 +41,5 @@ main:has(.portrait) .hint { display: none; }
 @media (max-width: 40rem) {
   .toolbar { bottom: 3.75rem; }
   .hint, .portrait { top: auto; bottom: 7.5rem; }
+  .portrait { max-height: calc(100% - 7.5rem); overflow-y: auto; }
 }

@@ -74,6 +74,7 @@ fn pass_input(edit world: World, camera: Camera2d, seconds: F32) {
 
   world.move_hand(controls.place_pointed_at(), camera, seconds)
   if controls.take_tide_call() { world.call_tide() }
+  if controls.take_brush_request() is some(id) { world.brush(id) }
   if controls.take_tap() is some(at) { controls.watch(world.colony.crab_near(at)) }
 }
 
@@ -114,6 +115,8 @@ view Page() {
       on.pointerdown={controls.press(event)}
       on.pointermove={controls.move(event)}
       on.pointerup={controls.lift(event)}
+      // Otherwise the tap that opens a card could go on to click the button that appears under it.
+      on.touchend={event.prevent_default()}
       on.pointercancel={controls.cancel(event)}
       on.pointerleave={controls.leave()}
       on.wheel.prevent={controls.turn_wheel(event)}

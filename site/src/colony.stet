@@ -148,6 +148,15 @@ pub fn Colony.retrace_marks(self) -> List<Mark> {
   })
 }
 
+// The furrows of every crab that lives near enough for them to touch this one's. That takes in more
+// than its neighbors, since a scrape spreads past the end of its spoke.
+pub fn Colony.furrows_near(self, id: CrabId) -> List<Furrow> {
+  home = @crabs[id].spoke.burrow
+  @crabs
+    .filter(crab => (crab.spoke.burrow - home).length() < territory.longest_reach * 3)
+    .flat_map(crab => @furrows[crab.id])
+}
+
 pub fn Colony.trails(self) -> List<Trail> {
   @old_trails + @crabs.filter(crab => crab.is_bound_for_site()).map(crab => crab.trail())
 }

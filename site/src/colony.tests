@@ -1,5 +1,6 @@
+import ./controls
 import ./crab { Activity }
-import ./report { Portrait }
+import ./report { Portrait, Report }
 import ./sand { Sand }
 import ./water { Sea }
 
@@ -423,6 +424,25 @@ fn Colony.trail_ends(self) -> List<(Int, Int, Bool)> {
 }
 
 // ## Brushing
+
+test "brushing pellets of 60, 100 and 140 grains puts 300 back on the small beach" {
+  var colony = street([middle(500, 400), middle(660, 400)], hungry: 0, land: controls.small_beach)
+  colony.run_until(now => now.crabs[0].hunger.meal == 3)
+
+  // The three that it rolled make way for three of these sizes.
+  colony.beach.wash(0)
+  for at, grains in [60, 100, 140] { expect colony.beach.sift(0, at, grains) }
+
+  before = Report(colony)
+  expect Portrait(colony, 0).can_brush
+  colony.brush(0)
+  (after, card) = (Report(colony), Portrait(colony, 0))
+  expect (after.pellets, after.patterns) == (before.pellets - 3, before.patterns - 1)
+  expect after.grains_in_pellets == before.grains_in_pellets - 300
+  expect after.grains_on_beach == before.grains_on_beach + 300
+  expect after.grains_in_pellets + after.grains_on_beach == 115_200_000
+  expect card.pellets == 3 and not card.can_brush
+}
 
 test "a crab that's brushed with five cells to go rolls those five, and a second brush takes them" {
   var colony = street([middle(500, 400), middle(660, 400)], hungry: 0)

@@ -42,6 +42,7 @@ pub var sight = Viewpoint(@land, window_size())
 var prefers_stillness = Window.matches_media("(prefers-reduced-motion: reduce)")
 var has_called_tide = false
 var wants_mover = false
+var to_brush: CrabId? = none
 var tap: Vec2? = none
 var pointers = gestures.Pointers()
 var pointer: Vec2? = none
@@ -98,6 +99,10 @@ pub fn keep_in_sight(at: Vec2, covers: [Cover], is_centered: Bool) -> Vec2 {
 pub fn ask_for_mover() { @wants_mover = true }
 
 pub fn take_mover_request() -> Bool { replace(edit @wants_mover, false) }
+
+pub fn ask_to_brush() { @to_brush = @watched }
+
+pub fn take_brush_request() -> CrabId? { @to_brush.take() }
 
 pub fn leave() { @pointer = none }
 

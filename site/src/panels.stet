@@ -51,6 +51,13 @@ pub view Card(portrait: Portrait) {
       <dt>"Moves"</dt>
       <dd>"{portrait.moves}"</dd>
     </dl>
+    <button
+      class="small brush"
+      disabled={not portrait.can_brush}
+      on.click={controls.ask_to_brush()}
+    >
+      <Icon name={icons.brush_cleaning}/>"Brush away"
+    </button>
   </section>
 }
 

@@ -65,9 +65,13 @@ pub data Portrait {
   bargains: Int,
   last_meal: Text,
   moves: Int,
+  can_brush: Bool,
 }
 
 pub fn Portrait.new(colony: Colony, id: CrabId) -> Portrait {
+  claim result.pellets == colony.crabs[id].hunger.meal
+  claim result.can_brush == (colony.beach.sand.patterns[id].size > 0)
+
   crab = colony.crabs[id]
   Portrait {
     number: id + 1,
@@ -78,6 +82,7 @@ pub fn Portrait.new(colony: Colony, id: CrabId) -> Portrait {
     bargains: crab.bargains,
     last_meal: describe_meal(crab.hunger),
     moves: crab.moves,
+    can_brush: not colony.beach.sand.patterns[id].is_empty(),
   }
 }
 

@@ -38,6 +38,7 @@ test "the card counts a crab's pellets until high tide, even once the flood has 
     expect Portrait(colony, 0).pellets == rolled
     if colony.tide.stage == :flooding and colony.tide.seconds_left() < 5 {
       expect rolled > 100 and colony.beach.sand.patterns[0].is_empty()
+      expect not Portrait(colony, 0).can_brush
     }
 
     colony.step(0.25)

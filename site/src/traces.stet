@@ -61,6 +61,34 @@ pub fn Traces.restore(self, old_marks: [Mark], furrows: [Furrow]) {
   @scrapes.redraw(none, (edit pass) => stamp_furrows(edit pass, furrows, camera))
 }
 
+// Takes away the pellets at these places. Each has a texel to itself, so no other is touched.
+pub fn Traces.erase_pellets(self, places: [Vec2]) {
+  @pellets.redraw(none, (edit pass) => {
+    pass.camera = @camera()
+    pass.draw_quads(
+      gpu.Buffer.of(places),
+      :replace,
+      at => Quad.square(at.map(floor) + 0.5, 0.5),
+      (_, _) => transparent,
+    )
+  })
+}
+
+// Scrapes can share texels, so this needs any `kept` furrows nearby, to stamp them again.
+pub fn Traces.erase_furrows(self, gone: [Furrow], kept: [Furrow]) {
+  @scrapes.redraw(none, (edit pass) => {
+    pass.camera = @camera()
+    pass.draw_quads(
+      gpu.Buffer.of(gone),
+      :replace,
+      furrow => Quad.stroke(furrow.from, furrow.to, scrape_radius),
+      (_, _) => transparent,
+    )
+
+    stamp_furrows(edit pass, kept, @camera())
+  })
+}
+
 fn Traces.camera(self) -> Camera2d { Camera2d { top_left: Vec2.zero(), size: @size } }
 
 // These two draw all the marks as one instance, which is far quicker than an instance for each.

@@ -51,6 +51,16 @@ pub fn World.restore_traces(edit self) {
 
 pub fn World.call_tide(edit self) { @colony.call_tide() }
 
+// Marks that were still waiting to be stamped would outlive the brush, so they're stamped first.
+pub fn World.brush(edit self, id: CrabId) {
+  @traces.stamp(@colony.take_marks())
+  pellets = @colony.beach.sand.patterns[id].map(pellet => @colony.land.middle_of(pellet.at))
+  furrows = @colony.furrows[id]
+  @colony.brush(id)
+  @traces.erase_pellets(pellets)
+  @traces.erase_furrows(furrows, @colony.furrows_near(id))
+}
+
 // The hand is smaller on the sand when the viewer leans closer, though not quite in proportion.
 pub fn World.move_hand(edit self, pointer: Vec2?, camera: Camera2d, seconds: F32) {
   @hand.follow(pointer, 6 + camera.size.length() * 0.052, seconds)
