@@ -276,3 +276,17 @@ test "a mover can't be brushed until it has rolled a pellet, and then its trail 
   expect colors(visit, [dimple, hole] + pace) == before
   expect visit.tab.is_disabled("Brush away") and card(visit)[5] == "1"
 }
+
+test "a new GPU draws a beach that has no pellets or furrows to put back" {
+  set_time_limit(12m)
+  var visit = Visit(has_pellets: false)
+  visit.reach_high_tide()
+  visit.tab.click(role(:button, "Pause"))
+  visit.skip_ahead(500ms)
+  places = visit.sample_pellets()
+  before = colors(visit, places)
+  visit.tab.lose_gpu(missing_for: 1s)
+  wait(2500ms)
+  visit.skip_ahead(500ms)
+  expect colors(visit, places) == before and visit.tab.browser_messages().is_empty()
+}
