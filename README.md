@@ -4,6 +4,7 @@ Two thousand sand bubbler crabs sift a beach into starbursts of pellets. Each wo
 
 - **Move the pointer,** or one finger, to pass your hand's shadow over the crabs. Hold still and they come back out. Move slowly enough and they don't notice.
 - **Click or tap a crab** to watch it from close up. From the second tide on, **Watch one** finds you a crab that's moving house, and takes your shadow away so that it isn't startled. The view goes along with a watched crab for the whole of its trip, clear of the panels, and past the beach's edge if it has to. At other times it keeps the burrow clear of them, until you move the view.
+- **Brush away,** on a watched crab's card, clears just that crab's pellets, so that you can tell its new work from its old.
 - **Scroll or pinch** to zoom, and drag with the mouse or two fingers to move. The arrow keys, `+`, `-` and `0` do the same. Until you move the view, it draws back to follow the tide, unless your system asks for reduced motion.
 - **With a keyboard,** Shift and the arrows move your shadow, `W` watches the crab nearest to it, and Escape stops watching and takes the shadow away.
 - **Claims** shows each crab's room, its nerves and its lane home. The other buttons pause, hurry, and call the tide early.
@@ -27,11 +28,11 @@ The beach is a grid of cells, each about as wide as a pellet. A crab that's out 
 - It's only tested that of the two cells beside a diagonal step, the lane has the one that the crab passes over. So is working out which cell a place is in. The rule is about cells, so the picture of a pellet may overhang a lane's edge.
 
 **A crab starts a spoke only on sand that hasn't been sifted since the last tide.** It may walk over sifted sand to reach its spoke.
-- It's proved that a spoke is refused unless all of it is fresh, and that the sand ahead of a crab stays fresh until it gets there. A cell is fresh exactly when it has all of its grains, which is exactly when no pellet on the beach came from it. No pellet goes at low tide, and each stays as it is until the tide is a set depth over the height that's recorded for its maker's burrow. Washing a pattern makes its cells fresh and leaves every other pattern alone, and once all are washed the beach is level.
+- It's proved that a spoke is refused unless all of it is fresh, and that the sand ahead of a crab stays fresh until it gets there. A cell is fresh exactly when no pellet on the beach came from it and none has been brushed back into it. Brushing makes no cell fresh. Unless it's brushed away, no pellet goes at low tide, and each stays as it is until the tide is a set depth over the height that's recorded for its maker's burrow. Brushed sand stays sifted for just as long. Washing a pattern makes its cells fresh, the brushed ones too, and leaves every other pattern alone, and once all are washed the beach is level.
 - That depth and those heights aren't proved right. So it's only tested that the water by then covers every pellet and hollow of that pattern, that each flood washes every pattern, and that no cell is sifted twice between two high tides.
 
 **Grains in pellets and grains on the beach always make the same total.**
-- This is proved, of the sum over every cell and every pellet, and so is that the two counts given to the page equal those sums. A sifted cell lacks just the grains of the pellet that came from it.
+- This is proved, of the sum over every cell and every pellet, and so is that the two counts given to the page equal those sums. A sifted cell lacks just the grains of the pellet that came from it, and a brushed one lacks none.
 - It's only tested that the page shows those counts.
 
 **A bargain is fair.** It's proved that two neighbors' shares add up to the gap that their border was made with, and that each keeps at least 11 cells. The asker gains no more than it asked for, gets all of that if there's enough for both, and takes none that the neighbor is said to be using. If there isn't enough, it gains only until they're equally short, to within a cell, and it gets that far unless the neighbor can spare no more. Measuring that gap, which is the distance between the burrows in whole cells, working out what each wants and uses, and keeping crabs inside their borders, are only tested. Two may be outside them: a crab that's moving house, and one that's finishing a spoke when a newcomer settles.
@@ -64,17 +65,17 @@ It's also proved that comparing meals makes just those crabs hungry whose meal i
 
 ## Brushing
 
-- **Brush away,** on a crab's card, crumbles every pellet that it has on the beach, even those in another's claim. Their grains go back into the scrapes that they came from. Those pellets and scrapes leave the picture at once, and the counts change to match.
+- **The button** crumbles every pellet that the watched crab has on the beach, even those in another's claim. Their grains go back into the scrapes that they came from. Those pellets and scrapes leave the picture at once, and the counts change to match.
 - **When.** It works at any stage of the tide, and while the beach is paused. The button is disabled while the crab has no pellet on the beach.
 - **Brushed sand is level, but it has still been sifted.** No crab sifts it again until the tide has washed it. The cells that the pellets lay on are clear at once.
 - **Nothing else changes.** Nobody is startled, and a crab that's out carries on with its spoke. Burrows, borders, footprints and dimples stay, and so does the card.
 - **"Pellets this tide"** is the crab's meal so far. Neither brushing nor the flood lowers it, and it goes back to 0 at high tide.
 
-**Brushing loses no grain and makes none.**
+**Brushing loses no grain and makes none.** This is proved, and so is that all of the crab's pellets go, that the beach gains just their grains, and that each cell that they came from is level again.
 
-**Brushing one crab's pellets never moves or removes another's, on the beach or in the picture.**
+**Brushing one crab's pellets never moves or removes another's, on the beach or in the picture.** On the beach this is proved. In the picture it's only tested, as is that the brushed pellets and scrapes go from it, that a neighbor's scrapes stay, and that a new GPU brings none back.
 
-**Brushing never changes a crab's meal.**
+**Brushing never changes a crab's meal.** It's proved that it changes nothing about any crab, lane, burrow, border or trail. It's only tested that the card shows the meal, and that the button brushes the watched crab and is disabled when it should be.
 
 Everything else is at most tested too: rosettes and fans, shadows, the tide's timing, the controls and the picture. The picture is tested on a software GPU, so its speed on a real one hasn't been measured. The shaders' clock starts over each hour, when the ripples and minnows jump once.
 
@@ -85,10 +86,10 @@ It's all in site/src.
 | Part | Files |
 |-|-|
 | The proved rules, in whole numbers | sand, beach, border, homes, hunger |
-| What lives and moves, with the claims that tie crabs and tides to those rules | colony (start here), crab, spoke, site, territory, tide, shore, gulls, hand |
+| What lives and moves, with the claims that tie crabs and tides to those rules | colony (start here), crab, furrows, spoke, site, territory, tide, shore, gulls, hand |
 | The picture | world (start here), scene, daylight, ground, traces, trails, water, pool_life, burrows, figures, claims, shadow, shapes |
 | The page | app, controls, viewpoint, panels, report |
 
-rules.tests watches the first three rules and those of moving from outside: through three tides with random frights, uneven frames and called tides, through three in which two crabs in five are kept from eating, and through two on the full beach. patterns.tests measures the shapes of fans and rosettes, and follows the full beach for five tides. app.tests runs a twin of the page's colony, and looks in the picture for each thing where the twin says it should be.
+rules.tests watches the first three rules and those of moving from outside: through three tides with random frights, uneven frames and called tides, through three in which two crabs in five are kept from eating, through two with random brushing, and through two on the full beach. patterns.tests measures the shapes of fans and rosettes, and follows the full beach for five tides. app.tests runs a twin of the page's colony, and looks in the picture for each thing where the twin says it should be. brushing.tests does the same for the Brush away button.
 
 The page uses Stet's look, icons, tooltips, shortcuts and gestures, and extra/zoomable's rules and buttons. It leaves the `Zoomable` view, which would stretch the canvas's pixels where the shaders can draw finer ones.
