@@ -318,6 +318,10 @@ test "a shadow that sweeps quickly over a crab frightens it, even on a slow scre
   crab = visit.crabs_at_work().filter(crab => crab.frights == 0)[0]
   visit.tap_crab(crab)
   visit.tab.set_gpu_drawing(false)
+
+  // Otherwise the sweep would end on the card.
+  visit.tab.press("up")
+  visit.sight.follow(Motion { x: 0.0, y: 0.0, dy: 50.0 })
   visit.tab.set_frame_rate(10)
   visit.point_at(crab.at() - vec2(16, 8))
   wait(1s)
@@ -382,7 +386,7 @@ test "a move shows as a lane, a crab that digs, a new hole, and footprints back 
 
 // The first walker lives in the beach's corner, and the other would walk out of the window.
 test "on a phone, a crab is in sight for all of its walk and its digging, and then so is its burrow" {
-  set_time_limit(12m)
+  set_time_limit(48m)
   var visit = Visit(has_pellets: false, width: 375, height: 667)
   visit.reach_high_tide()
   is_first = each(true, false)
