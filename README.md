@@ -21,21 +21,27 @@ It needs a browser that has WebGPU. Add `?small` to the address for a smaller be
 
 ## The rules
 
-The beach is a grid of cells, each about as wide as a pellet. A crab that's out holds a *lane*, which is the cells from its burrow to the end of its spoke, or to the site that it's moving to. Each diagonal step cuts the corner of a third cell, and the lane has that one too. The proofs say nothing of a call that panics.
+The beach is a grid of cells, each about as wide as a pellet. A cell is *fresh* if it hasn't been sifted since the tide last washed it. A crab's *pattern* is its pellets on the beach. A crab that's out holds a *lane*, which is the cells from its burrow to the end of its spoke, or to the site that it's moving to. Each diagonal step cuts the corner of a third cell, and the lane has that one too.
+
+All the proofs, here and in the next two sections, have these limits:
+- They're about cells and counts. That the picture and the panels match those is only tested, and so is working out which cell a place is in.
+- They say what can't go wrong. That crabs do sift, move and get home is only tested.
+- They say nothing of a call that panics.
 
 **A crab never drops a pellet in its own way home.**
-- It's proved that a crab that's away from its burrow always holds a lane, whatever the tide and the shadows do, that the lane's steps are the cells under its spoke, starting at the burrow, and that the crab stays between its two ends. Each step joins the next along an edge, directly or by a corner cell. No pellet, whoever made it, ever lies on any cell of a lane, so no lane slips between two pellets that meet at a corner. Two lanes never share a cell.
-- It's only tested that of the two cells beside a diagonal step, the lane has the one that the crab passes over. So is working out which cell a place is in. The rule is about cells, so the picture of a pellet may overhang a lane's edge.
+- Proved: a crab that's away from its burrow is always on its lane, whatever the tide and the shadows do. The lane runs from the burrow along the spoke, with no gap, and never slips between two pellets that meet at a corner. No crab's pellet ever lies on a lane, and two lanes never share a cell.
+- Only tested: of the two cells beside a diagonal step, the lane has the one that the crab passes over.
 
 **A crab starts a spoke only on sand that hasn't been sifted since the last tide.** It may walk over sifted sand to reach its spoke.
-- It's proved that a spoke is refused unless all of it is fresh, and that the sand ahead of a crab stays fresh until it gets there. A cell is fresh exactly when no pellet on the beach came from it and none has been brushed back into it. Brushing makes no cell fresh. Unless it's brushed away, no pellet goes at low tide, and each stays as it is until the tide is a set depth over the height that's recorded for its maker's burrow. Brushed sand stays sifted for just as long. Washing a pattern makes its cells fresh, the brushed ones too, and leaves every other pattern alone, and once all are washed the beach is level.
-- That depth and those heights aren't proved right. So it's only tested that the water by then covers every pellet and hollow of that pattern, that each flood washes every pattern, and that no cell is sifted twice between two high tides.
+- Proved: a spoke is refused unless all of it is fresh, and the sand ahead of a crab stays fresh until it gets there. Sifted sand stays sifted, even if it's brushed, until the tide washes that crab's pattern. Washing makes all of that crab's sand fresh, and leaves other patterns alone. Once all are washed, the beach is level.
+- Also proved: unless it's brushed away, a pellet stays as it is all through low tide, and until the tide is a set depth over the height that's recorded for its crab's burrow.
+- Only tested: that depth and those heights are right, each flood washes every pattern, and no cell is sifted twice between two high tides. The tests check that the tide's level is above every pellet and hollow that's washed. The waves in the picture can lag behind that level, so a pellet may be washed while it still looks dry (see REVIEWS.md).
 
-**Grains in pellets and grains on the beach always make the same total.**
-- This is proved, of the sum over every cell and every pellet, and so is that the two counts given to the page equal those sums. A sifted cell lacks just the grains of the pellet that came from it, and a brushed one lacks none.
-- It's only tested that the page shows those counts.
+**Grains in pellets and grains on the beach always make the same total.** This is proved, counting every cell and every pellet, and so is that the page is given those two counts. A sifted cell lacks just the grains of the pellet that came from it, and a brushed one lacks none.
 
-**A bargain is fair.** It's proved that two neighbors' shares add up to the gap that their border was made with, and that each keeps at least 11 cells. The asker gains no more than it asked for, gets all of that if there's enough for both, and takes none that the neighbor is said to be using. If there isn't enough, it gains only until they're equally short, to within a cell, and it gets that far unless the neighbor can spare no more. Measuring that gap, which is the distance between the burrows in whole cells, working out what each wants and uses, and keeping crabs inside their borders, are only tested. Two may be outside them: a crab that's moving house, and one that's finishing a spoke when a newcomer settles.
+**A bargain is fair.**
+- Proved: the shares on the two sides of a border add up to the gap between the burrows, and each is at least 11 cells. The crab that asks gains no more than it asked for, and gets all of that if there's enough for both. If there isn't, it gains until they're equally short, to within a cell, or until the neighbor can spare no more. It takes none that the neighbor is using.
+- Only tested: measuring the gap, giving two neighbors the two sides of one border, working out what each wants and uses, and keeping crabs inside their borders. Two may be outside them: a crab that's moving house, and one that's finishing a spoke when a newcomer settles.
 
 **The owner has settled six questions.**
 - A crab may walk over sifted sand to reach its spoke, which starts where the sifting does.
@@ -57,11 +63,17 @@ The beach is a grid of cells, each about as wide as a pellet. A crab that's out 
 
 **Every crab always has exactly one home, at least 30 cells from every other's, and no pellet ever lies on it.** This is proved, and so is that a site is as far from every other crab's home and site. That the first burrows are far enough apart is checked each time a beach is made.
 
-**A moving crab always has a clear way home.** It's proved that its walk is a lane like any other, from its old burrow to its site, with no pellet or other lane on any of its cells, and that the crab stays on it until it has settled or is home again. That the walk is dry, and that the flood warns the crab in time, are only tested.
+**A moving crab always has a clear way home.**
+- Proved: its walk is a lane like any other, from its old burrow to its site, and the crab stays on it until it has settled or is home again.
+- Only tested: the walk is dry, and the flood warns the crab in time.
 
-**Moving breaks none of the old rules, and every flood still smooths everything.** The proofs under "The rules" cover crabs that move, and it's proved that setting out and settling leave the sand just as it was. That each flood takes every pellet, footprint and dimple is only tested, as is recording a new burrow's height for the tide.
+**Moving breaks none of the old rules, and every flood still smooths everything.**
+- Proved: all that's proved under "The rules" holds for crabs that move, and setting out and settling leave the sand just as it was.
+- Only tested: each flood takes every pellet, footprint and dimple, and the tide goes by the new burrow's height.
 
-It's also proved that comparing meals makes just those crabs hungry whose meal is under half the lower median, that a crab works no spoke while it wants to move, and that it only moves if it's hungry, and once at most until meals are next compared. Counting a meal, comparing them at high tide, the rest of what makes a site, finding one, giving up, the new borders and the gulls' circles are only tested.
+**Only a hungry crab moves, and once a tide at most.**
+- Proved: when meals are compared, just those crabs become hungry whose meal is under half the median. Only they move, and once at most until meals are next compared. A crab works no spoke while it's trying to move.
+- Only tested: counting a meal, comparing meals at high tide, and when a hungry crab starts trying and gives up. So are finding a site, the rest of what makes one, the new borders and the gulls' circles.
 
 ## Brushing
 
@@ -71,11 +83,15 @@ It's also proved that comparing meals makes just those crabs hungry whose meal i
 - **Nothing else changes.** Nobody is startled, and a crab that's out carries on with its spoke. Burrows, borders, footprints and dimples stay, and so does the card.
 - **"Pellets this tide"** is the crab's meal so far. Neither brushing nor the flood lowers it, and it goes back to 0 at high tide.
 
-**Brushing loses no grain and makes none.** This is proved, and so is that all of the crab's pellets go, that the beach gains just their grains, and that each cell that they came from is level again.
+**Brushing loses no grain and makes none.** This is proved. So is that all of the crab's pellets go, that the beach gains just their grains, and that the cells they came from are level again.
 
-**Brushing one crab's pellets never moves or removes another's, on the beach or in the picture.** On the beach this is proved. In the picture it's only tested, as is that the brushed pellets and scrapes go from it, that a neighbor's scrapes stay, and that a new GPU brings none back.
+**Brushing one crab's pellets never moves or removes another's, on the beach or in the picture.**
+- Proved: every other crab's pellets stay just as they were on the beach.
+- Only tested: the picture loses the brushed pellets and scrapes and keeps the neighbors', and a new GPU brings none back.
 
-**Brushing never changes a crab's meal.** It's proved that it changes nothing about any crab, lane, burrow, border or trail. It's only tested that the card shows the meal, and that the button brushes the watched crab and is disabled when it should be.
+**Brushing never changes a crab's meal.**
+- Proved: it changes nothing about any crab, lane, burrow, border or trail.
+- Only tested: the button brushes the watched crab, and is disabled when that crab has no pellet.
 
 Everything else is at most tested too: rosettes and fans, shadows, the tide's timing, the controls and the picture. The picture is tested on a software GPU, so its speed on a real one hasn't been measured. The shaders' clock starts over each hour, when the ripples and minnows jump once.
 
