@@ -6,18 +6,15 @@ Two thousand sand bubbler crabs sift a beach into starbursts of pellets. Each wo
 - **Click or tap a crab** to watch it from close up. From the second tide on, **Watch one** finds you a crab that's moving house, and takes your shadow away so that it isn't startled. The view goes along with a watched crab for the whole of its trip, clear of the panels, and past the beach's edge if it has to. At other times it keeps the burrow clear of them, until you move the view.
 - **Brush away,** on a watched crab's card, clears just that crab's pellets, so that you can tell its new work from its old.
 - **Scroll or pinch** to zoom, and drag with the mouse or two fingers to move. The arrow keys, `+`, `-` and `0` do the same. Until you move the view, it draws back to follow the tide, unless your system asks for reduced motion.
-- **With a keyboard,** Shift and the arrows move your shadow, `W` watches the crab nearest to it, and Escape stops watching and takes the shadow away.
+- **Show all** zooms out until the beach just fills the window, so a narrow window shows only part of it.
+- **With a keyboard,** Shift and the arrows move your shadow, and Escape stops watching and takes the shadow away. `W`, without Shift, watches the crab nearest to the shadow, if one or its burrow is within 42 cells.
 - **Claims** shows each crab's room, its nerves and its lane home. The other buttons pause, hurry, and call the tide early.
 
-It needs a browser that has WebGPU. Add `?small` to the address for a smaller beach. If the browser takes its GPU away, the beach waits, and carries on when it's back, with each pellet redrawn in the middle of its cell. Reloading the page starts a new beach.
+It needs a browser that has WebGPU. For a smaller beach, the address must end in `?small`. If the browser takes its GPU away, the beach waits, and carries on when it's back, with each pellet redrawn in the middle of its cell. Reloading the page starts a new beach.
 
     stet run --watch    # serves it at http://127.0.0.1:8080
     stet prove          # proves the claims
     stet test           # runs the tests, some of them in Chromium
-
-## Open questions for the owner
-
-- **Should a crab sift brushed sand again?** For now it doesn't, until the tide has been over it. The sand lies level, but SPEC.md has a spoke start only on sand that hasn't been sifted since the last tide, and the ticket doesn't lift that. So a crab that's brushed late in the tide walks over sand that looks untouched, and may find little more to roll.
 
 ## The rules
 
