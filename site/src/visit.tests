@@ -1,6 +1,6 @@
 // Helpers for the tests that look at the picture.
 import shading { Vec2, vec2 }
-import test_tabs { BrowserTab, TestColor, css, open_blank_tab, wait }
+import test_tabs { BrowserTab, TestColor, css, open_blank_tab, role, wait }
 import ./colony { Colony }
 import ./controls
 import ./crab { Crab, Mark }
@@ -191,3 +191,29 @@ pub fn Visit.sample_pellets(self) -> List<Vec2> {
 
 // Pellets are paler than any sand.
 pub fn Visit.has_pellet_at(self, at: Vec2) -> Bool { @color_at(at).r > 205 }
+
+// ## Tests that only read the panels
+
+// Opens a beach that's never drawn, which is far quicker.
+pub fn open_undrawn(address: Str, width: Int, height: Int, frame_rate: Int) -> BrowserTab {
+  tab = open_blank_tab()
+  tab.add_gpu()
+  tab.set_gpu_drawing(false)
+  tab.resize(width, height)
+  tab.set_frame_rate(frame_rate)
+  tab.visit(address)
+  tab
+}
+
+pub fn click_at(tab: BrowserTab, x: F64, y: F64) {
+  tab.point_at(css("html"), x, y)
+  click_in_place(tab)
+}
+
+pub fn click_in_place(tab: BrowserTab) {
+  tab.pointer_down()
+  tab.pointer_up()
+}
+
+// This leaves the pointer where it is.
+pub fn pause_by_key(tab: BrowserTab) { tab.press_in(role(:button, "Pause"), "enter") }
