@@ -15,16 +15,23 @@ pub data Visit {
   first_marks: List<Mark>,
   sight: Viewpoint,
   window: Vec2,
+  is_drawn: Bool,
 }
 
 // The pellets so far are all stamped in the first frame, so they're missing if that isn't drawn.
-pub fn Visit.new(has_pellets: Bool = true, width: Int = 800, height: Int = 500) -> Visit {
+// A test that only reads the panels is far quicker if nothing `is_drawn`.
+pub fn Visit.new(
+  has_pellets: Bool = true,
+  is_drawn: Bool = true,
+  width: Int = 800,
+  height: Int = 500,
+) -> Visit {
   tab = open_blank_tab()
   tab.add_gpu()
   tab.set_reduced_motion(true)  // Otherwise the view would move with the tide.
   tab.resize(width, height)
   tab.set_frame_rate(4)
-  tab.set_gpu_drawing(has_pellets)
+  tab.set_gpu_drawing(has_pellets and is_drawn)
   tab.visit("/?small")
 
   (land, window) = (controls.small_beach, vec2(F32(width), F32(height)))
@@ -36,6 +43,7 @@ pub fn Visit.new(has_pellets: Bool = true, width: Int = 800, height: Int = 500) 
     first_marks: first_marks[..3000],
     sight: Viewpoint(land, window),
     window,
+    is_drawn,
   }
 
   visit.play(2)
@@ -178,7 +186,7 @@ pub fn happens_within(frames: Int, is_seen: fn() -> Bool) -> Bool {
 pub fn Visit.skip_ahead(self, time: Duration) {
   @tab.set_gpu_drawing(false)
   if time > 500ms { wait(time - 500ms) }
-  @tab.set_gpu_drawing(true)
+  @tab.set_gpu_drawing(@is_drawn)
   wait(min(time, 500ms))
 }
 
