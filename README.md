@@ -2,7 +2,7 @@
 
 Two thousand sand bubbler crabs sift a beach into starbursts of pellets. Each works out from its burrow along one spoke at a time, and bargains for room when a neighbor's claim is in the way. Crabs that are left in peace make broad fans. Those that are often startled, by you or by the gulls, make tight rosettes. Every six minutes the tide comes in at sunset and smooths it all, and at dawn they begin again. Those that went hungry move house first.
 
-- **Move the pointer,** or one finger, to pass your hand's shadow over the crabs. Hold still and they come back out. Move slowly enough and they don't notice.
+- **Move the pointer,** or one finger, to pass your hand's shadow over the crabs. Hold still and they come back out. Move slowly enough and they don't notice. They do notice a pointer or a finger that arrives or leaves.
 - **Click or tap a crab** to watch it from close up. From the second tide on, **Watch one** finds you a crab that's moving house, and takes your shadow away so that it isn't startled. The view goes along with a watched crab for the whole of its trip, clear of the panels, and past the beach's edge if it has to. At other times it keeps the burrow clear of them, until you move the view.
 - **Brush away,** on a watched crab's card, clears just that crab's pellets, so that you can tell its new work from its old.
 - **Scroll or pinch** to zoom, and drag with the mouse or two fingers to move. The arrow keys, `+`, `-` and `0` do the same. Until you move the view, it draws back to follow the tide, unless your system asks for reduced motion.
@@ -20,7 +20,7 @@ It needs a browser that has WebGPU. For a smaller beach, the address must end in
 
 The beach is a grid of cells, each about as wide as a pellet. A cell is *fresh* if it hasn't been sifted since the tide last washed it. A crab's *pattern* is its pellets on the beach. A crab that's out holds a *lane*, which is the cells from its burrow to the end of its spoke, or to the site that it's moving to. Each diagonal step cuts the corner of a third cell, and the lane has that one too.
 
-All the proofs, here and in the next two sections, have these limits:
+All the proofs, here and in the sections below, have these limits:
 - They're about cells and counts. That the picture and the panels match those is only tested, and so is working out which cell a place is in.
 - They say what can't go wrong. That crabs do sift, move and get home is only tested.
 - They say nothing of a call that panics.
@@ -90,6 +90,12 @@ All the proofs, here and in the next two sections, have these limits:
 - Proved: it changes nothing about any crab, lane, burrow, border or trail.
 - Only tested: the button brushes the watched crab, and is disabled when that crab has no pellet.
 
+## The pointer and the view
+
+**A pointer that's held still never frightens a crab,** however the view moves or zooms. Nor does it when it's clicked, when a panel opens under it, or when Escape takes its shadow away.
+- Proved: once crabs have stopped noticing the hand, they don't start again until it's told that the pointer has moved.
+- Only tested: the page tells it so only when the viewer moves the pointer, and crabs stop noticing a hand that has come to rest.
+
 Everything else is at most tested too: rosettes and fans, shadows, the tide's timing, the controls and the picture. The picture is tested on a software GPU, so its speed on a real one hasn't been measured. The shaders' clock starts over each hour, when the ripples and minnows jump once.
 
 ## The code
@@ -103,6 +109,6 @@ It's all in site/src.
 | The picture | world (start here), scene, daylight, ground, traces, trails, water, pool_life, burrows, figures, claims, shadow, shapes |
 | The page | app, controls, viewpoint, panels, report |
 
-rules.tests watches the first three rules and those of moving from outside: through three tides with random frights, uneven frames and called tides, through three in which two crabs in five are kept from eating, through two with random brushing, and through two on the full beach. patterns.tests measures the shapes of fans and rosettes, and follows the full beach for five tides. app.tests runs a twin of the page's colony, and looks in the picture for each thing where the twin says it should be. brushing.tests does the same for the Brush away button.
+rules.tests watches the first three rules and those of moving from outside: through three tides with random frights, uneven frames and called tides, through three in which two crabs in five are kept from eating, through two with random brushing, and through two on the full beach. patterns.tests measures the shapes of fans and rosettes, and follows the full beach for five tides. app.tests runs a twin of the page's colony, and looks in the picture for each thing where the twin says it should be. brushing.tests does the same for the Brush away button. stillness.tests moves the view in every way under a resting pointer, and compares the beach with a twin that has no viewer.
 
 The page uses Stet's look, icons, tooltips, shortcuts and gestures, and extra/zoomable's rules and buttons. It leaves the `Zoomable` view, which would stretch the canvas's pixels where the shaders can draw finer ones.

@@ -54,7 +54,7 @@ task play {
     @portrait = controls.watched.map(id => Portrait(world.colony, id))
 
     controls.watch_tide(world.colony.tide)
-    move_camera(edit camera, edit world, seconds)
+    move_camera(edit camera, world, seconds)
     graphics.resize_to_display(canvas, most_pixels)
     world.draw(canvas, Framing {
       camera,
@@ -65,14 +65,18 @@ task play {
 }
 
 fn pass_input(edit world: World, camera: Camera2d, seconds: F32) {
-  // The shadow is taken away first, or it would sweep over the crab as the view went there.
+  // The shadow is taken away first, so that it can't startle the crab.
   if controls.take_mover_request() and world.colony.mover_to_watch() is some(mover) {
-    controls.leave()
+    controls.withdraw()
     world.withdraw_hand()
     controls.watch(mover)
   }
 
-  world.move_hand(controls.place_pointed_at(), camera, seconds)
+  // Two frames can come at the same instant, and a stroke then waits for the next.
+  if seconds > 0 {
+    world.move_hand(controls.place_pointed_at(camera), controls.take_stroke(), camera, seconds)
+  }
+
   if controls.take_tide_call() { world.call_tide() }
   if controls.take_brush_request() is some(id) { world.brush(id) }
   if controls.take_tap() is some(at) { controls.watch(world.colony.crab_near(at)) }
@@ -80,11 +84,11 @@ fn pass_input(edit world: World, camera: Camera2d, seconds: F32) {
 
 // The view goes along with a watched crab while it moves house. Otherwise it only keeps the burrow
 // clear of the panels, until the viewer looks elsewhere.
-fn move_camera(edit camera: Camera2d, edit world: World, seconds: F32) {
+fn move_camera(edit camera: Camera2d, world: World, seconds: F32) {
   watched = controls.watched.map(id => world.colony.crabs[id])
   if watched is some(crab) and (crab.is_on_trip or controls.sight.is_leaning) {
     (at, covers) = (crab.whereabouts(), measure_covers())
-    world.carry_hand(controls.keep_in_sight(at, covers, crab.is_on_trip))
+    controls.keep_in_sight(at, covers, crab.is_on_trip)
     viewpoint.glide(edit camera, controls.sight.camera(), seconds)
 
     // A crab that's running, or hurried, would outpace the glide.
@@ -107,7 +111,7 @@ fn measure_covers() -> List<Cover> {
 }
 
 view Page() {
-  <main class="light" on.keydown={controls.press_key(event)}>
+  <main class="light" on.keydown={controls.press_key(event)} on.pointermove={controls.track(event)}>
     <canvas
       role="img"
       aria-label="A beach at low tide, where tiny crabs are rolling the sand into starbursts of pellets."
@@ -118,7 +122,7 @@ view Page() {
       // Otherwise the tap that opens a card could go on to click the button that appears under it.
       on.touchend={event.prevent_default()}
       on.pointercancel={controls.cancel(event)}
-      on.pointerleave={controls.leave()}
+      on.pointerleave={controls.leave(event)}
       on.wheel.prevent={controls.turn_wheel(event)}
     ></canvas>
     <header class="panel heading">

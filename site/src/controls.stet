@@ -1,5 +1,5 @@
 // What the viewer has asked for, by pointer, finger, key or button.
-import shading { Vec2, vec2 }
+import shading { Camera2d, Vec2, vec2 }
 import extra/gestures
 import widgets/shortcuts { Command }
 import ./crab { Crab }
@@ -48,6 +48,12 @@ var pointers = gestures.Pointers()
 var pointer: Vec2? = none
 var keys = shortcuts.Listener()
 
+// Where a mouse or a finger last was, whether over the beach or over a panel.
+var last_pixel = Vec2.zero()
+
+// How far the viewer has moved the pointer over the sand since the last frame, if at all.
+var stroke: Vec2? = none
+
 fn window_size() -> Vec2 {
   (width, height) = Window.size()
   vec2(F32(width), F32(height))
@@ -60,11 +66,30 @@ task follow_window {
   }
 }
 
-pub fn place_pointed_at() -> Vec2? { @sight.place_under(try @pointer) }
+pub fn place_pointed_at(camera: Camera2d) -> Vec2? { @sight.place_shown_by(camera, try @pointer) }
+
+pub fn take_stroke() -> Vec2? { @stroke.take() }
+
+fn add_stroke(way: Vec2) { @stroke = (@stroke else Vec2.zero()) + way }
+
+fn stroke_between(from: Vec2, to: Vec2) {
+  add_stroke(@sight.place_under(to) - @sight.place_under(from))
+}
+
+fn pixel_of(event: PointerEvent) -> Vec2 { vec2(F32(event.x), F32(event.y)) }
+
+pub fn track(event: PointerEvent) { @last_pixel = pixel_of(event) }
+
+// A mouse that's held still has events too, as when it's clicked or a panel opens under it.
+fn has_moved(event: PointerEvent) -> Bool {
+  event.touch or event.pen or pixel_of(event) != @last_pixel
+}
 
 // Two fingers are moving the view, and cast no shadow.
 fn point(event: PointerEvent) {
-  @pointer = if @pointers.count() < 2 { vec2(F32(event.x), F32(event.y)) } else { none }
+  if has_moved(event) { stroke_between(@pointer else @last_pixel, pixel_of(event)) }
+  @pointer = if @pointers.count() < 2 { pixel_of(event) } else { none }
+  track(event)
 }
 
 pub fn press(event: PointerEvent) {
@@ -78,11 +103,16 @@ pub fn press(event: PointerEvent) {
 pub fn move(event: PointerEvent) {
   point(event)
   motion = @pointers.move(event) else return
-  if not event.touch or motion.pointer_count > 1 { @sight.follow(motion) }
+  if event.touch and motion.pointer_count <= 1 { return }
+
+  // Sand that's dragged along with the pointer isn't swept over.
+  before = @sight.place_under(pixel_of(event))
+  @sight.follow(motion)
+  add_stroke(@sight.place_under(pixel_of(event)) - before)
 }
 
 pub fn lift(event: PointerEvent) {
-  if @pointers.lift(event) { @tap = place_pointed_at() }
+  if @pointers.lift(event) { @tap = place_pointed_at(@sight.camera()) }
 }
 
 pub fn take_tap() -> Vec2? { @tap.take() }
@@ -92,7 +122,7 @@ pub fn watch(chosen: Crab?) {
   if chosen is some(crab) { @sight.lean_over(crab.whereabouts()) }
 }
 
-pub fn keep_in_sight(at: Vec2, covers: [Cover], is_centered: Bool) -> Vec2 {
+pub fn keep_in_sight(at: Vec2, covers: [Cover], is_centered: Bool) {
   @sight.keep_in_sight(at, covers, is_centered)
 }
 
@@ -104,7 +134,12 @@ pub fn ask_to_brush() { @to_brush = @watched }
 
 pub fn take_brush_request() -> CrabId? { @to_brush.take() }
 
-pub fn leave() { @pointer = none }
+pub fn leave(event: PointerEvent) {
+  if has_moved(event) { add_stroke(Vec2.zero()) }
+  withdraw()
+}
+
+pub fn withdraw() { @pointer = none }
 
 pub fn cancel(event: PointerEvent) { @pointers.cancel(event) }
 
@@ -114,7 +149,11 @@ pub fn turn_wheel(event: PointerEvent) { @sight.follow(gestures.wheel(event, alw
 pub fn press_key(event: KeyEvent) {
   pixel = @pointer else window_size() / 2
   match @keys.press(event, commands) {
-    some(:nudge(way)) => @pointer = (pixel + way * nudge_length).max(Vec2.zero()).min(window_size())
+    some(:nudge(way)) => {
+      nudged = (pixel + way * nudge_length).max(Vec2.zero()).min(window_size())
+      stroke_between(pixel, nudged)
+      @pointer = nudged
+    }
     some(:watch) => @tap = @sight.place_under(pixel)
     some(:withdraw) => (@watched, @pointer) = (none, none)
     none => @sight.press(event)

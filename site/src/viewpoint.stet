@@ -74,20 +74,19 @@ pub fn Viewpoint.lean_over(edit self, at: Vec2) {
 }
 
 // Slides the view just far enough to show a place clear of the covers. If it's to be centered, it
-// goes as near to the window's middle as they allow. Returns how many cells the view slid by.
-pub fn Viewpoint.keep_in_sight(edit self, at: Vec2, covers: [Cover], is_centered: Bool) -> Vec2 {
+// goes as near to the window's middle as they allow.
+pub fn Viewpoint.keep_in_sight(edit self, at: Vec2, covers: [Cover], is_centered: Bool) {
   @is_leaning = true
   before = @camera()
   var camera = copy before
   if is_centered { camera.top_left = at - camera.size / 2 }
   camera.top_left += @slide_to_show(at, camera, covers)
-  if camera == before { return Vec2.zero() }
+  if camera == before { return }
 
   middle = (camera.top_left + camera.size / 2) / @land
   (@zoom, @overhang) = (Zoom(@zoom.scale, middle.x, middle.y), Vec2.zero())
   @keep_on_beach()
   @overhang = camera.top_left - @camera().top_left
-  camera.top_left - before.top_left
 }
 
 // How many cells a camera has to slide by, to show a place in this window clear of the covers.
@@ -150,8 +149,10 @@ pub fn Viewpoint.camera(self) -> Camera2d {
   Camera2d { top_left: vec2(F32(@zoom.x), F32(@zoom.y)) * @land - size / 2 + @overhang, size }
 }
 
-pub fn Viewpoint.place_under(self, pixel: Vec2) -> Vec2 {
-  camera = @camera()
+pub fn Viewpoint.place_under(self, pixel: Vec2) -> Vec2 { @place_shown_by(@camera(), pixel) }
+
+// The same for a camera that may still be gliding to this view.
+pub fn Viewpoint.place_shown_by(self, camera: Camera2d, pixel: Vec2) -> Vec2 {
   camera.top_left + camera.size * pixel / @window
 }
 

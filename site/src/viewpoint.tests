@@ -69,7 +69,7 @@ test "a crab is kept clear of the panels wherever it goes, even in the beach's c
     at = vec2(F32(column), F32(row))
     if zoom % 2 == 1 { viewpoint.zoom_by(F64(zoom) / 20.0) }
     before = viewpoint.camera()
-    slide = viewpoint.keep_in_sight(at, covers, is_centered)
+    viewpoint.keep_in_sight(at, covers, is_centered)
 
     camera = viewpoint.camera()
     pixel = (at - camera.top_left) / camera.size * window
@@ -78,7 +78,6 @@ test "a crab is kept clear of the panels wherever it goes, even in the beach's c
       cover => (pixel - pixel.max(cover.top_left).min(cover.bottom_right)).length() > 55
     )
     expect camera.size == before.size
-      and (camera.top_left - before.top_left - slide).length() < 0.01
   }
 }
 
@@ -86,11 +85,14 @@ test "the view slides no farther than it has to, and is back on the beach once t
   (window, covers) = phone(true)
   var viewpoint = Viewpoint(land, window)
   viewpoint.lean_over(vec2(1000, 1000))
-  expect viewpoint.keep_in_sight(vec2(1000, 980), covers, false) == Vec2.zero()
-  slide = viewpoint.keep_in_sight(vec2(1000, 1000), covers, false)
-  expect slide.x == 0 and (viewpoint.place_under(vec2(187.5, 352 - 56)).y - 1000).abs() < 0.01
+  before = viewpoint.camera()
+  viewpoint.keep_in_sight(vec2(1000, 980), covers, false)
+  expect viewpoint.camera() == before
+  viewpoint.keep_in_sight(vec2(1000, 1000), covers, false)
+  expect viewpoint.camera().top_left.x == before.top_left.x
+  expect (viewpoint.place_under(vec2(187.5, 352 - 56)).y - 1000).abs() < 0.01
 
-  _ = viewpoint.keep_in_sight(vec2(2999, 1999), covers, false)
+  viewpoint.keep_in_sight(vec2(2999, 1999), covers, false)
   expect viewpoint.place_under(window).y > 2000
   viewpoint.zoom_by(1.0)
   expect viewpoint.place_under(window).y < 2000.01 and not viewpoint.is_leaning
@@ -98,11 +100,7 @@ test "the view slides no farther than it has to, and is back on the beach once t
 
 test "a crab is shown in a gap between the panels, however narrow" {
   var viewpoint = Viewpoint(land, vec2(320, 400))
-  _ = viewpoint.keep_in_sight(
-    vec2(1000, 1000),
-    [cover(0, 0, 320, 200), cover(0, 230, 320, 400)],
-    false,
-  )
+  viewpoint.keep_in_sight(vec2(1000, 1000), [cover(0, 0, 320, 200), cover(0, 230, 320, 400)], false)
   expect viewpoint.place_under(vec2(0, 210)).y < 1000 < viewpoint.place_under(vec2(0, 220)).y
 }
 
@@ -110,7 +108,7 @@ test "a crab that's centered stays in one part of the window, wherever on the be
   (window, covers) = phone(true)
   var viewpoint = Viewpoint(land, window)
   for at in [vec2(1000, 1000), vec2(1005, 998), vec2(2999, 1999), vec2(0, 0)] {
-    _ = viewpoint.keep_in_sight(at, covers, true)
+    viewpoint.keep_in_sight(at, covers, true)
     expect (viewpoint.place_under(vec2(187.5, 352 - 56)) - at).length() < 0.01
   }
 }

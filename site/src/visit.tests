@@ -143,7 +143,7 @@ pub fn Visit.follows_in_the_clear(edit self, crab: Crab) -> Bool {
     bottom_right: vec2(F32(box.x + box.width), F32(box.y + box.height)),
   })
 
-  _ = @sight.keep_in_sight(at, covers, crab.is_on_trip)
+  @sight.keep_in_sight(at, covers, crab.is_on_trip)
   (x, y) = @pixel_of(at)
   pixel = vec2(F32(x), F32(y))
   @shows(at)

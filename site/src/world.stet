@@ -62,11 +62,9 @@ pub fn World.brush(edit self, id: CrabId) {
 }
 
 // The hand is smaller on the sand when the viewer leans closer, though not quite in proportion.
-pub fn World.move_hand(edit self, pointer: Vec2?, camera: Camera2d, seconds: F32) {
-  @hand.follow(pointer, 6 + camera.size.length() * 0.052, seconds)
+pub fn World.move_hand(edit self, pointer: Vec2?, stroke: Vec2?, camera: Camera2d, seconds: F32) {
+  @hand.follow(pointer, stroke, 6 + camera.size.length() * 0.052, seconds)
 }
-
-pub fn World.carry_hand(edit self, slide: Vec2) { @hand.carry(slide) }
 
 // The hand goes at once, since crabs would notice it fading.
 pub fn World.withdraw_hand(edit self) { @hand = Hand() }
