@@ -225,3 +225,8 @@ pub fn click_in_place(tab: BrowserTab) {
 
 // This leaves the pointer where it is.
 pub fn pause_by_key(tab: BrowserTab) { tab.press_in(role(:button, "Pause"), "enter") }
+
+pub fn tap_at(tab: BrowserTab, x: F64, y: F64) {
+  tab.finger_down(css("html"), x, y)
+  tab.finger_up()
+}
