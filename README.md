@@ -96,6 +96,8 @@ All the proofs, here and in the sections below, have these limits:
 - Proved: once crabs have stopped noticing the hand, they don't start again until it's told that the pointer has moved.
 - Only tested: the page tells it so only when the viewer moves the pointer, and crabs stop noticing a hand that has come to rest.
 
+**A double tap that chooses a crab does nothing more.** A tap or click that begins within half a second and 30 pixels of one that chose a crab presses no button and chooses no crab. "Watch one" chooses a crab too. The keys are never held up. A tap is only known to have missed at the next frame, so until then a button takes it to have chosen. All of this is only tested.
+
 Everything else is at most tested too: rosettes and fans, shadows, the tide's timing, the controls and the picture. The picture is tested on a software GPU, so its speed on a real one hasn't been measured. The shaders' clock starts over each hour, when the ripples and minnows jump once.
 
 ## The code
@@ -107,7 +109,7 @@ It's all in site/src.
 | The proved rules, in whole numbers | sand, beach, border, homes, hunger |
 | What lives and moves, with the claims that tie crabs and tides to those rules | colony (start here), crab, furrows, spoke, site, territory, tide, shore, gulls, hand |
 | The picture | world (start here), scene, daylight, ground, traces, trails, water, pool_life, burrows, figures, claims, shadow, shapes |
-| The page | app, controls, viewpoint, panels, report |
+| The page | app, controls, taps, viewpoint, panels, report |
 
 rules.tests watches the first three rules and those of moving from outside: through three tides with random frights, uneven frames and called tides, through three in which two crabs in five are kept from eating, through two with random brushing, and through two on the full beach. patterns.tests measures the shapes of fans and rosettes, and follows the full beach for five tides. app.tests runs a twin of the page's colony, and looks in the picture for each thing where the twin says it should be. brushing.tests does the same for the Brush away button. stillness.tests moves the view in every way under a resting pointer, and compares the beach with a twin that has no viewer.
 

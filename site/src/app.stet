@@ -79,7 +79,7 @@ fn pass_input(edit world: World, camera: Camera2d, seconds: F32) {
 
   if controls.take_tide_call() { world.call_tide() }
   if controls.take_brush_request() is some(id) { world.brush(id) }
-  if controls.take_tap() is some(at) { controls.watch(world.colony.crab_near(at)) }
+  controls.answer_picks(at => world.colony.crab_near(at))
 }
 
 // The view goes along with a watched crab while it moves house. Otherwise it only keeps the burrow
@@ -110,8 +110,26 @@ fn measure_covers() -> List<Cover> {
   })
 }
 
+fn listen_to_pointers() {
+  // An element that heard both presses and moves would take the pointer from the buttons inside it.
+  window.on_pointermove(event => controls.track(vec2(F32(event.client_x), F32(event.client_y))))
+
+  // These come before any control's own handler, so no control has to think about double taps. A
+  // mousedown would move the focus to a button, or select a word of the card.
+  window.on_mousedown(event => drop_if_repeated(event), capture: true)
+  window.on_click(event => drop_if_repeated(event), capture: true)
+}
+
+// `detail` is 0 if a key made the click.
+fn drop_if_repeated(event: MouseEvent) {
+  if event.detail == 0 or controls.may_press_button() { return }
+
+  event.prevent_default()
+  event.stop_propagation()
+}
+
 view Page() {
-  <main class="light" on.keydown={controls.press_key(event)} on.pointermove={controls.track(event)}>
+  <main class="light" on.mount={listen_to_pointers()} on.keydown={controls.press_key(event)} on.pointerdown={controls.note_press(event)}>
     <canvas
       role="img"
       aria-label="A beach at low tide, where tiny crabs are rolling the sand into starbursts of pellets."

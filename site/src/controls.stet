@@ -5,6 +5,7 @@ import widgets/shortcuts { Command }
 import ./crab { Crab }
 import ./sand { CrabId }
 import ./shore { Shore }
+import ./taps { Pick, Tap, Taps }
 import ./tide { Tide }
 import ./viewpoint { Cover, Viewpoint }
 
@@ -43,7 +44,8 @@ var prefers_stillness = Window.matches_media("(prefers-reduced-motion: reduce)")
 var has_called_tide = false
 var wants_mover = false
 var to_brush: CrabId? = none
-var tap: Vec2? = none
+var taps = Taps()
+var last_press = Tap { pixel: Vec2.zero(), pressed: 0, lifted: 0 }
 var pointers = gestures.Pointers()
 var pointer: Vec2? = none
 var keys = shortcuts.Listener()
@@ -78,7 +80,7 @@ fn stroke_between(from: Vec2, to: Vec2) {
 
 fn pixel_of(event: PointerEvent) -> Vec2 { vec2(F32(event.x), F32(event.y)) }
 
-pub fn track(event: PointerEvent) { @last_pixel = pixel_of(event) }
+pub fn track(pixel: Vec2) { @last_pixel = pixel }
 
 // A mouse that's held still has events too, as when it's clicked or a panel opens under it.
 fn has_moved(event: PointerEvent) -> Bool {
@@ -89,7 +91,7 @@ fn has_moved(event: PointerEvent) -> Bool {
 fn point(event: PointerEvent) {
   if has_moved(event) { stroke_between(@pointer else @last_pixel, pixel_of(event)) }
   @pointer = if @pointers.count() < 2 { pixel_of(event) } else { none }
-  track(event)
+  track(pixel_of(event))
 }
 
 pub fn press(event: PointerEvent) {
@@ -112,10 +114,26 @@ pub fn move(event: PointerEvent) {
 }
 
 pub fn lift(event: PointerEvent) {
-  if @pointers.lift(event) { @tap = place_pointed_at(@sight.camera()) }
+  if @pointers.lift(event) and @pointer is some(pixel) {
+    @taps.add(Pick { at: @sight.place_under(pixel), tap: tap_ended_by(event) })
+  }
 }
 
-pub fn take_tap() -> Vec2? { @tap.take() }
+// This hears each press, whether it's on the beach or on a panel.
+pub fn note_press(event: PointerEvent) {
+  @last_press = Tap { pixel: pixel_of(event), pressed: event.time_stamp, lifted: event.time_stamp }
+}
+
+fn tap_ended_by(event: PointerEvent) -> Tap { Tap { ..@last_press, lifted: event.time_stamp } }
+
+pub fn may_press_button() -> Bool { @taps.may_press_button(@last_press) }
+
+pub fn answer_picks(crab_near: fn(Vec2) -> Crab?) {
+  while @taps.take_pick() is some(pick) {
+    watch(crab_near(pick.at))
+    if @watched is not none and pick.tap is some(tap) { @taps.note_choice(tap) }
+  }
+}
 
 pub fn watch(chosen: Crab?) {
   @watched = chosen?.id
@@ -126,7 +144,11 @@ pub fn keep_in_sight(at: Vec2, covers: [Cover], is_centered: Bool) {
   @sight.keep_in_sight(at, covers, is_centered)
 }
 
-pub fn ask_for_mover() { @wants_mover = true }
+// A key's click has a count of 0.
+pub fn ask_for_mover(event: PointerEvent) {
+  @wants_mover = true
+  if event.click_count > 0 { @taps.note_choice(tap_ended_by(event)) }
+}
 
 pub fn take_mover_request() -> Bool { replace(edit @wants_mover, false) }
 
@@ -154,7 +176,7 @@ pub fn press_key(event: KeyEvent) {
       stroke_between(pixel, nudged)
       @pointer = nudged
     }
-    some(:watch) => @tap = @sight.place_under(pixel)
+    some(:watch) => @taps.add(Pick { at: @sight.place_under(pixel), tap: none })
     some(:withdraw) => (@watched, @pointer) = (none, none)
     none => @sight.press(event)
   }

@@ -24,7 +24,7 @@ pub view Ledger(report: Report) {
     <p class="moves">
       <span>{moves}</span>
       if report.can_watch_mover {
-        <button class="small" on.click={controls.ask_for_mover()}>"Watch one"</button>
+        <button class="small" on.click={controls.ask_for_mover(event)}>"Watch one"</button>
       }
     </p>
   }
