@@ -1,0 +1,49 @@
+// Where the page's view goes by itself.
+import shading { vec2 }
+import test_tabs { css, wait }
+import ./visit { Visit, click_at, pause_by_key }
+
+with test_tabs
+
+// Whether the page's view is the visit's `sight`. It clicks where that has a crab, to find out.
+fn has_view_of_sight(visit: Visit) -> Bool {
+  crab = visit.twin.crabs
+      .filter(crab => visit.shows(crab.spoke.burrow))
+      .min_by(crab => (crab.spoke.burrow - visit.sight.place_under(vec2(150, 380))).length())
+    else panic("there's no crab in view")
+
+  (x, y) = visit.pixel_of(crab.spoke.burrow)
+  click_at(visit.tab, x, y)
+  wait(250ms)
+  visit.tab.texts(css("h2")) == ["Crab {crab.id + 1}"]
+}
+
+type WayBack = show_all | stop_watching | escape
+
+test "once a mover has settled past the beach's edge, the whole beach can be brought back" {
+  set_time_limit(15m)
+  way_back = each(WayBack.all)
+  var visit = Visit(is_drawn: false)
+  visit.reach_high_tide()
+  visit.play_until(twin => twin.mover_to_watch() is some(crab) and crab.activity == :moving)
+  visit.tab.click("Watch one")
+  visit.play(1)
+  visit.tab.click("Show all")
+  visit.play(1)
+  expect visit.tab.is_visible("Crab 98") and visit.tab.is_disabled("Show all")
+
+  visit.play_until(twin => twin.crabs[97].moves == 1)
+  pause_by_key(visit.tab)
+  match way_back {
+    :show_all => {
+      expect visit.tab.is_enabled("Show all")
+      visit.tab.click("Show all")
+    }
+    :stop_watching => visit.tab.click("Stop watching")
+    :escape => visit.tab.press("escape")
+  }
+
+  wait(1s)
+  visit.sight.zoom_by(0.0)
+  expect visit.tab.is_disabled("Show all") and has_view_of_sight(visit)
+}
