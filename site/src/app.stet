@@ -129,7 +129,12 @@ fn drop_if_repeated(event: MouseEvent) {
 }
 
 view Page() {
-  <main class="light" on.mount={listen_to_pointers()} on.keydown={controls.press_key(event)} on.pointerdown={controls.note_press(event)}>
+  <main
+    class="light"
+    on.mount={listen_to_pointers()}
+    on.keydown={controls.press_key(event)}
+    on.pointerdown={controls.note_press(event)}
+  >
     <canvas
       role="img"
       aria-label="A beach at low tide, where tiny crabs are rolling the sand into starbursts of pellets."

@@ -400,7 +400,7 @@ test "on a phone, a crab is in sight for all of its walk and its digging, and th
   expect not is_first or mover.at().y > 560
   visit.tab.click("Pause")
   visit.tab.click("Watch one")
-  visit.sight.lean_over(mover.at())
+  visit.sight.lean_over(mover.id, mover.at())
   visit.skip_ahead(1500ms)
   expect visit.tab.is_visible("Crab {mover.id + 1}") and visit.follows_in_the_clear(mover)
 

@@ -36,9 +36,9 @@ const commands = [
 
 pub var pace = Pace.natural
 pub var shows_claims = false
-pub var watched: CrabId? = none
 pub var land = if Window.address().ends_with("?small") { small_beach } else { full_beach }
 pub var sight = Viewpoint(@land, window_size())
+pub live watched = @sight.watched
 
 var prefers_stillness = Window.matches_media("(prefers-reduced-motion: reduce)")
 var has_called_tide = false
@@ -136,8 +136,11 @@ pub fn answer_picks(crab_near: fn(Vec2) -> Crab?) {
 }
 
 pub fn watch(chosen: Crab?) {
-  @watched = chosen?.id
-  if chosen is some(crab) { @sight.lean_over(crab.whereabouts()) }
+  if chosen is some(crab) {
+    @sight.lean_over(crab.id, crab.whereabouts())
+  } else {
+    @sight.stop_watching()
+  }
 }
 
 pub fn keep_in_sight(at: Vec2, covers: [Cover], is_centered: Bool) {
@@ -177,7 +180,10 @@ pub fn press_key(event: KeyEvent) {
       @pointer = nudged
     }
     some(:watch) => @taps.add(Pick { at: @sight.place_under(pixel), tap: none })
-    some(:withdraw) => (@watched, @pointer) = (none, none)
+    some(:withdraw) => {
+      watch(none)
+      withdraw()
+    }
     none => @sight.press(event)
   }
 }

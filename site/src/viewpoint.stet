@@ -2,6 +2,7 @@
 import shading { Camera2d, Vec2, smoothstep, vec2 }
 import extra/gestures { Motion }
 import extra/zoomable/zoom { Extent, Zoom }
+import ./sand { CrabId }
 import ./shore { Shore }
 import ./tide { Tide, low_level }
 
@@ -19,16 +20,19 @@ const elbow_rooms: List<F32> = [56, 28, 14, 0]
 pub data Cover { top_left: Vec2, bottom_right: Vec2 }
 
 // `window` is in CSS pixels. At a scale of 1 the beach just covers it. It `is_steered` once the
-// viewer has moved it, and `is_leaning` over a crab until they move it again. Only then can it have
-// an `overhang`, which is how many cells it has gone past the beach's edge to show that crab.
+// viewer has moved it, and `is_leaning` over the `watched` crab until they move it again. Its
+// `overhang` is how many cells it has gone past the beach's edge to show that crab.
 pub type Viewpoint {
   land: Vec2,
   window: Vec2,
   zoom: Zoom = Zoom(),
   is_steered: Bool = false,
+  pub readonly watched: CrabId? = none,
   pub readonly is_leaning: Bool = false,
   overhang: Vec2 = Vec2.zero(),
 }
+  // The view is only past the beach's edge while a crab is watched.
+  claim @watched is not none or @overhang == Vec2.zero()
 
 pub fn Viewpoint.new(land: Shore, window: Vec2) -> Viewpoint {
   var viewpoint = Viewpoint { land: land.size(), window }
@@ -68,14 +72,19 @@ pub fn Viewpoint.follow(edit self, motion: Motion) {
   @move(motion)
 }
 
-pub fn Viewpoint.lean_over(edit self, at: Vec2) {
+pub fn Viewpoint.lean_over(edit self, crab: CrabId, at: Vec2) {
+  @watched = crab
   (@is_steered, @is_leaning, @overhang) = (true, true, Vec2.zero())
   @look_at(at, one_crab_span)
 }
 
+pub fn Viewpoint.stop_watching(edit self) { @watched = none }
+
 // Slides the view just far enough to show a place clear of the covers. If it's to be centered, it
 // goes as near to the window's middle as they allow.
 pub fn Viewpoint.keep_in_sight(edit self, at: Vec2, covers: [Cover], is_centered: Bool) {
+  require @watched is not none
+
   @is_leaning = true
   before = @camera()
   var camera = copy before

@@ -65,6 +65,7 @@ test "a crab is kept clear of the panels wherever it goes, even in the beach's c
 ) {
   (window, covers) = phone(is_upright)
   var viewpoint = Viewpoint(land, window)
+  viewpoint.lean_over(0, vec2(1000, 1000))
   for (column, row, zoom) in walk {
     at = vec2(F32(column), F32(row))
     if zoom % 2 == 1 { viewpoint.zoom_by(F64(zoom) / 20.0) }
@@ -84,7 +85,7 @@ test "a crab is kept clear of the panels wherever it goes, even in the beach's c
 test "the view slides no farther than it has to, and is back on the beach once the viewer moves it" {
   (window, covers) = phone(true)
   var viewpoint = Viewpoint(land, window)
-  viewpoint.lean_over(vec2(1000, 1000))
+  viewpoint.lean_over(0, vec2(1000, 1000))
   before = viewpoint.camera()
   viewpoint.keep_in_sight(vec2(1000, 980), covers, false)
   expect viewpoint.camera() == before
@@ -100,6 +101,7 @@ test "the view slides no farther than it has to, and is back on the beach once t
 
 test "a crab is shown in a gap between the panels, however narrow" {
   var viewpoint = Viewpoint(land, vec2(320, 400))
+  viewpoint.lean_over(0, vec2(1000, 1000))
   viewpoint.keep_in_sight(vec2(1000, 1000), [cover(0, 0, 320, 200), cover(0, 230, 320, 400)], false)
   expect viewpoint.place_under(vec2(0, 210)).y < 1000 < viewpoint.place_under(vec2(0, 220)).y
 }
@@ -107,8 +109,52 @@ test "a crab is shown in a gap between the panels, however narrow" {
 test "a crab that's centered stays in one part of the window, wherever on the beach it is" {
   (window, covers) = phone(true)
   var viewpoint = Viewpoint(land, window)
+  viewpoint.lean_over(0, vec2(1000, 1000))
   for at in [vec2(1000, 1000), vec2(1005, 998), vec2(2999, 1999), vec2(0, 0)] {
     viewpoint.keep_in_sight(at, covers, true)
     expect (viewpoint.place_under(vec2(187.5, 352 - 56)) - at).length() < 0.01
+  }
+}
+
+type Act =
+  | watch(Column, Row)
+  | follow(Column, Row, is_on_trip: Bool)
+  | stop_watching
+  | zoom(u8)
+  | show_all
+  | turn_phone
+
+fn is_past_edge(camera: Camera2d) -> Bool {
+  far_corner = camera.top_left + camera.size
+  min(camera.top_left.x, camera.top_left.y) < -0.1 or far_corner.x > 3000.1 or far_corner.y > 2000.1
+}
+
+test "the view is only past the edge for a watched crab, and Show all can then bring it back" (
+  acts: [Act],
+) {
+  var is_upright = true, is_on_trip = false
+  var viewpoint = Viewpoint(land, phone(is_upright).0)
+  for act in acts {
+    match act {
+      :watch(column, row) => viewpoint.lean_over(0, vec2(F32(column), F32(row)))
+      :follow(column, row, is_moving) => if viewpoint.watched is not none {
+        is_on_trip = is_moving
+        viewpoint.keep_in_sight(vec2(F32(column), F32(row)), phone(is_upright).1, is_on_trip)
+      }
+      :stop_watching => viewpoint.stop_watching()
+      :zoom(tenths) => viewpoint.zoom_by(F64(tenths) / 10.0)
+      :show_all => {
+        viewpoint.zoom_by(0.0)
+        expect not is_past_edge(viewpoint.camera()) and not viewpoint.can_zoom_out()
+      }
+      :turn_phone => {
+        is_upright = not is_upright
+        viewpoint.resize(phone(is_upright).0)
+      }
+    }
+
+    if is_past_edge(viewpoint.camera()) {
+      expect viewpoint.watched is not none and (is_on_trip or viewpoint.can_zoom_out())
+    }
   }
 }
