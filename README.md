@@ -98,6 +98,10 @@ All the proofs, here and in the sections below, have these limits:
 
 **A double tap that chooses a crab does nothing more.** A tap or click that begins within half a second and 30 pixels of one that chose a crab presses no button and chooses no crab. "Watch one" chooses a crab too. The keys are never held up. A tap is only known to have missed at the next frame, so until then a button takes it to have chosen. All of this is only tested.
 
+**The view is past the beach's edge only while a crab is watched,** and comes back by itself when you stop watching. While it's there and that crab isn't on a trip, "Show all" and "Zoom out" are enabled, and "Show all" does what `0` does.
+- Proved: while no crab is watched, the view has no allowance to go past the edge.
+- Only tested: it then stays on the beach, and the buttons bring it back.
+
 Everything else is at most tested too: rosettes and fans, shadows, the tide's timing, the controls and the picture. The picture is tested on a software GPU, so its speed on a real one hasn't been measured. The shaders' clock starts over each hour, when the ripples and minnows jump once.
 
 ## The code

@@ -33,7 +33,6 @@ test "once a mover has settled past the beach's edge, the whole beach can be bro
   expect visit.tab.is_visible("Crab 98") and visit.tab.is_disabled("Show all")
 
   visit.play_until(twin => twin.crabs[97].moves == 1)
-  pause_by_key(visit.tab)
   match way_back {
     :show_all => {
       expect visit.tab.is_enabled("Show all")
@@ -43,6 +42,7 @@ test "once a mover has settled past the beach's edge, the whole beach can be bro
     :escape => visit.tab.press("escape")
   }
 
+  pause_by_key(visit.tab)
   wait(1s)
   visit.sight.zoom_by(0.0)
   expect visit.tab.is_disabled("Show all") and has_view_of_sight(visit)

@@ -21,7 +21,8 @@ pub data Cover { top_left: Vec2, bottom_right: Vec2 }
 
 // `window` is in CSS pixels. At a scale of 1 the beach just covers it. It `is_steered` once the
 // viewer has moved it, and `is_leaning` over the `watched` crab until they move it again. Its
-// `overhang` is how many cells it has gone past the beach's edge to show that crab.
+// `overhang` is how many cells it has gone past the beach's edge to show that crab, and it
+// `is_centered` on the crab for as long as a trip lasts.
 pub type Viewpoint {
   land: Vec2,
   window: Vec2,
@@ -29,6 +30,7 @@ pub type Viewpoint {
   is_steered: Bool = false,
   pub readonly watched: CrabId? = none,
   pub readonly is_leaning: Bool = false,
+  is_centered: Bool = false,
   overhang: Vec2 = Vec2.zero(),
 }
   // The view is only past the beach's edge while a crab is watched.
@@ -78,14 +80,16 @@ pub fn Viewpoint.lean_over(edit self, crab: CrabId, at: Vec2) {
   @look_at(at, one_crab_span)
 }
 
-pub fn Viewpoint.stop_watching(edit self) { @watched = none }
+pub fn Viewpoint.stop_watching(edit self) {
+  (@watched, @is_leaning, @overhang) = (none, false, Vec2.zero())
+}
 
 // Slides the view just far enough to show a place clear of the covers. If it's to be centered, it
 // goes as near to the window's middle as they allow.
 pub fn Viewpoint.keep_in_sight(edit self, at: Vec2, covers: [Cover], is_centered: Bool) {
   require @watched is not none
 
-  @is_leaning = true
+  (@is_leaning, @is_centered) = (true, is_centered)
   before = @camera()
   var camera = copy before
   if is_centered { camera.top_left = at - camera.size / 2 }
@@ -151,7 +155,11 @@ pub fn Viewpoint.press(edit self, event: KeyEvent) {
 
 pub fn Viewpoint.can_zoom_in(self) -> Bool { @zoom.scale < @scale_for(closest_span) }
 
-pub fn Viewpoint.can_zoom_out(self) -> Bool { @zoom.scale > 1.001 }
+// Zooming out also brings the view back from past the edge, unless a trip would take it there
+// again.
+pub fn Viewpoint.can_zoom_out(self) -> Bool {
+  @zoom.scale > 1.001 or (@overhang.length() > 0.01 and not @is_centered)
+}
 
 pub fn Viewpoint.camera(self) -> Camera2d {
   size = @window / (@pixels_per_cell() * F32(@zoom.scale))
