@@ -47,3 +47,22 @@ test "once a mover has settled past the beach's edge, the whole beach can be bro
   visit.sight.zoom_by(0.0)
   expect visit.tab.is_disabled("Show all") and has_view_of_sight(visit)
 }
+
+test "reduced motion keeps the view still from when it's turned on, and until it's turned off" {
+  set_time_limit(10m)
+  var visit = Visit(is_drawn: false)
+  visit.tab.set_reduced_motion(false)
+  visit.tab.reload()
+  wait(500ms)
+  visit.tab.set_reduced_motion(true)
+  visit.tab.click("Call the tide")
+  wait(45s)
+  if each(true, false) {
+    visit.tab.set_reduced_motion(false)
+    wait(1s)
+    visit.sight.zoom_by(0.0)
+    expect visit.tab.is_disabled("Zoom out")
+  }
+
+  expect has_view_of_sight(visit)
+}
