@@ -66,3 +66,36 @@ test "reduced motion keeps the view still from when it's turned on, and until it
 
   expect has_view_of_sight(visit)
 }
+
+// Each of these is what the viewer does, six seconds apart, while a called flood comes in.
+type Change = reduce | allow | zoom | nothing
+
+test "the view follows the tide just while motion is allowed and the viewer hasn't moved it" {
+  set_time_limit(10m)
+  changes: List<Change> = each(
+    [:allow, :nothing, :nothing, :nothing, :reduce, :nothing, :nothing],
+    [:allow, :reduce, :nothing, :allow, :nothing, :reduce, :nothing],
+    [:zoom, :allow, :nothing, :nothing, :nothing, :nothing, :nothing],
+    [:allow, :nothing, :reduce, :zoom, :allow, :nothing, :nothing],
+  )
+
+  var visit = Visit(is_drawn: false), is_reduced = true
+  visit.tab.click("Call the tide")
+  visit.twin.call_tide()
+  for change in changes {
+    if change is :reduce | :allow {
+      is_reduced = change == :reduce
+      visit.tab.set_reduced_motion(is_reduced)
+    }
+
+    if change == :zoom {
+      visit.tab.click("Zoom in")
+      visit.sight.zoom_by(2.0)
+    }
+
+    visit.play(6 * 4)
+    if not is_reduced { visit.sight.watch_tide(visit.twin.tide) }
+  }
+
+  expect has_view_of_sight(visit)
+}
