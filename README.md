@@ -5,7 +5,7 @@ Two thousand sand bubbler crabs sift a beach into starbursts of pellets. Each wo
 - **Move the pointer,** or one finger, to pass your hand's shadow over the crabs. Hold still and they come back out. Move slowly enough and they don't notice. They do notice a pointer or a finger that arrives or leaves.
 - **Click or tap a crab** to watch it from close up. From the second tide on, **Watch one** finds you a crab that's moving house, and takes your shadow away so that it isn't startled. The view goes along with a watched crab for the whole of its trip, clear of the panels, and past the beach's edge if it has to. At other times it keeps the burrow clear of them, until you move the view.
 - **Brush away,** on a watched crab's card, clears just that crab's pellets, so that you can tell its new work from its old.
-- **Scroll or pinch** to zoom, and drag with the mouse or two fingers to move. The arrow keys, `+`, `-` and `0` do the same. Until you move the view, it draws back to follow the tide, unless your system asks for reduced motion.
+- **Scroll or pinch** to zoom, and drag with the mouse or two fingers to move. The arrow keys, `+`, `-` and `0` do the same. Until you move the view, it draws back to follow the tide, unless your system asks for reduced motion. Changing that setting takes effect at once: the view stays where it is, or follows again.
 - **Show all** zooms out until the beach just fills the window, so a narrow window shows only part of it.
 - **With a keyboard,** Shift and the arrows move your shadow, and Escape stops watching and takes the shadow away. `W`, without Shift, watches the crab nearest to the shadow, if one or its burrow is within 42 cells.
 - **Claims** shows each crab's room, its nerves and its lane home. The other buttons pause, hurry, and call the tide early.

@@ -40,7 +40,6 @@ pub var land = if Window.address().ends_with("?small") { small_beach } else { fu
 pub var sight = Viewpoint(@land, window_size())
 pub live watched = @sight.watched
 
-var prefers_stillness = Window.matches_media("(prefers-reduced-motion: reduce)")
 var has_called_tide = false
 var wants_mover = false
 var to_brush: CrabId? = none
@@ -204,6 +203,7 @@ pub fn call_tide() {
 
 pub fn take_tide_call() -> Bool { replace(edit @has_called_tide, false) }
 
+// The setting can change during a visit, so this asks each time.
 pub fn watch_tide(tide: Tide) {
-  if not @prefers_stillness { @sight.watch_tide(tide) }
+  if not Window.matches_media("(prefers-reduced-motion: reduce)") { @sight.watch_tide(tide) }
 }
