@@ -1,18 +1,22 @@
 // No pellet is washed away before the water in the picture has reached it.
+import random
 import shading { Vec2, vec2 }
 import test_tabs { css, role, wait }
 import ./colony { Colony }
 import ./controls
 import ./daylight
+import ./report { Report }
+import ./shore { Shore }
 import ./viewpoint { Viewpoint }
 import ./visit { Visit, click_at, open_undrawn }
 import ./water { Sea }
 import ./world
 
 // The shaders work out the water with this same function.
-fn is_under_sea(at: Vec2, colony: Colony) -> Bool {
+fn are_under_sea(places: [Vec2], colony: Colony) -> Bool {
   scene = daylight.scene_at(colony.tide.seconds_since_high(), colony.time(), 0.2)
-  Sea(colony.tide).water_at(at, scene).sea_depth > 0
+  sea = Sea(colony.tide)
+  places.all(at => sea.water_at(at, scene).sea_depth > 0)
 }
 
 test "crab 1182's pellets are counted, drawn and there to brush while some are ahead of the surf"
@@ -39,7 +43,7 @@ test "crab 1182's pellets are counted, drawn and there to brush while some are a
   own = visit.twin.beach.sand.patterns[1181].map(pellet => land.middle_of(pellet.at))
   visit.play(177)
   tab.click(role(:button, "Pause"))
-  ahead = own.filter(at => visit.shows(at) and not is_under_sea(at - vec2(0, 3), visit.twin))
+  ahead = own.filter(at => visit.shows(at) and not are_under_sea([at - vec2(0, 3)], visit.twin))
   expect tab.is_visible("Crab 1182") and ahead.size > 20 and tab.is_enabled("Brush away")
 
   tab.lose_gpu(missing_for: 1s)
@@ -58,4 +62,51 @@ test "crab 1182's pellets are counted, drawn and there to brush while some are a
   for index, at in ahead { expect before[index].r > visit.color_at(at).r + 10 }
   expect tab.texts(css("summary"))
     == ["{(pellets - 272).with_commas()} pellets in {(patterns.size - 1).with_commas()} patterns"]
+}
+
+// Runs a colony to its next high tide. Each pattern that leaves the counts must be wholly under the
+// sea, hollows and all, and no wave may draw back from its highest pellet afterward.
+fn watch_flood(edit colony: Colony, next_step: fn() -> F32) {
+  while colony.tide.stage != :flooding { colony.step(next_step()) }
+
+  var last_seen = copy colony.beach.sand.patterns, tops = List<Vec2>()
+  while colony.tide.stage == :flooding {
+    colony.step(next_step())
+    for id, pattern in colony.beach.sand.patterns {
+      if pattern.size > last_seen[id].size { last_seen[id] = pattern }
+      if pattern.size == last_seen[id].size { continue }
+
+      places = replace(edit last_seen[id], [])
+        .flat_map(pellet => [pellet.at, pellet.from])
+        .map(cell => colony.land.middle_of(cell))
+      expect are_under_sea(places, colony)
+      tops.push(places.max_by(shore.height) else panic("the pattern had pellets"))
+    }
+
+    expect are_under_sea(tops, colony)
+  }
+
+  report = Report(colony)
+  expect (report.pellets, report.patterns) == (0, 0) and tops.size > 0
+}
+
+test "on either beach, called or not, a flood takes each pattern once it's under the sea" {
+  set_time_limit(10m)
+  var colony = world.colony_on_arrival(each(controls.small_beach, controls.full_beach))
+  if each(true, false) { colony.call_tide() }
+  watch_flood(edit colony, () => 0.25)
+}
+
+// The taller the beach, the faster it floods and the farther its waves swing.
+type Rows = Int where 300 <= it <= 3000
+
+test "so it does on a beach of any height, whatever the frame rate and wherever the waves are" (
+  rows: Rows,
+  seed: u32,
+) {
+  set_time_limit(5m)
+  var colony = Colony(Shore { columns: 100, rows }, seed), rng = random.new(seed)
+  for _ in 0..400 + rng.below(200) { colony.step(0.25) }
+  colony.call_tide()
+  watch_flood(edit colony, () => F32(0.02 + rng.float() * 0.23))
 }
