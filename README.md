@@ -31,8 +31,11 @@ All the proofs, here and in the sections below, have these limits:
 
 **A crab starts a spoke only on sand that hasn't been sifted since the last tide.** It may walk over sifted sand to reach its spoke.
 - Proved: a spoke is refused unless all of it is fresh, and the sand ahead of a crab stays fresh until it gets there. Sifted sand stays sifted, even if it's brushed, until the tide washes that crab's pattern. Washing makes all of that crab's sand fresh, and leaves other patterns alone. Once all are washed, the beach is level.
-- Also proved: unless it's brushed away, a pellet stays as it is all through low tide, and until the tide is a set depth over the height that's recorded for its crab's burrow.
-- Only tested: that depth and those heights are right, each flood washes every pattern, and no cell is sifted twice between two high tides. The tests check that the tide's level is above every pellet and hollow that's washed. The waves in the picture can lag behind that level, so a pellet may be washed while it still looks dry (see REVIEWS.md).
+- Only tested: each flood washes every pattern, and no cell is sifted twice between two high tides.
+
+**No pellet is washed away before the water in the picture has reached it.** A pattern stays counted, and is there to brush, until all of it is under water, and no wave of that flood uncovers it again.
+- Proved: unless it's brushed away, a pellet stays as it is all through low tide, and until the sea, at its lowest between two waves, is a set depth over the height that's recorded for its crab's burrow.
+- Only tested: that depth, that lowest point and those heights are right, so that the water in the picture covers every pellet and hollow of a washed pattern.
 
 **Grains in pellets and grains on the beach always make the same total.** This is proved, counting every cell and every pellet, and so is that the page is given those two counts. A sifted cell lacks just the grains of the pellet that came from it, and a brushed one lacks none.
 
@@ -115,6 +118,6 @@ It's all in site/src.
 | The picture | world (start here), scene, daylight, ground, traces, trails, water, pool_life, burrows, figures, claims, shadow, shapes |
 | The page | app, controls, taps, viewpoint, panels, report |
 
-rules.tests watches the first three rules and those of moving from outside: through three tides with random frights, uneven frames and called tides, through three in which two crabs in five are kept from eating, through two with random brushing, and through two on the full beach. patterns.tests measures the shapes of fans and rosettes, and follows the full beach for five tides. app.tests runs a twin of the page's colony, and looks in the picture for each thing where the twin says it should be. brushing.tests does the same for the Brush away button. stillness.tests moves the view in every way under a resting pointer, and compares the beach with a twin that has no viewer.
+rules.tests watches the first three rules and those of moving from outside: through three tides with random frights, uneven frames and called tides, through three in which two crabs in five are kept from eating, through two with random brushing, and through two on the full beach. patterns.tests measures the shapes of fans and rosettes, and follows the full beach for five tides. app.tests runs a twin of the page's colony, and looks in the picture for each thing where the twin says it should be. brushing.tests does the same for the Brush away button. stillness.tests moves the view in every way under a resting pointer, and compares the beach with a twin that has no viewer. surf.tests checks each washed pattern against the water that's drawn. double_tap.tests and view.tests try the taps and the view on the page.
 
 The page uses Stet's look, icons, tooltips, shortcuts and gestures, and extra/zoomable's rules and buttons. It leaves the `Zoomable` view, which would stretch the canvas's pixels where the shaders can draw finer ones.

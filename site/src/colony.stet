@@ -13,6 +13,7 @@ import ./shore { Shore }
 import ./site { Outlook, Walk }
 import ./territory { Territories }
 import ./tide { Tide, wave_reach }
+import ./water { Sea }
 
 // A crab takes at most one mouthful in a step, so steps of more seconds than this would slow it.
 pub const longest_step: F32 = 0.25
@@ -20,7 +21,8 @@ pub const longest_step: F32 = 0.25
 // Crabs go to ground when the flood is this far below them.
 const flood_warning = 160
 
-// When a burrow is this deep, even the uphill end of its pattern is under water.
+// When a burrow is this deep between two waves, even the uphill end of its pattern stays under
+// water, however uneven the sand is there.
 const washing_depth = 110
 
 // `marks` are those that have been made since they were last taken, and `old_trails` those of
@@ -55,8 +57,8 @@ pub type Colony {
     }
   }
   claim every method { @crabs.size == old @crabs.size }
-  // Unless it's brushed away, a pellet stays as it is until the tide is deep over its maker's
-  // burrow. Brushed sand stays sifted for just as long.
+  // Unless it's brushed away, a pellet stays as it is until the sea is deep over its maker's
+  // burrow, even between two waves. Brushed sand stays sifted for just as long.
   claim every method except [brush] {
     every id, pattern in old @beach.sand.patterns {
       is_deep(@tide, old @burrow_heights[id])
@@ -66,7 +68,7 @@ pub type Colony {
   }
 
 spec fn is_deep(tide: Tide, height: F32) -> Bool {
-  tide.stage != :low and tide.level() - washing_depth > height
+  tide.stage != :low and Sea(tide).trough() - washing_depth > height
 }
 
 pub fn Colony.new(land: Shore, seed: Int) -> Colony {
@@ -251,7 +253,7 @@ fn Colony.meet_tide(edit self) {
     }
   }
 
-  level = @tide.level()
+  (level, trough) = (@tide.level(), Sea(@tide).trough())
   warning: F32 = if @tide.stage == :flooding { flood_warning } else { 0 }
   for id in 0..@crabs.size {
     // A crab that's moving toward the sea would meet the water before its burrow did.
@@ -262,7 +264,7 @@ fn Colony.meet_tide(edit self) {
       @free_site(id)
     }
 
-    if level - washing_depth > height { @beach.wash(id) }
+    if trough - washing_depth > height { @beach.wash(id) }
   }
 }
 

@@ -1,8 +1,8 @@
 import ./controls
 import ./crab { Activity }
+import ./daylight
 import ./report { Portrait, Report }
 import ./sand { Sand }
-import ./water { Sea }
 
 const cove = Shore { columns: 240, rows: 400 }
 
@@ -58,6 +58,21 @@ test "the flood catches no crab out, and washes no pellet that it hasn't reached
       expect crab.activity == :hiding or shore.height(crab.at()) > colony.tide.level()
       expect not colony.beach.sand.patterns[id].is_empty() or tops[id] < colony.tide.level()
     }
+  }
+}
+
+// A pellet falls a little beside the end of the longest spoke.
+test "the washing depth covers the farthest pellet of a burrow anywhere, at any point in a wave" (
+  seed: u32,
+) {
+  var rng = random.new(seed)
+  for _ in 0..1000 {
+    burrow = middle(rng.below(controls.full_beach.columns), rng.below(controls.full_beach.rows))
+    pellet = burrow + shading.direction(F32(rng.float() * 6.3)) * (territory.longest_reach + 2)
+    at_zero = Sea { level: 0, speed: F32(rng.below(50)) }
+    sea = Sea { ..at_zero, level: shore.height(burrow) + washing_depth - at_zero.trough() }
+    scene = daylight.scene_at(300, F32(rng.float() * 3600.0), 0.2)
+    expect sea.water_at(pellet, scene).sea_depth > 0
   }
 }
 

@@ -46,10 +46,10 @@ test "crab 1182's pellets are counted, drawn and there to brush while some are a
   ahead = own.filter(at => visit.shows(at) and not are_under_sea([at - vec2(0, 3)], visit.twin))
   expect tab.is_visible("Crab 1182") and ahead.size > 20 and tab.is_enabled("Brush away")
 
+  // The new GPU's first frame puts the pellets back, so that one has to be drawn.
   tab.lose_gpu(missing_for: 1s)
+  tab.set_gpu_drawing(true)
   wait(2500ms)
-  visit.is_drawn = true
-  visit.skip_ahead(500ms)
   before = ahead.map(at => visit.color_at(at))
   patterns = visit.twin.beach.sand.patterns.filter(pattern => not pattern.is_empty())
   pellets = patterns.sum(pattern => pattern.size)
@@ -58,7 +58,7 @@ test "crab 1182's pellets are counted, drawn and there to brush while some are a
 
   // A pellet is paler than the sand that's left once it has been brushed away.
   tab.click("Brush away")
-  visit.skip_ahead(250ms)
+  wait(250ms)
   for index, at in ahead { expect before[index].r > visit.color_at(at).r + 10 }
   expect tab.texts(css("summary"))
     == ["{(pellets - 272).with_commas()} pellets in {(patterns.size - 1).with_commas()} patterns"]

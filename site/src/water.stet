@@ -33,6 +33,9 @@ pub fn Sea.new(tide: Tide) -> Sea { Sea { level: tide.level(), speed: tide.speed
 // How far a wave runs above the tide's level.
 pub fn Sea.swing(self) -> F32 { wave_reach + max(@speed, 0) * 1.3 }
 
+// The lowest that the sea's edge falls between two waves.
+pub fn Sea.trough(self) -> F32 { @level - @swing() }
+
 // The water at one place. The depths are negative where it's dry. `wave` counts the waves that have
 // come in here, and `smoothed` is how far they have melted the pellets, from 0 to 1.
 pub data Water { sea_depth: F32, pool_depth: F32, wave: F32, smoothed: F32, wetness: F32 }
