@@ -21,7 +21,7 @@ It needs a browser that has WebGPU. For a smaller beach, the address must end in
 The beach is a grid of cells, each about as wide as a pellet. A cell is *fresh* if it hasn't been sifted since the tide last washed it. A crab's *pattern* is its pellets on the beach. A crab that's out holds a *lane*, which is the cells from its burrow to the end of its spoke, or to the site that it's moving to. Each diagonal step cuts the corner of a third cell, and the lane has that one too.
 
 All the proofs, here and in the sections below, have these limits:
-- They're about cells and counts. That the picture and the panels match those is only tested, and so is working out which cell a place is in.
+- They're about what the program records, such as cells and counts. That the picture and the panels match those is only tested, and so is working out which cell a place is in.
 - They say what can't go wrong. That crabs do sift, move and get home is only tested.
 - They say nothing of a call that panics.
 
@@ -99,7 +99,7 @@ All the proofs, here and in the sections below, have these limits:
 - Proved: once crabs have stopped noticing the hand, they don't start again until it's told that the pointer has moved.
 - Only tested: the page tells it so only when the viewer moves the pointer, and crabs stop noticing a hand that has come to rest.
 
-**A double tap that chooses a crab does nothing more.** A tap or click that begins within half a second and 30 pixels of one that chose a crab presses no button and chooses no crab. "Watch one" chooses a crab too. The keys are never held up. A tap is only known to have missed at the next frame, so until then a button takes it to have chosen. All of this is only tested.
+**A double tap that chooses a crab does nothing more.** A tap or click that begins within half a second and 30 pixels of one that chose a crab presses no button and chooses no crab. "Watch one" chooses a crab too. The keys are never held up, and a finger's second tap still casts its shadow. Until the next frame, the buttons treat any tap on the sand as one that chose a crab. All of this is only tested.
 
 **The view is past the beach's edge only while a crab is watched,** and comes back by itself when you stop watching. While it's there and that crab isn't on a trip, "Show all" and "Zoom out" are enabled, and "Show all" does what `0` does.
 - Proved: while no crab is watched, the view has no allowance to go past the edge.
@@ -118,6 +118,6 @@ It's all in site/src.
 | The picture | world (start here), scene, daylight, ground, traces, trails, water, pool_life, burrows, figures, claims, shadow, shapes |
 | The page | app, controls, taps, viewpoint, panels, report |
 
-rules.tests watches the first three rules and those of moving from outside: through three tides with random frights, uneven frames and called tides, through three in which two crabs in five are kept from eating, through two with random brushing, and through two on the full beach. patterns.tests measures the shapes of fans and rosettes, and follows the full beach for five tides. app.tests runs a twin of the page's colony, and looks in the picture for each thing where the twin says it should be. brushing.tests does the same for the Brush away button. stillness.tests moves the view in every way under a resting pointer, and compares the beach with a twin that has no viewer. surf.tests checks each washed pattern against the water that's drawn. double_tap.tests and view.tests try the taps and the view on the page.
+rules.tests watches SPEC.md's three rules and those of moving from outside: through three tides with random frights, uneven frames and called tides, through three in which two crabs in five are kept from eating, through two with random brushing, and through two on the full beach. patterns.tests measures the shapes of fans and rosettes, and follows the full beach for five tides. app.tests runs a twin of the page's colony, and looks in the picture for each thing where the twin says it should be. brushing.tests does the same for the Brush away button. stillness.tests moves the view in every way under a resting pointer, and compares the beach with a twin that has no viewer. surf.tests checks each washed pattern against the water that's drawn. double_tap.tests and view.tests try the taps and the view on the page.
 
 The page uses Stet's look, icons, tooltips, shortcuts and gestures, and extra/zoomable's rules and buttons. It leaves the `Zoomable` view, which would stretch the canvas's pixels where the shaders can draw finer ones.

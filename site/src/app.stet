@@ -111,7 +111,8 @@ fn measure_covers() -> List<Cover> {
 }
 
 fn listen_to_pointers() {
-  // An element that heard both presses and moves would take the pointer from the buttons inside it.
+  // This hears the moves over panels. It can't be a handler on <main>, since an element that hears
+  // both presses and moves takes the pointer from the buttons inside it.
   window.on_pointermove(event => controls.track(vec2(F32(event.client_x), F32(event.client_y))))
 
   // These come before any control's own handler, so no control has to think about double taps. A

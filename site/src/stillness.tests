@@ -95,7 +95,7 @@ test "a mouse or a finger that arrives or leaves frightens a crab, and dragging 
 // shadow would fade out between two frames.
 fn rest_pointer(tab: BrowserTab, x: F64, y: F64) {
   pause_by_key(tab)
-  tab.press("escape")
+  for _ in 0..2 { tab.press("escape") }  // The button's tooltip may take the first.
   tab.set_frame_rate(8)
   wait(250ms)
   tab.point_at(css("canvas"), x, y)
