@@ -72,7 +72,7 @@ test "wherever and whenever a second tap lands, the page stays as the first one 
     wait(1ms * rng.below(450))
     press_at(tab, second, is_finger)
     wait(50ms)
-    expect tab.screen() == page
+    expect tab.screen() == page and tab.is_enabled("Show all")
   }
 }
 
