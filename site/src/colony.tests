@@ -1,4 +1,3 @@
-import ./controls
 import ./crab { Activity }
 import ./daylight
 import ./report { Portrait, Report }
@@ -67,7 +66,7 @@ test "the washing depth covers the farthest pellet of a burrow anywhere, at any 
 ) {
   var rng = random.new(seed)
   for _ in 0..1000 {
-    burrow = middle(rng.below(controls.full_beach.columns), rng.below(controls.full_beach.rows))
+    burrow = middle(rng.below(shore.full_beach.columns), rng.below(shore.full_beach.rows))
     pellet = burrow + shading.direction(F32(rng.float() * 6.3)) * (territory.longest_reach + 2)
     at_zero = Sea { level: 0, speed: F32(rng.below(50)) }
     sea = Sea { ..at_zero, level: shore.height(burrow) + washing_depth - at_zero.trough() }
@@ -441,7 +440,7 @@ fn Colony.trail_ends(self) -> List<(Int, Int, Bool)> {
 // ## Brushing
 
 test "brushing pellets of 60, 100 and 140 grains puts 300 back on the small beach" {
-  var colony = street([middle(500, 400), middle(660, 400)], hungry: 0, land: controls.small_beach)
+  var colony = street([middle(500, 400), middle(660, 400)], hungry: 0, land: shore.small_beach)
   colony.run_until(now => now.crabs[0].hunger.meal == 3)
 
   // The three that it rolled make way for three of these sizes.

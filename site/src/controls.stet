@@ -4,15 +4,10 @@ import extra/gestures
 import widgets/shortcuts { Command }
 import ./crab { Crab }
 import ./sand { CrabId }
-import ./shore { Shore }
+import ./shore { full_beach, small_beach }
 import ./taps { Pick, Tap, Taps }
 import ./tide { Tide }
 import ./viewpoint { Cover, Viewpoint }
-
-pub const full_beach = Shore { columns: 3360, rows: 2100 }
-
-// An address that ends in "?small" gets this one, which is easier on a slow machine.
-pub const small_beach = Shore { columns: 960, rows: 600 }
 
 pub table Pace | rate: F32 {
   paused       | 0

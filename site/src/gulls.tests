@@ -37,7 +37,7 @@ test "each circle's center is 60 cells or more from the last, and 150 or less fr
 
 // In the cove, some of the gull's later centers are off the beach.
 test "every gull flies a new circle of the same size in each tide, and never jumps" {
-  (land, gull_count) = each((cove, 1), (Shore { columns: 3360, rows: 2100 }, 3))
+  (land, gull_count) = each((cove, 1), (shore.full_beach, 3))
   var tide = Tide(land), gulls = shadows_over(land, 0.0, tide)
   for frame in 1..5 * 360 * 20 {
     tide.step(0.05)

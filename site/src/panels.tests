@@ -1,6 +1,5 @@
 import test_tabs { BrowserTab, css, open_blank_tab, open_tab, wait }
 import ./colony { Colony }
-import ./controls
 import ./shore
 import ./world
 
@@ -143,7 +142,7 @@ test "the last pattern that the flood leaves is counted in the singular" {
 
 // Calls the first tide, and waits until the second begins to ebb. Returns a twin of the colony.
 fn reach_second_ebb(tab: BrowserTab) -> Colony {
-  var twin = world.colony_on_arrival(controls.small_beach), frames = 0
+  var twin = world.colony_on_arrival(shore.small_beach), frames = 0
   for _ in 0..4 { twin.step(0.25) }
   tab.click("Call the tide")
   twin.call_tide()

@@ -2,7 +2,6 @@
 import math { tau }
 import shading { Vec2, direction, vec2 }
 import ./colony { Colony }
-import ./controls
 import ./shadow { Shadow }
 import ./shore { Shore }
 
@@ -44,7 +43,7 @@ test "pellets lie in rays from the burrow, in fans and in rosettes" (seed: u8) {
 // The gulls catch fewer crabs in longer steps than these, so fewer go hungry.
 test "on the full beach, crabs move in each tide but the first, and each gull still leaves rosettes" {
   set_time_limit(10m)
-  var colony = Colony(controls.full_beach, 1)
+  var colony = Colony(shore.full_beach, 1)
   for tide in 1..=5 {
     hungry = colony.crabs.count(crab => crab.hunger.is_hungry)
     moves_before = colony.crabs.sum(crab => crab.moves)

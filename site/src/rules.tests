@@ -4,7 +4,6 @@
 import random
 import shading { Vec2, vec2 }
 import ./colony { Colony, longest_step }
-import ./controls
 import ./crab { Crab }
 import ./sand { Cell, Pellet, Sand }
 import ./shadow { Shadow }
@@ -42,7 +41,7 @@ test "the rules hold through three tides, called or not, whatever the frame rate
 
 test "the rules hold on the full beach, where the flood is fastest" {
   set_time_limit(5m)
-  var colony = Colony(controls.full_beach, 1)
+  var colony = Colony(shore.full_beach, 1)
   var watcher = Watcher(colony)
   for floods in 1..=2 {
     while colony.tide.floods < floods {

@@ -5,6 +5,11 @@ import ./sand { Cell }
 
 pub data Shore { columns: Size, rows: Size } where columns > 0
 
+pub const full_beach = Shore { columns: 3360, rows: 2100 }
+
+// This one is easier on a slow machine.
+pub const small_beach = Shore { columns: 960, rows: 600 }
+
 pub fn Shore.size(self) -> Vec2 { vec2(F32(@columns), F32(@rows)) }
 
 pub fn Shore.cell_count(self) -> Size { @columns * @rows }

@@ -3,7 +3,6 @@ import random
 import shading { Vec2, vec2 }
 import test_tabs { css, role, wait }
 import ./colony { Colony }
-import ./controls
 import ./daylight
 import ./report { Report }
 import ./shore { Shore }
@@ -22,7 +21,7 @@ fn are_under_sea(places: [Vec2], colony: Colony) -> Bool {
 test "crab 1182's pellets are counted, drawn and there to brush while some are ahead of the surf"
     with test_tabs {
   set_time_limit(20m)
-  (land, window) = (controls.full_beach, vec2(800, 500))
+  (land, window) = (shore.full_beach, vec2(800, 500))
   tab = open_undrawn("/", 800, 500, 4)
   var visit = Visit {
     tab,
@@ -92,7 +91,7 @@ fn watch_flood(edit colony: Colony, next_step: fn() -> F32) {
 
 test "on either beach, called or not, a flood takes each pattern once it's under the sea" {
   set_time_limit(10m)
-  var colony = world.colony_on_arrival(each(controls.small_beach, controls.full_beach))
+  var colony = world.colony_on_arrival(each(shore.small_beach, shore.full_beach))
   if each(true, false) { colony.call_tide() }
   watch_flood(edit colony, () => 0.25)
 }

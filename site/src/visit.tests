@@ -2,8 +2,8 @@
 import shading { Vec2, vec2 }
 import test_tabs { BrowserTab, TestColor, css, open_blank_tab, role, wait }
 import ./colony { Colony }
-import ./controls
 import ./crab { Crab, Mark }
+import ./shore
 import ./viewpoint { Cover, Viewpoint }
 import ./world
 
@@ -34,7 +34,7 @@ pub fn Visit.new(
   tab.set_gpu_drawing(has_pellets and is_drawn)
   tab.visit("/?small")
 
-  (land, window) = (controls.small_beach, vec2(F32(width), F32(height)))
+  (land, window) = (shore.small_beach, vec2(F32(width), F32(height)))
   var twin = world.colony_on_arrival(land)
   first_marks = twin.take_marks()
   var visit = Visit {

@@ -1,8 +1,8 @@
 import ./daylight
-import ./shore { Shore }
+import ./shore { small_beach }
 
 test "footprints last through the ebb and low water, and go as the flood covers them" {
-  var tide = Tide(Shore { columns: 960, rows: 600 })
+  var tide = Tide(small_beach)
   while tide.stage != :high {
     tide.step(0.25)
     scene = daylight.scene_at(tide.seconds_since_high(), tide.seconds_since_high(), 0.2)
