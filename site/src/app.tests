@@ -3,6 +3,7 @@ import test_tabs { TestColor, css, role, wait }
 import extra/gestures { Motion }
 import ./daylight
 import ./ground { Surface }
+import ./page { Card, card, pause_by_key }
 import ./pool_life
 import ./visit { Visit, happens_within }
 
@@ -167,8 +168,14 @@ test "tapping a crab brings it close, and tells its story" {
   pellets = visit.twin.beach.sand.patterns[crab.id].size
   expect visit.has_crab_at(crab.at()) and visit.tab.is_visible("Crab {crab.id + 1}")
   expect visit.tab.is_visible("Sifting sand into pellets")
-  expect visit.tab.texts(css(".portrait dd"))
-    == ["Bold", "{pellets}", "0", "{crab.bargains}", "None yet", "0"]
+  expect card(visit.tab) == Card {
+    mood: "Bold",
+    pellets,
+    frights: 0,
+    bargains: crab.bargains,
+    last_meal: "None yet",
+    moves: 0,
+  }
 
   visit.tab.click("Pause")
   visit.point_at(crab.at())
@@ -244,7 +251,7 @@ test "someone with only a keyboard can watch a crab, and send it home with their
   visit = Visit()
   visit.tab.press("w")
   visit.skip_ahead(1s)
-  expect visit.tab.is_visible(css(".portrait")) and visit.tab.texts(css(".portrait dd"))[2] == "0"
+  expect visit.tab.is_visible(css(".portrait")) and card(visit.tab).frights == 0
 
   // The crab may be anywhere along its spoke, so the shadow goes all round its burrow.
   visit.tab.set_gpu_drawing(false)
@@ -255,7 +262,7 @@ test "someone with only a keyboard can watch a crab, and send it home with their
     }
   }
 
-  expect visit.tab.texts(css(".portrait dd"))[2] != "0"
+  expect card(visit.tab).frights != 0
 }
 
 test "the keys take the shadow wherever a pointer could, and choose the crab that's there" {
@@ -325,13 +332,13 @@ test "a shadow that sweeps quickly over a crab frightens it, even on a slow scre
   visit.tab.set_frame_rate(10)
   visit.point_at(crab.at() - vec2(16, 8))
   wait(1s)
-  visit.tab.press_in(role(:button, "Pause"), "enter")
+  pause_by_key(visit.tab)
   wait(200ms)
-  expect visit.tab.texts(css(".portrait dd"))[2] == "0"
+  expect card(visit.tab).frights == 0
 
   visit.point_at(crab.at() + vec2(30, 15))
   wait(1s)
-  expect visit.tab.texts(css(".portrait dd"))[2] == "1"
+  expect card(visit.tab).frights == 1
 }
 
 test "a move shows as a lane, a crab that digs, a new hole, and footprints back to a dimple" {
@@ -415,7 +422,7 @@ test "on a phone, a crab is in sight for all of its walk and its digging, and th
     expect visit.has_crab_between(crab.at() - crab.spoke.outward * stands_back, crab.at())
   }
 
-  expect visit.tab.texts(css(".portrait dd"))[2] == "{mover.frights}"
+  expect card(visit.tab).frights == mover.frights
   visit.play_until(twin => twin.crabs[mover.id].distance > 7)
   settled = visit.twin.crabs[mover.id]
   expect visit.follows_in_the_clear(settled) and visit.color_at(settled.spoke.burrow).r < 70

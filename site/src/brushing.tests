@@ -3,21 +3,10 @@ import shading { Vec2 }
 import test_tabs { TestColor, css, role, wait }
 import ./colony { Colony }
 import ./crab { Crab }
+import ./page { Counts, Grains, card, counts, grains }
 import ./visit { Visit }
 
 with test_tabs
-
-// The top panel's pellets and patterns, and then its three counts of grains if it's open.
-fn counts(visit: Visit) -> List<Int> {
-  visit.tab.texts(css("summary, .heading dd"))
-    .join(" ")
-    .replace(",", "")
-    .split(' ')
-    .list()
-    .filter_map(word => word.to_int())
-}
-
-fn card(visit: Visit) -> List<Text> { visit.tab.texts(css(".portrait dd")) }
 
 test "on a paused beach, brushing changes the top panel's counts, and leaves the card as it was" {
   set_time_limit(12m)
@@ -27,22 +16,26 @@ test "on a paused beach, brushing changes the top panel's counts, and leaves the
   visit.tap_crab(crab)
   visit.tab.set_gpu_drawing(false)
   visit.tab.click(css("summary"))
-  (before, story, time) = (counts(visit), card(visit), visit.tab.texts(css(".tide")))
+  (counts_before, grains_before) = (counts(visit.tab), grains(visit.tab))
+  (story, time) = (card(visit.tab), visit.tab.texts(css(".tide")))
   pellets = visit.twin.beach.sand.patterns[crab.id]
-  grains = pellets.sum(pellet => pellet.grains)
+  brushed = pellets.sum(pellet => pellet.grains)
 
   visit.tab.click("Brush away")
   wait(250ms)
-  expect counts(visit) == [
-    before[0] - pellets.size,
-    before[1] - 1,
-    before[2] - grains,
-    before[3] + grains,
-    115_200_000,
-  ]
+  expect counts(visit.tab) == Counts {
+    pellets: counts_before.pellets - pellets.size,
+    patterns: counts_before.patterns - 1,
+  }
+
+  expect grains(visit.tab) == Grains {
+    in_pellets: grains_before.in_pellets - brushed,
+    on_beach: grains_before.on_beach + brushed,
+    together: 115_200_000,
+  }
 
   wait(3s)
-  expect card(visit) == story and story[1] == "{pellets.size}"
+  expect card(visit.tab) == story and story.pellets == pellets.size
   expect visit.tab.is_disabled("Brush away") and visit.tab.texts(css(".tide")) == time
 }
 
@@ -65,23 +58,23 @@ test "on a phone, the button is in view and clear of the burrow, and a tap or th
   expect not visit.tab.bounding_boxes(css(".heading, .toolbar")).any(box => box.overlaps(button))
 
   visit.tab.set_gpu_drawing(false)
-  patterns = counts(visit)[1]
+  patterns = counts(visit.tab).patterns
   visit.tab.tap("Brush away")
   wait(250ms)
-  expect counts(visit)[1] == patterns - 1 and visit.tab.is_disabled("Brush away")
+  expect counts(visit.tab).patterns == patterns - 1 and visit.tab.is_disabled("Brush away")
 
   visit.tab.click(role(:button, "Pause"))
   wait(1s)
   visit.tab.click(role(:button, "Pause"))
-  patterns_again = counts(visit)[1]
+  patterns_again = counts(visit.tab).patterns
   for _ in 0..visit.tab.count(css("button, summary")) + 2 {
     if not visit.tab.is_focused("Brush away") { visit.tab.press("tab") }
   }
 
   visit.tab.press("enter")
   wait(250ms)
-  expect counts(visit)[1] == patterns_again - 1 and visit.tab.is_disabled("Brush away")
-  expect card(visit)[2] == "{crab.frights}"
+  expect counts(visit.tab).patterns == patterns_again - 1 and visit.tab.is_disabled("Brush away")
+  expect card(visit.tab).frights == crab.frights
 
   visit.tab.press("0")
   expect visit.tab.is_disabled("Zoom out")
@@ -189,13 +182,14 @@ test "where starbursts touch, only the brushed one leaves the picture, and a new
   (gone_before, kept_before) = (colors(visit, gone), colors(visit, kept))
   brush(edit visit, first)
   visit.skip_ahead(250ms)
-  (gone_after, shared_after, counted) = (colors(visit, gone), colors(visit, shared), counts(visit))
+  (gone_after, shared_after) = (colors(visit, gone), colors(visit, shared))
+  counted = counts(visit.tab)
   expect colors(visit, kept) == kept_before
 
   visit.tab.lose_gpu(missing_for: 1s)
   wait(2500ms)
   visit.skip_ahead(500ms)
-  expect colors(visit, gone) == gone_after and counts(visit) == counted
+  expect colors(visit, gone) == gone_after and counts(visit.tab) == counted
   shared_restored = colors(visit, shared)
   visit.tab.close()
 
@@ -224,7 +218,7 @@ test "a crab that's brushed as it sifts leaves new pellets in the picture, for a
   while visit.twin.crabs[crab.id].activity == :sifting { visit.play(1) }
   visit.play_until(twin => not twin.crabs[crab.id].is_out())
   visit.tab.click(role(:button, "Pause"))
-  expect card(visit)[1..3] == ["{crab.hunger.meal + 5}", "{crab.frights}"]
+  expect card(visit.tab).pellets == crab.hunger.meal + 5 and card(visit.tab).frights == crab.frights
 
   // A watched crab's outline would lie over the end of its spoke.
   visit.tab.click("Stop watching")
@@ -236,12 +230,13 @@ test "a crab that's brushed as it sifts leaves new pellets in the picture, for a
     .filter(at => visit.twin.land.cell_at(at) is some(cell) and cells.has(cell))
   expect pellets.size == 5 and pellets.all(at => visit.has_pellet_at(at))
 
-  before = counts(visit)
+  before = counts(visit.tab)
   visit.tap_crab(visit.twin.crabs[crab.id])
   brush(edit visit, crab)
   visit.tab.click("Stop watching")
   visit.skip_ahead(250ms)
-  expect counts(visit)[0] == before[0] - 5 and not pellets.any(at => visit.has_pellet_at(at))
+  expect counts(visit.tab).pellets == before.pellets - 5
+  expect not pellets.any(at => visit.has_pellet_at(at))
 }
 
 test "a mover can't be brushed until it has rolled a pellet, and then its trail and its hole stay" {
@@ -274,7 +269,7 @@ test "a mover can't be brushed until it has rolled a pellet, and then its trail 
   brush(edit visit, settled)
   visit.skip_ahead(250ms)
   expect colors(visit, [dimple, hole] + pace) == before
-  expect visit.tab.is_disabled("Brush away") and card(visit)[5] == "1"
+  expect visit.tab.is_disabled("Brush away") and card(visit.tab).moves == 1
 }
 
 test "a new GPU draws a beach that has no pellets or furrows to put back" {

@@ -2,7 +2,8 @@
 import random
 import shading { Vec2, vec2 }
 import test_tabs { BrowserTab, css, wait }
-import ./visit { Visit, click_at, pause_by_key, tap_at }
+import ./page { click_at, pause_by_key, tap_at }
+import ./visit { Visit }
 
 with test_tabs
 

@@ -1,50 +1,29 @@
-import test_tabs { BrowserTab, css, open_blank_tab, open_tab, wait }
-import ./colony { Colony }
+import test_tabs { BrowserTab, css, open_tab, wait }
+import ./page { card, counts, grains, numbers_in, open_beach, pause_by_key }
 import ./shore
-import ./world
+import ./visit { Visit }
 
 with test_tabs
 
-// These tests only read, so nothing is drawn.
-fn open_beach(address: Str) -> BrowserTab {
-  tab = open_blank_tab()
-  tab.add_gpu()
-  tab.set_gpu_drawing(false)
-  tab.set_frame_rate(4)
-  tab.visit(address)
-  wait(1s)
-  tab
-}
-
-fn numbers_in(tab: BrowserTab, selector: Str) -> List<Int> {
-  tab.texts(css(selector))
-    .join(" ")
-    .replace(",", "")
-    .split(' ')
-    .list()
-    .filter_map(word => word.to_int())
-}
-
 test "the full beach has thousands of patterns, and its grains keep their total" {
   set_time_limit(12m)
-  tab = open_beach("/")
+  tab = open_beach(address: "/")
   tab.click(css("summary"))
-  (pellets, patterns) = (numbers_in(tab, "summary")[0], numbers_in(tab, "summary")[1])
-  before = numbers_in(tab, ".heading dd")
-  expect patterns > 2000 and pellets > patterns * 100
-  expect pellets * 42 < before[0] < pellets * 170
+  (shown, before) = (counts(tab), grains(tab))
+  expect shown.patterns > 2000 and shown.pellets > shown.patterns * 100
+  expect shown.pellets * 42 < before.in_pellets < shown.pellets * 170
 
   wait(2s)
-  after = numbers_in(tab, ".heading dd")
-  expect after[0] > before[0]
-  for grains in [before, after] {
-    expect grains[0] + grains[1] == grains[2] == 3360 * 2100 * 200
+  after = grains(tab)
+  expect after.in_pellets > before.in_pellets
+  for tally in [before, after] {
+    expect tally.in_pellets + tally.on_beach == tally.together == 3360 * 2100 * 200
   }
 }
 
 test "the countdown stops while the beach is paused, and runs five times as fast in a hurry" {
   set_time_limit(3m)
-  tab = open_beach("/?small")
+  tab = open_beach(after: 1s)
   tab.click("Pause")
   wait(10s)
   expect tab.texts(css(".tide")) == ["The tide turns in 2:12."]
@@ -62,7 +41,7 @@ test "a browser with no GPU is told so" {
 
 test "the page says so while the GPU is lost, and carries on once it's back" {
   set_time_limit(3m)
-  tab = open_beach("/?small")
+  tab = open_beach()
   tab.lose_gpu(missing_for: 3s)
   wait(2500ms)
   expect tab.is_visible("This page needs WebGPU.")
@@ -72,7 +51,7 @@ test "the page says so while the GPU is lost, and carries on once it's back" {
 
 test "losing the GPU loses nothing that has happened on the beach" {
   set_time_limit(3m)
-  tab = open_beach("/?small")
+  tab = open_beach()
   wait(5s)
   tab.click("Pause")
   before = tab.texts(css(".tide, summary"))
@@ -83,7 +62,7 @@ test "losing the GPU loses nothing that has happened on the beach" {
 
 test "the view draws back by itself as the tide comes in" {
   set_time_limit(3m)
-  tab = open_beach("/?small")
+  tab = open_beach()
   expect not tab.is_disabled("Zoom out")
   tab.click("Call the tide")
   tab.click("Hurry")
@@ -93,7 +72,7 @@ test "the view draws back by itself as the tide comes in" {
 
 test "the hint shows at first, and then gets out of the way" {
   set_time_limit(3m)
-  tab = open_beach("/?small")
+  tab = open_beach()
   expect tab.has_text(css(".hint"), "Pass your shadow over the crabs.")
   wait(25s)
   expect not tab.is_visible(css(".hint"))
@@ -101,7 +80,7 @@ test "the hint shows at first, and then gets out of the way" {
 
 test "the keys still move the view after a button has been pressed" {
   set_time_limit(3m)
-  tab = open_beach("/?small")
+  tab = open_beach()
   tab.click("Claims")
   expect not tab.is_disabled("Zoom out")
   tab.press("0")
@@ -111,7 +90,7 @@ test "the keys still move the view after a button has been pressed" {
 // Some buttons disable themselves when they're pressed, and so lose the focus.
 test "the keys zoom the view wherever the focus is, and whichever control was used last" {
   set_time_limit(6m)
-  tab = open_beach("/?small")
+  tab = open_beach()
   for _ in 0..tab.count(css("button, summary")) {
     tab.press("tab")
     expect keys_zoom(tab)
@@ -133,39 +112,25 @@ fn keys_zoom(tab: BrowserTab) -> Bool {
 
 test "the last pattern that the flood leaves is counted in the singular" {
   set_time_limit(6m)
-  tab = open_beach("/?small")
+  tab = open_beach()
   tab.click("Call the tide")
   wait(50s)
-  while numbers_in(tab, "summary")[1] > 1 { wait(250ms) }
+  while counts(tab).patterns > 1 { wait(250ms) }
   expect tab.texts(css("summary"))[0].ends_with(" pellets in 1 pattern")
-}
-
-// Calls the first tide, and waits until the second begins to ebb. Returns a twin of the colony.
-fn reach_second_ebb(tab: BrowserTab) -> Colony {
-  var twin = world.colony_on_arrival(shore.small_beach), frames = 0
-  for _ in 0..4 { twin.step(0.25) }
-  tab.click("Call the tide")
-  twin.call_tide()
-  while twin.tide.stage != :ebbing {
-    twin.step(0.25)
-    frames += 1
-  }
-
-  wait(250ms * frames)
-  twin
 }
 
 test "the top panel counts the uncovered crabs that are moving house, and then those that moved" {
   set_time_limit(12m)
-  tab = open_beach("/?small")
-  var twin = reach_second_ebb(tab), most_moving = 0
-  expect twin.crabs.any(crab => crab.hunger.is_hungry) and not tab.is_visible(css(".moves"))
+  var visit = Visit(is_drawn: false), most_moving = 0
+  tab = visit.tab
+  visit.reach_high_tide()
+  visit.play_until(twin => twin.tide.stage == :ebbing)
+  expect visit.twin.crabs.any(crab => crab.hunger.is_hungry) and not tab.is_visible(css(".moves"))
   for _ in 0..20 {
-    wait(3s)
-    for _ in 0..12 { twin.step(0.25) }
-    moved = twin.crabs.sum(crab => crab.moves)
-    moving = twin.crabs.count(crab => {
-      crab.hunger.wants_to_move() and shore.height(crab.spoke.burrow) >= twin.tide.level()
+    visit.play(12)
+    moved = visit.twin.crabs.sum(crab => crab.moves)
+    moving = visit.twin.crabs.count(crab => {
+      crab.hunger.wants_to_move() and shore.height(crab.spoke.burrow) >= visit.twin.tide.level()
     })
 
     shown = if moving > 0 { [moving] } else { [moved] }
@@ -175,39 +140,37 @@ test "the top panel counts the uncovered crabs that are moving house, and then t
   }
 
   expect most_moving > 5
-  expect tab.is_visible("{twin.crabs.sum(crab => crab.moves)} crabs moved this tide")
+  expect tab.is_visible("{visit.twin.crabs.sum(crab => crab.moves)} crabs moved this tide")
 }
 
 test "Watch one opens a walker's card without startling it, even if the shadow is on the beach" {
   set_time_limit(12m)
-  tab = open_beach("/?small")
-  var twin = reach_second_ebb(tab)
-  while not twin.crabs.any(crab => crab.activity == :moving) {
-    wait(250ms)
-    twin.step(0.25)
-  }
+  var visit = Visit(is_drawn: false)
+  tab = visit.tab
+  visit.reach_high_tide()
+  visit.play_until(twin => twin.crabs.any(crab => crab.activity == :moving))
 
   // The shadow comes down in the middle of the window, which is where the crab is about to be.
-  walker = twin.crabs.first_where(crab => crab.activity == :moving) else panic("nobody walks")
+  walker = visit.twin.crabs.first_where(crab => crab.activity == :moving) else panic("nobody walks")
   tab.click("Pause")
   tab.press("shift+down")
   wait(1s)
   tab.press_in("Watch one", "enter")
-  tab.press_in(test_tabs.role(:button, "Pause"), "enter")
+  pause_by_key(tab)
 
   var story = List<Text>()
   for _ in 0..8 * 4 {
     wait(250ms)
     doing = tab.texts(css(".portrait p"))[0]
     if not story.has(doing) { story.push(doing) }
-    facts = tab.texts(css(".portrait dd"))
+    facts = card(tab)
     if story.size <= 2 {
-      expect (facts[1], facts[2], facts[5]) == ("0", "{walker.frights}", "0")
+      expect (facts.pellets, facts.frights, facts.moves) == (0, walker.frights, 0)
     }
   }
 
   expect tab.is_visible("Crab {walker.id + 1}")
   expect story[..2] == ["Moving house", "Digging a new burrow"]
-  expect tab.texts(css(".portrait dd"))[4..]
-    == ["{walker.hunger.last_meal else 0} pellets, hungry", "1"]
+  expect card(tab).last_meal == "{walker.hunger.last_meal else 0} pellets, hungry"
+  expect card(tab).moves == 1
 }

@@ -1,19 +1,14 @@
 // A pointer that's held still never frightens a crab.
 import random
 import test_tabs { BoundingBox, BrowserTab, css, wait }
-import ./visit { Visit, click_at, click_in_place, open_undrawn, pause_by_key }
+import ./page { card, click_at, click_in_place, grains, open_beach, pause_by_key }
+import ./visit { Visit }
 
 with test_tabs
 
-fn mood_and_frights(tab: BrowserTab) -> (Text, Text) {
-  facts = tab.texts(css(".portrait dd"))
-  (facts[0], facts[2])
-}
-
 test "a pointer that's left over the full beach for a whole tide doesn't frighten crab 1558" {
   set_time_limit(15m)
-  tab = open_undrawn("/", 1280, 720, 4)
-  wait(1s)
+  tab = open_beach(address: "/", width: 1280, height: 720, after: 1s)
   tab.point_at(css("canvas"), 900.0, 550.0)
   wait(263s)
   pause_by_key(tab)
@@ -21,19 +16,18 @@ test "a pointer that's left over the full beach for a whole tide doesn't frighte
   tab.press("-")
   click_at(tab, 883.0, 565.0)
   wait(250ms)
-  expect tab.is_visible("Crab 1558") and mood_and_frights(tab).1 == "0"
+  expect tab.is_visible("Crab 1558") and card(tab).frights == 0
 }
 
 test "a crab that's chosen by a resting pointer sifts on, until the pointer sweeps over it" {
   set_time_limit(6m)
-  tab = open_undrawn("/?small", 800, 500, 20)
-  wait(1s)
+  tab = open_beach(frame_rate: 20, after: 1s)
   tab.point_at(css("canvas"), 450.0, 300.0)
   wait(12s)
   if each(true, false) { click_in_place(tab) } else { tab.press("w") }
   wait(1s)
   expect tab.is_visible("Crab 72") and tab.is_visible("Sifting sand into pellets")
-  expect mood_and_frights(tab) == ("Bold", "0")
+  expect card(tab).mood == "Bold" and card(tab).frights == 0
 
   // The crab may be anywhere along its spoke, so this goes round its burrow and then across it.
   for (x, y) in [(520.0, 340.0), (280.0, 340.0), (280.0, 150.0), (520.0, 150.0), (280.0, 340.0)] {
@@ -41,7 +35,7 @@ test "a crab that's chosen by a resting pointer sifts on, until the pointer swee
     wait(200ms)
   }
 
-  expect mood_and_frights(tab) == ("Wary", "1")
+  expect card(tab).mood == "Wary" and card(tab).frights == 1
 }
 
 type Gesture = mouse_drags | mouse_leaves | mouse_arrives | finger_arrives | finger_leaves
@@ -71,7 +65,7 @@ test "a mouse or a finger that arrives or leaves frightens a crab, and dragging 
   wait(1s)
   pause_by_key(tab)
   wait(250ms)
-  expect mood_and_frights(tab).1 == "0"
+  expect card(tab).frights == 0
 
   match gesture {
     :mouse_arrives => visit.point_at(crab.at())
@@ -86,7 +80,7 @@ test "a mouse or a finger that arrives or leaves frightens a crab, and dragging 
   }
 
   wait(750ms)
-  expect mood_and_frights(tab).1 == if gesture == :mouse_drags { "0" } else { "1" }
+  expect card(tab).frights == if gesture == :mouse_drags { 0 } else { 1 }
 }
 
 // ## Comparing the beach with a twin that has no viewer
@@ -107,7 +101,7 @@ fn rest_pointer(tab: BrowserTab, x: F64, y: F64) {
 fn plays_undisturbed(edit visit: Visit, frames: Int) -> Bool {
   wait(125ms * frames)
   for _ in 0..frames { visit.twin.step(0.125) }
-  visit.tab.texts(css(".heading dd"))[0] == visit.twin.beach.sand.grains_in_pellets.with_commas()
+  grains(visit.tab).in_pellets == visit.twin.beach.sand.grains_in_pellets
 }
 
 test "nobody is frightened as a card opens under a resting pointer, or Escape takes its shadow" {

@@ -4,10 +4,10 @@ import shading { Vec2, vec2 }
 import test_tabs { css, role, wait }
 import ./colony { Colony }
 import ./daylight
+import ./page { click_at }
 import ./report { Report }
 import ./shore { Shore }
-import ./viewpoint { Viewpoint }
-import ./visit { Visit, click_at, open_undrawn }
+import ./visit { Visit }
 import ./water { Sea }
 import ./world
 
@@ -21,18 +21,8 @@ fn are_under_sea(places: [Vec2], colony: Colony) -> Bool {
 test "crab 1182's pellets are counted, drawn and there to brush while some are ahead of the surf"
     with test_tabs {
   set_time_limit(20m)
-  (land, window) = (shore.full_beach, vec2(800, 500))
-  tab = open_undrawn("/", 800, 500, 4)
-  var visit = Visit {
-    tab,
-    twin: world.colony_on_arrival(land),
-    first_marks: [],
-    sight: Viewpoint(land, window),
-    window,
-    is_drawn: false,
-  }
-
-  visit.play(2)
+  var visit = Visit(is_drawn: false, is_full: true)
+  (tab, land) = (visit.tab, visit.twin.land)
   tab.click(role(:button, "Pause"))
   tab.click("Show all")
   click_at(tab, 708.9, 282.7)

@@ -1,7 +1,8 @@
 // Where the page's view goes by itself.
 import shading { vec2 }
 import test_tabs { css, wait }
-import ./visit { Visit, click_at, pause_by_key }
+import ./page { click_at, pause_by_key }
+import ./visit { Visit }
 
 with test_tabs
 

@@ -1,14 +1,16 @@
-// Helpers for the tests that look at the picture.
+// A visit to the page, with a twin of its colony that keeps step. Tests ask the twin what the
+// panels should say and the picture should show, and where to press.
 import shading { Vec2, vec2 }
-import test_tabs { BrowserTab, TestColor, css, open_blank_tab, role, wait }
+import test_tabs { BrowserTab, TestColor, css, wait }
 import ./colony { Colony }
 import ./crab { Crab, Mark }
-import ./shore
+import ./page { open_beach }
+import ./shore { full_beach, small_beach }
 import ./viewpoint { Cover, Viewpoint }
 import ./world
 
-// A tab that shows the small beach. `twin` is a colony with the same seed as the page's, and
-// `sight` has the page's view, so together they say where in the picture each thing should be.
+// `twin` is a colony with the same seed as the page's, and `sight` has the page's view, so together
+// they say where in the picture each thing should be.
 pub data Visit {
   tab: BrowserTab,
   twin: Colony,
@@ -25,16 +27,19 @@ pub fn Visit.new(
   is_drawn: Bool = true,
   width: Int = 800,
   height: Int = 500,
+  is_full: Bool = false,
 ) -> Visit {
-  tab = open_blank_tab()
-  tab.add_gpu()
-  tab.set_reduced_motion(true)  // Otherwise the view would move with the tide.
-  tab.resize(width, height)
-  tab.set_frame_rate(4)
-  tab.set_gpu_drawing(has_pellets and is_drawn)
-  tab.visit("/?small")
+  (address, land) = if is_full { ("/", full_beach) } else { ("/?small", small_beach) }
+  tab = open_beach(
+    address: address,
+    width: width,
+    height: height,
+    is_drawn: has_pellets and is_drawn,
+    is_motion_reduced: true,  // Otherwise the view would move with the tide.
+    after: 0s,
+  )
 
-  (land, window) = (shore.small_beach, vec2(F32(width), F32(height)))
+  window = vec2(F32(width), F32(height))
   var twin = world.colony_on_arrival(land)
   first_marks = twin.take_marks()
   var visit = Visit {
@@ -199,34 +204,3 @@ pub fn Visit.sample_pellets(self) -> List<Vec2> {
 
 // Pellets are paler than any sand.
 pub fn Visit.has_pellet_at(self, at: Vec2) -> Bool { @color_at(at).r > 205 }
-
-// ## Tests that only read the panels
-
-// Opens a beach that's never drawn, which is far quicker.
-pub fn open_undrawn(address: Str, width: Int, height: Int, frame_rate: Int) -> BrowserTab {
-  tab = open_blank_tab()
-  tab.add_gpu()
-  tab.set_gpu_drawing(false)
-  tab.resize(width, height)
-  tab.set_frame_rate(frame_rate)
-  tab.visit(address)
-  tab
-}
-
-pub fn click_at(tab: BrowserTab, x: F64, y: F64) {
-  tab.point_at(css("html"), x, y)
-  click_in_place(tab)
-}
-
-pub fn click_in_place(tab: BrowserTab) {
-  tab.pointer_down()
-  tab.pointer_up()
-}
-
-// This leaves the pointer where it is.
-pub fn pause_by_key(tab: BrowserTab) { tab.press_in(role(:button, "Pause"), "enter") }
-
-pub fn tap_at(tab: BrowserTab, x: F64, y: F64) {
-  tab.finger_down(css("html"), x, y)
-  tab.finger_up()
-}
