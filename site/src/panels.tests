@@ -5,6 +5,9 @@ import ./visit { Visit }
 
 with test_tabs
 
+// The top panel's lines on the tide, on the pellets and on moving house, if it has that one.
+fn headlines(tab: BrowserTab) -> List<Text> { tab.texts(css(".tide, summary, .moves span")) }
+
 test "the full beach has thousands of patterns, and its grains keep their total" {
   set_time_limit(12m)
   tab = open_beach(address: "/")
@@ -33,6 +36,47 @@ test "the countdown stops while the beach is paused, and runs five times as fast
   tab.click("Hurry")
   wait(2s)
   expect tab.texts(css(".tide")) == ["The tide turns in 1:52."]
+}
+
+test "a beach that's left alone has these counts in its second tide, and in its third" {
+  set_time_limit(15m)
+  tab = open_beach()
+  tab.click(css("summary"))
+  expect grains(tab).in_pellets == 2_463_974
+
+  wait(400s)
+  expect headlines(tab)
+    == ["The tide turns in 1:33.", "34,153 pellets in 138 patterns", "28 crabs moved this tide"]
+  expect grains(tab).in_pellets == 3_346_056
+
+  wait(360s)
+  expect headlines(tab)
+    == ["The tide turns in 1:33.", "35,962 pellets in 138 patterns", "26 crabs moved this tide"]
+  expect grains(tab).in_pellets == 3_541_992
+}
+
+test "the full beach has these counts at first, and after a tide that's called and hurried" {
+  set_time_limit(15m)
+  tab = open_beach(address: "/")
+  tab.click(css("summary"))
+  expect tab.texts(css("summary")) == ["411,489 pellets in 2,023 patterns"]
+
+  tab.click("Call the tide")
+  tab.click("Hurry")
+  wait(40s)
+  expect headlines(tab)
+    == ["The tide turns in 2:44.", "284,777 pellets in 2,001 patterns", "166 crabs moved this tide"]
+  expect grains(tab).in_pellets == 27_653_483 and grains(tab).on_beach == 1_383_546_517
+}
+
+test "the beach stands still while its tab is hidden" {
+  set_time_limit(3m)
+  tab = open_beach()
+  tab.hide()
+  wait(60s)
+  tab.show()
+  wait(1s)
+  expect headlines(tab) == ["The tide turns in 2:12.", "25,408 pellets in 138 patterns"]
 }
 
 test "a browser with no GPU is told so" {
