@@ -1,13 +1,9 @@
+import shading { vec2 }
 import ./crab { Activity }
 import ./daylight
 import ./report { Portrait, Report }
 import ./sand { Sand }
-
-const cove = Shore { columns: 240, rows: 400 }
-
-fn run_for(edit colony: Colony, seconds: Int) {
-  for _ in 0..seconds * 4 { colony.step(0.25) }
-}
+import ./trials { cast_shadow, cove, frighten, frighten_all, frighten_by_chance, middle, run_for }
 
 test "every crab makes a pattern, the tide smooths them all, and they start again" (seed: u8) {
   var colony = Colony(cove, seed)
@@ -49,7 +45,7 @@ test "the flood catches no crab out, and washes no pellet that it hasn't reached
   var colony = Colony(cove, seed)
   run_for(edit colony, 270)
   tops = colony.beach.sand.patterns.map(
-    pattern => pattern.map(pellet => shore.height(place_of(pellet.at))).max() else 0
+    pattern => pattern.map(pellet => shore.height(cove.middle_of(pellet.at))).max() else 0
   )
   while colony.tide.stage == :flooding {
     colony.step(0.25)
@@ -75,10 +71,6 @@ test "the washing depth covers the farthest pellet of a burrow anywhere, at any 
   }
 }
 
-fn place_of(cell: Int) -> Vec2 {
-  shading.vec2(F32(cell % cove.columns), F32(cell / cove.columns))
-}
-
 test "borders move, and no crab is ever left on the wrong side of one" (seed: u8) {
   var colony = Colony(cove, seed)
   first_borders = colony.territories
@@ -100,17 +92,14 @@ test "borders move, and no crab is ever left on the wrong side of one" (seed: u8
 fn pattern_radius(seed: u8, seconds_between_frights: Int?) -> F32 {
   var colony = Colony(cove, seed)
   for second in 0..260 {
-    if seconds_between_frights is some(gap) and second % gap == 0 {
-      colony.startle(Shadow { at: shading.vec2(120, 300), ahead: shading.vec2(0, -1), size: 900 })
-    }
-
+    if seconds_between_frights is some(gap) and second % gap == 0 { frighten_all(edit colony) }
     run_for(edit colony, 1)
   }
 
   expect colony.beach.sand.patterns.all(pattern => pattern.size > 15)
   radii = colony.crabs.map(crab => {
     colony.beach.sand.patterns[crab.id]
-        .map(pellet => (place_of(pellet.at) - crab.spoke.burrow).length())
+        .map(pellet => (cove.middle_of(pellet.at) - crab.spoke.burrow).length())
         .max()
       else 0
   })
@@ -128,9 +117,9 @@ test "crabs that are often startled make tight rosettes, and undisturbed ones br
 test "a shadow sends home the crabs that are under it, and only those" {
   var colony = Colony(cove, 1)
   run_for(edit colony, 150)
-  shadow = Shadow { at: colony.crabs[3].at(), ahead: shading.vec2(0, -1), size: 3 }
+  at = colony.crabs[3].at()
   for _ in 0..4 {
-    colony.startle(shadow)
+    cast_shadow(edit colony, at, 3)
     colony.step(0.25)
   }
 
@@ -141,9 +130,8 @@ test "a shadow sends home the crabs that are under it, and only those" {
 test "the crabs under a gull's circle are nervous, and those inside it are left in peace" {
   var colony = Colony(Shore { columns: 480, rows: 500 }, 1)
   run_for(edit colony, 200)
-  under =
-    colony.crabs.filter(crab => 185 < (crab.spoke.burrow - shading.vec2(210, 440)).length() < 215)
-  inside = colony.crabs.filter(crab => (crab.spoke.burrow - shading.vec2(210, 440)).length() < 90)
+  under = colony.crabs.filter(crab => 185 < (crab.spoke.burrow - vec2(210, 440)).length() < 215)
+  inside = colony.crabs.filter(crab => (crab.spoke.burrow - vec2(210, 440)).length() < 90)
   expect under.size > 3 and under.all(crab => crab.nerves > 0.5)
   expect inside.size > 3 and inside.all(crab => crab.frights == 0)
 }
@@ -163,11 +151,7 @@ test "whatever the frame rate and the frights, no pellet lies between a crab and
   set_time_limit(2m)
   var colony = Colony(cove, seed), rng = random.new(seed), pellets = Set<Int?>()
   while colony.tide.stage != :flooding {
-    if rng.chance(0.1) {
-      at = shading.vec2(F32(rng.below(240)), F32(rng.below(400)))
-      colony.startle(Shadow { at, ahead: shading.vec2(0, -1), size: 30 })
-    }
-
+    frighten_by_chance(edit colony, edit rng)
     colony.step(F32(rng.float()) * longest_step)
     for mark in colony.take_marks() { pellets.add(cove.cell_at(mark.pellet)) }
     for crab in colony.crabs {
@@ -177,7 +161,7 @@ test "whatever the frame rate and the frights, no pellet lies between a crab and
         expect not pellets.has(cove.cell_at(here))
 
         // A diagonal step can't squeeze between two pellets.
-        sides = [shading.vec2(here.x, behind.y), shading.vec2(behind.x, here.y)]
+        sides = [vec2(here.x, behind.y), vec2(behind.x, here.y)]
         expect not sides.all(side => pellets.has(cove.cell_at(side)))
         behind = here
       }
@@ -198,7 +182,7 @@ test "a meal is the pellets of one tide, and hunger lasts from one high tide to 
     while colony.tide.stage != :high {
       expect colony.crabs.map(crab => crab.hunger.is_hungry) == was_hungry
       for id, pattern in colony.beach.sand.patterns { meals[id] = max(meals[id], pattern.size) }
-      colony.startle(Shadow { at: colony.crabs[3].at(), ahead: shading.vec2(0, -1), size: 3 })
+      frighten(edit colony, 3)
       colony.step(0.25)
     }
 
@@ -215,8 +199,6 @@ test "a meal is the pellets of one tide, and hunger lasts from one high tide to 
 // ## Moving house
 
 const shoreline = Shore { columns: 700, rows: 600 }
-
-fn middle(column: Int, row: Int) -> Vec2 { shading.vec2(F32(column), F32(row)) + 0.5 }
 
 // A colony at low tide, whose crabs are still underground, and whose first few are hungry.
 fn street(burrows: [Vec2], hungry: Int = 1, land: Shore = shoreline) -> Colony {
@@ -243,10 +225,6 @@ fn Colony.send(edit self, id: CrabId, site: Vec2) {
   @set_out(id, Outlook(id, @homes, 0).walk_to(site, @beach) else panic("that's no site"))
 }
 
-fn Colony.frighten(edit self, id: CrabId) {
-  @startle(Shadow { at: @crabs[id].at(), ahead: shading.vec2(0, -1), size: 3 })
-}
-
 fn Colony.rooms(self, id: CrabId) -> List<F32> {
   @territories.neighbors[id].map(neighbor => @territories.room(neighbor))
 }
@@ -255,7 +233,7 @@ test "a hungry crab walks to its site, digs for three seconds, and only then liv
   (site, rooms) = each((middle(500, 460), List<F32>()), (middle(520, 400), List.filled(1, F32(20))))
   var colony = two_neighbors()
   colony.run_until(now => now.crabs[0].is_looking())
-  colony.frighten(0)
+  frighten(edit colony, 0)
   colony.send(0, site)
   (setting_out, sand) = (colony.crabs[0], colony.beach.sand)
   walk = site - middle(500, 400)
@@ -265,7 +243,7 @@ test "a hungry crab walks to its site, digs for three seconds, and only then liv
   while colony.crabs[0].moves == 0 {
     expect colony.crabs[0].spoke.burrow == middle(500, 400)
     activities.push(colony.crabs[0].activity)
-    colony.frighten(1)  // This keeps the neighbor from sifting.
+    frighten(edit colony, 1)  // This keeps the neighbor from sifting.
     colony.step(0.25)
   }
 
@@ -289,7 +267,7 @@ test "a crab that's startled as it digs runs all the way home, and gives up afte
   for _ in 0..3 {
     colony.run_until(now => now.crabs[0].activity == :digging and now.crabs[0].dug == 2)
     (before, lane) = (colony.rooms(0), colony.beach.lanes[0])
-    colony.frighten(0)
+    frighten(edit colony, 0)
     expect colony.homes.sites[0] is none
     while colony.crabs[0].activity == :fleeing {
       expect colony.beach.lanes[0] == lane
@@ -319,7 +297,7 @@ test "of two crabs that want one gap, the second only sets out once the first ha
 
   expect colony.crabs[1].looks > 0
   for _ in 0..60 {
-    colony.frighten(0)
+    frighten(edit colony, 0)
     colony.step(0.25)
   }
 
@@ -334,7 +312,7 @@ test "a crab that finds no site gives up after 20 seconds of looking, not counti
     expect colony.beach.lanes[0].cells.is_empty()
     if colony.crabs[0].is_looking() { looking += 0.25 }
     colony.step(0.25)
-    if looking == 10 and colony.crabs[0].frights == 0 { colony.frighten(0) }
+    if looking == 10 and colony.crabs[0].frights == 0 { frighten(edit colony, 0) }
   }
 
   expect looking == 20 and colony.crabs[0].frights == 1
@@ -389,7 +367,7 @@ test "the flood sends a crab home from a walk toward the sea, before the waves c
 test "a neighbor finishes its spoke over a new border, and then keeps to it" {
   var colony = street([middle(510, 400), middle(590, 400)])
   while colony.lane_span(colony.crabs[1]).x > -30 {
-    colony.frighten(0)
+    frighten(edit colony, 0)
     colony.step(0.25)
   }
 
@@ -421,7 +399,7 @@ test "footprints follow a crab, only a finished move leaves a dimple, and high t
   var colony = two_neighbors()
   colony.send(0, middle(440, 400))
   for _ in 0..4 { colony.step(0.25) }
-  colony.frighten(0)
+  frighten(edit colony, 0)
   colony.send(0, middle(500, 460))
   for _ in 0..8 { colony.step(0.25) }
   expect colony.trail_ends() == [(478, 400, false), (500, 444, false)]

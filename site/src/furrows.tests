@@ -1,7 +1,7 @@
 import shading { vec2 }
 import ./colony { Colony }
 import ./shapes
-import ./shore { Shore }
+import ./trials { inlet, run_for }
 
 test "scrapes that meet make one furrow, and a cell that's stepped over leaves a gap" {
   var furrows = List<Furrow>()
@@ -17,8 +17,8 @@ test "the furrows hold every scrape and no more, until they're brushed or the ti
   seed: u8,
 ) {
   set_time_limit(2m)
-  var colony = Colony(Shore { columns: 160, rows: 320 }, seed)
-  for _ in 0..150 * 4 { colony.step(0.25) }
+  var colony = Colony(inlet, seed)
+  run_for(edit colony, 150)
   (marks, before) = (colony.take_marks(), colony.furrows)
   furrows = before.flat_map(own => own)
   expect 0 < furrows.size * 4 < marks.size

@@ -1,10 +1,11 @@
 import ./colony { Colony }
 
-const cove = Shore { columns: 220, rows: 450 }
+// Only the first gull flies over this beach.
+const one_gull_beach = Shore { columns: 220, rows: 450 }
 
 // How far a gull flies in each of four half seconds, the second of which ends this minute.
 fn flight_around(minute: Int) -> List<F32> {
-  var colony = Colony(cove, 1), lengths = List<F32>()
+  var colony = Colony(one_gull_beach, 1), lengths = List<F32>()
   colony.step(F32(minute * 60 - 1))
   for _ in 0..4 {
     before = colony.gull_shadows()[0].at
@@ -35,9 +36,9 @@ test "each circle's center is 60 cells or more from the last, and 150 or less fr
   }
 }
 
-// In the cove, some of the gull's later centers are off the beach.
+// Some of the first gull's later centers are off its small beach.
 test "every gull flies a new circle of the same size in each tide, and never jumps" {
-  (land, gull_count) = each((cove, 1), (shore.full_beach, 3))
+  (land, gull_count) = each((one_gull_beach, 1), (shore.full_beach, 3))
   var tide = Tide(land), gulls = shadows_over(land, 0.0, tide)
   for frame in 1..5 * 360 * 20 {
     tide.step(0.05)

@@ -1,11 +1,10 @@
 // The shapes that crabs leave, measured from where their pellets lie.
 import math { tau }
-import shading { Vec2, direction, vec2 }
+import shading { Vec2 }
 import ./colony { Colony }
-import ./shadow { Shadow }
-import ./shore { Shore }
+import ./shore
+import ./trials { cove, frighten_all, run_for }
 
-const cove = Shore { columns: 240, rows: 400 }
 const wedge_count = 8
 
 // Some rules are about most crabs. One that's hemmed in by its neighbors and the beach's edge soon
@@ -75,11 +74,8 @@ fn rosettes_under_gulls(colony: Colony) -> List<Int> {
 
   flights.map(flight => {
     colony.crabs.count(crab => {
-      burrow = crab.spoke.burrow
-      pattern = colony.beach.sand.patterns[crab.id]
-      shape = Shape { pellets: pattern.map(pellet => colony.land.middle_of(pellet.at) - burrow) }
-      flight.any(at => (at - burrow).length() < 40)
-        and shape.outline().count(radius => 6 < radius < 16) >= 6
+      flight.any(at => (at - crab.spoke.burrow).length() < 40)
+        and Shape(colony, crab.id).outline().count(radius => 6 < radius < 16) >= 6
     })
   })
 }
@@ -91,31 +87,27 @@ fn share_of(shapes: [Shape], is_wanted: fn(Shape) -> Bool) -> F32 {
 // Where a crab's pellets lie, as seen from its burrow.
 type Shape { pellets: List<Vec2> }
 
+fn Shape.new(colony: Colony, id: Int) -> Shape {
+  (pattern, burrow) = (colony.beach.sand.patterns[id], colony.crabs[id].spoke.burrow)
+  Shape { pellets: pattern.map(pellet => colony.land.middle_of(pellet.at) - burrow) }
+}
+
 // Each crab's shape as it was this many seconds after its first pellet. A shadow falls on them all
 // at the given interval.
 fn shapes_after(seconds: Int, seed: u8, seconds_between_frights: Int?) -> List<Shape> {
   var colony = Colony(cove, seed), shapes = List<Shape>()
   var ages = List.filled(colony.crabs.size, 0)
   for second in 0..270 {
-    if seconds_between_frights is some(gap) and second % gap == 0 {
-      colony.startle(Shadow { at: vec2(120, 300), ahead: vec2(0, -1), size: 900 })
-    }
-
-    for _ in 0..4 { colony.step(0.25) }
+    if seconds_between_frights is some(gap) and second % gap == 0 { frighten_all(edit colony) }
+    run_for(edit colony, 1)
     for id, pattern in colony.beach.sand.patterns {
       if not pattern.is_empty() { ages[id] += 1 }
-      if ages[id] != seconds { continue }
-      burrow = colony.crabs[id].spoke.burrow
-      shapes.push(Shape { pellets: pattern.map(pellet => middle_of(pellet.at) - burrow) })
+      if ages[id] == seconds { shapes.push(Shape(colony, id)) }
     }
   }
 
   expect shapes.size == colony.crabs.size
   shapes
-}
-
-fn middle_of(cell: Int) -> Vec2 {
-  vec2(F32(cell % cove.columns), F32(cell / cove.columns)) + 0.5
 }
 
 // How far the pellets reach in each equal wedge round the burrow, which is 0 where there are none.

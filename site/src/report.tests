@@ -1,4 +1,4 @@
-import ./shore { Shore }
+import ./trials { cove }
 
 fn last_meal(pellets: Int, median: Int) -> Text {
   var hunger = Hunger()
@@ -32,7 +32,7 @@ test describe_moves {
 }
 
 test "the card counts a crab's pellets until high tide, even once the flood has taken them" {
-  var colony = Colony(Shore { columns: 240, rows: 400 }, 1), rolled = 0
+  var colony = Colony(cove, 1), rolled = 0
   while colony.tide.stage != :high {
     rolled = max(rolled, colony.beach.sand.patterns[0].size)
     expect Portrait(colony, 0).pellets == rolled

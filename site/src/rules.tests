@@ -6,22 +6,17 @@ import shading { Vec2, vec2 }
 import ./colony { Colony, longest_step }
 import ./crab { Crab }
 import ./sand { Cell, Pellet, Sand }
-import ./shadow { Shadow }
 import ./shore { Shore }
-
-const cove = Shore { columns: 160, rows: 320 }
+import ./trials { frighten, frighten_by_chance, inlet }
 
 test "the rules hold through three tides, called or not, whatever the frame rate and the frights" (
   seed: u32,
 ) {
   set_time_limit(5m)
-  var colony = Colony(cove, seed), rng = random.new(seed), floods = 0
+  var colony = Colony(inlet, seed), rng = random.new(seed), floods = 0
   var watcher = Watcher(colony)
   while floods < 3 {
-    if rng.chance(0.1) {
-      at = vec2(F32(rng.below(cove.columns)), F32(rng.below(cove.rows)))
-      colony.startle(Shadow { at, ahead: vec2(0, -1), size: 30 })
-    }
+    frighten_by_chance(edit colony, edit rng)
 
     // One of the tides comes in its own time, and the others are called at any stage.
     if floods != seed % 3 and rng.chance(0.003) { colony.call_tide() }
@@ -29,7 +24,7 @@ test "the rules hold through three tides, called or not, whatever the frame rate
     stage = colony.tide.stage
     colony.step(F32(rng.float() * 1.4 - 0.1).clamp(0, 1) * longest_step)
     watcher.look_at(colony)
-    for crab in colony.crabs { watcher.check_way_home(crab, cove) }
+    for crab in colony.crabs { watcher.check_way_home(crab, inlet) }
     if stage == :flooding and colony.tide.stage == :high {
       watcher.see_high_water(colony)
       floods += 1
@@ -70,15 +65,11 @@ test "the rules hold when nearly half of the crabs move house at once" (seed: u3
     while colony.tide.floods < floods {
       for index, id in starved {
         if colony.tide.seconds_since_high() < held_until[index] or floods == 1 {
-          colony.startle(Shadow { at: colony.crabs[id].at(), ahead: vec2(0, -1), size: 3 })
+          frighten(edit colony, id)
         }
       }
 
-      if rng.chance(0.1) {
-        at = vec2(F32(rng.below(land.columns)), F32(rng.below(land.rows)))
-        colony.startle(Shadow { at, ahead: vec2(0, -1), size: 30 })
-      }
-
+      frighten_by_chance(edit colony, edit rng)
       if floods == 3 and seed % 2 == 0 { colony.call_tide() }
       colony.step(F32(rng.float() * 1.4 - 0.1).clamp(0, 1) * longest_step)
       watcher.look_at(colony)
@@ -93,7 +84,7 @@ test "the rules hold when nearly half of the crabs move house at once" (seed: u3
 
 test "the rules hold however often the crabs are brushed, at any stage of the tide" (seed: u32) {
   set_time_limit(5m)
-  var colony = Colony(cove, seed), rng = random.new(seed), brushed = 0
+  var colony = Colony(inlet, seed), rng = random.new(seed), brushed = 0
   var watcher = Watcher(colony)
   for floods in 1..=2 {
     while colony.tide.floods < floods {
@@ -106,11 +97,11 @@ test "the rules hold however often the crabs are brushed, at any stage of the ti
 
       colony.step(F32(rng.float() * 1.4 - 0.1).clamp(0, 1) * longest_step)
       watcher.look_at(colony)
-      for crab in colony.crabs { watcher.check_way_home(crab, cove) }
+      for crab in colony.crabs { watcher.check_way_home(crab, inlet) }
     }
 
     watcher.see_high_water(colony)
-    expect colony.beach.sand == Sand(cove.cell_count(), colony.crabs.size)
+    expect colony.beach.sand == Sand(inlet.cell_count(), colony.crabs.size)
   }
 
   expect brushed > 100

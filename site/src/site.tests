@@ -1,8 +1,7 @@
 import random
+import ./trials { middle }
 
 const land = Shore { columns: 900, rows: 600 }
-
-fn middle(column: Int, row: Int) -> Vec2 { vec2(F32(column), F32(row)) + 0.5 }
 
 fn cell_of(at: Vec2) -> Size { land.cell_at(at) else panic("it's off the beach") }
 
