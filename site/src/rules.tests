@@ -1,7 +1,7 @@
 // The three rules of SPEC.md, and those of moving house, as someone who watched the beach through
 // whole tides would check them. The watcher knows where crabs and pellets are, and nothing of lanes
 // or the sand's indexes.
-import random
+import random { Rng }
 import shading { Vec2, vec2 }
 import ./colony { Colony, longest_step }
 import ./crab { Crab }
@@ -13,22 +13,16 @@ test "the rules hold through three tides, called or not, whatever the frame rate
   seed: u32,
 ) {
   set_time_limit(5m)
-  var colony = Colony(inlet, seed), rng = random.new(seed), floods = 0
+  var colony = Colony(inlet, seed), rng = random.new(seed)
   var watcher = Watcher(colony)
-  while floods < 3 {
-    frighten_by_chance(edit colony, edit rng)
+  for tide in 0..3 {
+    watcher.watch_tide(edit colony, (edit now, edit _) => {
+      frighten_by_chance(edit now, edit rng)
 
-    // One of the tides comes in its own time, and the others are called at any stage.
-    if floods != seed % 3 and rng.chance(0.003) { colony.call_tide() }
-
-    stage = colony.tide.stage
-    colony.step(F32(rng.float() * 1.4 - 0.1).clamp(0, 1) * longest_step)
-    watcher.look_at(colony)
-    for crab in colony.crabs { watcher.check_way_home(crab, inlet) }
-    if stage == :flooding and colony.tide.stage == :high {
-      watcher.see_high_water(colony)
-      floods += 1
-    }
+      // One of the tides comes in its own time, and the others are called at any stage.
+      if tide != seed % 3 and rng.chance(0.003) { now.call_tide() }
+      uneven_step(edit rng)
+    })
   }
 
   expect watcher.pellets_seen > 100
@@ -39,14 +33,11 @@ test "the rules hold on the full beach, where the flood is fastest" {
   var colony = Colony(shore.full_beach, 1)
   var watcher = Watcher(colony)
   for floods in 1..=2 {
-    while colony.tide.floods < floods {
-      colony.step(longest_step)
-      _ = colony.take_marks()
-      watcher.look_at(colony)
-      for crab in colony.crabs { watcher.check_way_home(crab, colony.land) }
-    }
+    watcher.watch_tide(edit colony, (edit now, edit _) => {
+      _ = now.take_marks()
+      longest_step
+    })
 
-    watcher.see_high_water(colony)
     expect watcher.pellets_seen > 500_000 * floods
   }
 
@@ -56,27 +47,22 @@ test "the rules hold on the full beach, where the flood is fastest" {
 // Frights hold the moves up, so that some come after the neighbors have begun, or in the flood.
 test "the rules hold when nearly half of the crabs move house at once" (seed: u32) {
   set_time_limit(5m)
-  land = Shore { columns: 260, rows: 340 }
-  var colony = Colony(land, seed), rng = random.new(seed)
+  var colony = Colony(Shore { columns: 260, rows: 340 }, seed), rng = random.new(seed)
   var watcher = Watcher(colony)
   starved = colony.crabs.map(crab => crab.id).filter(id => id % 5 >= 3)
   for floods in 1..=3 {
     held_until = starved.map(_ => F32(rng.below(400)))
-    while colony.tide.floods < floods {
+    watcher.watch_tide(edit colony, (edit now, edit _) => {
       for index, id in starved {
-        if colony.tide.seconds_since_high() < held_until[index] or floods == 1 {
-          frighten(edit colony, id)
+        if now.tide.seconds_since_high() < held_until[index] or floods == 1 {
+          frighten(edit now, id)
         }
       }
 
-      frighten_by_chance(edit colony, edit rng)
-      if floods == 3 and seed % 2 == 0 { colony.call_tide() }
-      colony.step(F32(rng.float() * 1.4 - 0.1).clamp(0, 1) * longest_step)
-      watcher.look_at(colony)
-      for crab in colony.crabs { watcher.check_way_home(crab, land) }
-    }
-
-    watcher.see_high_water(colony)
+      frighten_by_chance(edit now, edit rng)
+      if floods == 3 and seed % 2 == 0 { now.call_tide() }
+      uneven_step(edit rng)
+    })
   }
 
   expect colony.crabs.any(crab => crab.moves > 0)
@@ -86,26 +72,28 @@ test "the rules hold however often the crabs are brushed, at any stage of the ti
   set_time_limit(5m)
   var colony = Colony(inlet, seed), rng = random.new(seed), brushed = 0
   var watcher = Watcher(colony)
-  for floods in 1..=2 {
-    while colony.tide.floods < floods {
+  for _ in 0..2 {
+    watcher.watch_tide(edit colony, (edit now, edit witness) => {
       if rng.chance(0.02) {
-        id = rng.below(colony.crabs.size)
-        brushed += colony.beach.sand.patterns[id].size
-        colony.brush(id)
-        watcher.see_brushed(id, colony)
+        id = rng.below(now.crabs.size)
+        brushed += now.beach.sand.patterns[id].size
+        now.brush(id)
+        witness.see_brushed(id, now)
       }
 
-      colony.step(F32(rng.float() * 1.4 - 0.1).clamp(0, 1) * longest_step)
-      watcher.look_at(colony)
-      for crab in colony.crabs { watcher.check_way_home(crab, inlet) }
-    }
+      uneven_step(edit rng)
+    })
 
-    watcher.see_high_water(colony)
     expect colony.beach.sand == Sand(inlet.cell_count(), colony.crabs.size)
   }
 
   expect brushed > 100
 }
+
+// Some steps take no time at all, and some as long as a step may.
+fn uneven_step(edit rng: Rng) -> F32 { F32(rng.float() * 1.4 - 0.1).clamp(0, 1) * longest_step }
+
+// ## The watcher
 
 // `sifted` has every cell that has been sifted since the last high water, and `movers` every crab
 // that has moved since then. `newcomers` has, for each crab, those that settled while it was out.
@@ -129,6 +117,25 @@ fn Watcher.new(colony: Colony) -> Watcher {
     burrow_cells: Set.of(burrows.map(burrow => colony.land.cell_at(burrow))),
     burrows,
   }
+}
+
+// Steps a colony to its next high tide, and checks it after each step. `prepare_step` may meddle
+// with it first, and returns how many seconds the step is to take.
+fn Watcher.watch_tide(
+  edit self,
+  edit colony: Colony,
+  prepare_step: fn(edit Colony, edit Watcher) -> F32,
+) {
+  floods = colony.tide.floods
+  while colony.tide.floods == floods {
+    seconds = prepare_step(edit colony, edit self)
+    colony.step(seconds)
+    @look_at(colony)
+    for crab in colony.crabs { @check_way_home(crab, colony.land) }
+  }
+
+  expect colony.tide.stage == :high
+  @see_high_water(colony)
 }
 
 fn Watcher.look_at(edit self, colony: Colony) {
