@@ -3,7 +3,9 @@ import ./crab { Activity }
 import ./daylight
 import ./report { Portrait, Report }
 import ./sand { Sand }
-import ./trials { cast_shadow, cove, frighten, frighten_all, frighten_by_chance, middle, run_for }
+import ./trials {
+  cast_shadow, cove, frighten, frighten_all, frighten_by_chance, middle, run_for, watch_flood,
+}
 
 test "every crab makes a pattern, the tide smooths them all, and they start again" (seed: u8) {
   var colony = Colony(cove, seed)
@@ -44,16 +46,12 @@ fn cell_of(at: Vec2) -> Int { cove.cell_at(at) else panic("it's off the beach") 
 test "the flood catches no crab out, and washes no pellet that it hasn't reached" (seed: u8) {
   var colony = Colony(cove, seed)
   run_for(edit colony, 270)
-  tops = colony.beach.sand.patterns.map(
-    pattern => pattern.map(pellet => shore.height(cove.middle_of(pellet.at))).max() else 0
-  )
-  while colony.tide.stage == :flooding {
-    colony.step(0.25)
-    for id, crab in colony.crabs {
-      expect crab.activity == :hiding or shore.height(crab.at()) > colony.tide.level()
-      expect not colony.beach.sand.patterns[id].is_empty() or tops[id] < colony.tide.level()
+  watch_flood(edit colony, (edit now) => {
+    now.step(0.25)
+    for crab in now.crabs {
+      expect crab.activity == :hiding or shore.height(crab.at()) > now.tide.level()
     }
-  }
+  })
 }
 
 // A pellet falls a little beside the end of the longest spoke.
@@ -326,22 +324,16 @@ test "the flood warns a crab, and washes its pattern, by where it now lives" {
   colony.send(1, middle(600, 480))
   colony.run_until(now => now.tide.stage == :flooding)
   expect colony.crabs.map(crab => crab.spoke.burrow) == [middle(500, 320), middle(600, 480)]
+  expect colony.beach.sand.patterns.all(pattern => not pattern.is_empty())
 
-  var tops: List<F32> = [0, 0]
-  while colony.tide.stage == :flooding {
-    colony.step(0.25)
-    for id, crab in colony.crabs {
-      pattern = colony.beach.sand.patterns[id]
-      for pellet in pattern {
-        tops[id] = max(tops[id], shore.height(shoreline.middle_of(pellet.at)))
-      }
-
-      expect not pattern.is_empty() or 0 < tops[id] < colony.tide.level()
-      if colony.tide.level() + 160 > shore.height(crab.spoke.burrow) + 20 {
+  watch_flood(edit colony, (edit now) => {
+    now.step(0.25)
+    for crab in now.crabs {
+      if now.tide.level() + 160 > shore.height(crab.spoke.burrow) + 20 {
         expect crab.activity == :hiding
       }
     }
-  }
+  })
 
   expect colony.beach.sand == Sand(shoreline.cell_count(), 2)
 }

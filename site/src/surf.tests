@@ -1,22 +1,13 @@
 // No pellet is washed away before the water in the picture has reached it.
 import random
-import shading { Vec2, vec2 }
+import shading { vec2 }
 import test_tabs { css, role, wait }
 import ./colony { Colony }
-import ./daylight
 import ./page { click_at }
-import ./report { Report }
 import ./shore { Shore }
+import ./trials { are_under_sea, watch_flood }
 import ./visit { Visit }
-import ./water { Sea }
 import ./world
-
-// The shaders work out the water with this same function.
-fn are_under_sea(places: [Vec2], colony: Colony) -> Bool {
-  scene = daylight.scene_at(colony.tide.seconds_since_high(), colony.time(), 0.2)
-  sea = Sea(colony.tide)
-  places.all(at => sea.water_at(at, scene).sea_depth > 0)
-}
 
 test "crab 1182's pellets are counted, drawn and there to brush while some are ahead of the surf"
     with test_tabs {
@@ -53,37 +44,11 @@ test "crab 1182's pellets are counted, drawn and there to brush while some are a
     == ["{(pellets - 272).with_commas()} pellets in {(patterns.size - 1).with_commas()} patterns"]
 }
 
-// Runs a colony to its next high tide. Each pattern that leaves the counts must be wholly under the
-// sea, hollows and all, and no wave may draw back from its highest pellet afterward.
-fn watch_flood(edit colony: Colony, next_step: fn() -> F32) {
-  while colony.tide.stage != :flooding { colony.step(next_step()) }
-
-  var last_seen = copy colony.beach.sand.patterns, tops = List<Vec2>()
-  while colony.tide.stage == :flooding {
-    colony.step(next_step())
-    for id, pattern in colony.beach.sand.patterns {
-      if pattern.size > last_seen[id].size { last_seen[id] = pattern }
-      if pattern.size == last_seen[id].size { continue }
-
-      places = replace(edit last_seen[id], [])
-        .flat_map(pellet => [pellet.at, pellet.from])
-        .map(cell => colony.land.middle_of(cell))
-      expect are_under_sea(places, colony)
-      tops.push(places.max_by(shore.height) else panic("the pattern had pellets"))
-    }
-
-    expect are_under_sea(tops, colony)
-  }
-
-  report = Report(colony)
-  expect (report.pellets, report.patterns) == (0, 0) and tops.size > 0
-}
-
 test "on either beach, called or not, a flood takes each pattern once it's under the sea" {
   set_time_limit(10m)
   var colony = world.colony_on_arrival(each(shore.small_beach, shore.full_beach))
   if each(true, false) { colony.call_tide() }
-  watch_flood(edit colony, () => 0.25)
+  watch_flood(edit colony, (edit now) => now.step(0.25))
 }
 
 // The taller the beach, the faster it floods and the farther its waves swing.
@@ -97,5 +62,5 @@ test "so it does on a beach of any height, whatever the frame rate and wherever 
   var colony = Colony(Shore { columns: 100, rows }, seed), rng = random.new(seed)
   for _ in 0..400 + rng.below(200) { colony.step(0.25) }
   colony.call_tide()
-  watch_flood(edit colony, () => F32(0.02 + rng.float() * 0.23))
+  watch_flood(edit colony, (edit now) => now.step(F32(0.02 + rng.float() * 0.23)))
 }

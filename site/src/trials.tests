@@ -2,9 +2,12 @@
 import random { Rng }
 import shading { Vec2, vec2 }
 import ./colony { Colony }
+import ./daylight
+import ./report { Report }
 import ./sand { CrabId }
 import ./shadow { Shadow }
 import ./shore { Shore }
+import ./water { Sea }
 
 // These beaches are quick to run. The inlet is for tests that do more at each step.
 pub const cove = Shore { columns: 240, rows: 400 }
@@ -35,4 +38,41 @@ pub fn frighten_by_chance(edit colony: Colony, edit rng: Rng) {
 
   at = vec2(F32(rng.below(colony.land.columns)), F32(rng.below(colony.land.rows)))
   cast_shadow(edit colony, at, 30)
+}
+
+// ## The flood
+
+// The shaders work out the water with this same function.
+pub fn are_under_sea(places: [Vec2], colony: Colony) -> Bool {
+  scene = daylight.scene_at(colony.tide.seconds_since_high(), colony.time(), 0.2)
+  sea = Sea(colony.tide)
+  places.all(at => sea.water_at(at, scene).sea_depth > 0)
+}
+
+// Runs a colony to its next high tide, by calling `step`. Each pattern that leaves the counts must
+// be wholly under the sea that's drawn, hollows and all, and below the tide's level. No wave may
+// draw back from its highest pellet afterward.
+pub fn watch_flood(edit colony: Colony, step: fn(edit Colony)) {
+  while colony.tide.stage != :flooding { step(edit colony) }
+
+  var last_seen = copy colony.beach.sand.patterns, tops = List<Vec2>()
+  while colony.tide.stage == :flooding {
+    step(edit colony)
+    for id, pattern in colony.beach.sand.patterns {
+      if pattern.size > last_seen[id].size { last_seen[id] = pattern }
+      if pattern.size == last_seen[id].size { continue }
+
+      places = replace(edit last_seen[id], [])
+        .flat_map(pellet => [pellet.at, pellet.from])
+        .map(cell => colony.land.middle_of(cell))
+      expect are_under_sea(places, colony)
+      expect places.all(at => shore.height(at) < colony.tide.level())
+      tops.push(places.max_by(shore.height) else panic("the pattern had pellets"))
+    }
+
+    expect are_under_sea(tops, colony)
+  }
+
+  report = Report(colony)
+  expect (report.pellets, report.patterns) == (0, 0) and tops.size > 0
 }
