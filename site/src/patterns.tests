@@ -33,6 +33,26 @@ test "a crab that's often startled makes a rosette, which is tight, closed and r
   expect share_of(rosettes, rosette => rosette.openings() == 0) > 0.5
 }
 
+// The mean radius of the patterns, when all the crabs are startled at this interval.
+fn pattern_radius(seed: u8, seconds_between_frights: Int?) -> F32 {
+  var colony = Colony(cove, seed)
+  for second in 0..260 {
+    if seconds_between_frights is some(gap) and second % gap == 0 { frighten_all(edit colony) }
+    run_for(edit colony, 1)
+  }
+
+  expect colony.beach.sand.patterns.all(pattern => pattern.size > 15)
+  radii = colony.crabs.map(crab => Shape(colony, crab.id).radius())
+  radii.sum() / F32(radii.size)
+}
+
+test "crabs that are often startled make tight rosettes, and undisturbed ones broad fans" (
+  seed: u8,
+) {
+  expect pattern_radius(seed, 7) < 16
+  expect pattern_radius(seed, none) > 28
+}
+
 test "pellets lie in rays from the burrow, in fans and in rosettes" (seed: u8) {
   set_time_limit(2m)
   expect share_of(shapes_after(70, seed, each(none, some(7))), shape => shape.rayedness() > 0.45)

@@ -5,7 +5,7 @@ import test_tabs { css, role, wait }
 import ./colony { Colony }
 import ./page { click_at }
 import ./shore { Shore }
-import ./trials { are_under_sea, watch_flood }
+import ./trials { are_under_sea, cove, run_for, watch_flood }
 import ./visit { Visit }
 import ./world
 
@@ -42,6 +42,17 @@ test "crab 1182's pellets are counted, drawn and there to brush while some are a
   for index, at in ahead { expect before[index].r > visit.color_at(at).r + 10 }
   expect tab.texts(css("summary"))
     == ["{(pellets - 272).with_commas()} pellets in {(patterns.size - 1).with_commas()} patterns"]
+}
+
+test "the flood catches no crab out, and washes no pellet that it hasn't reached" (seed: u8) {
+  var colony = Colony(cove, seed)
+  run_for(edit colony, 270)
+  watch_flood(edit colony, (edit now) => {
+    now.step(0.25)
+    for crab in now.crabs {
+      expect crab.activity == :hiding or shore.height(crab.at()) > now.tide.level()
+    }
+  })
 }
 
 test "on either beach, called or not, a flood takes each pattern once it's under the sea" {

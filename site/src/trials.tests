@@ -19,6 +19,27 @@ pub fn run_for(edit colony: Colony, seconds: Int) {
   for _ in 0..seconds * 4 { colony.step(0.25) }
 }
 
+pub fn run_until(edit colony: Colony, is_over: fn(Colony) -> Bool) {
+  for _ in 0..400 * 4 {
+    if is_over(colony) { return }
+    colony.step(0.25)
+  }
+
+  panic("it didn't happen in a whole tide")
+}
+
+// How much room a crab has toward each of its neighbors.
+pub fn rooms_of(colony: Colony, id: CrabId) -> List<F32> {
+  colony.territories.neighbors[id].map(neighbor => colony.territories.room(neighbor))
+}
+
+// The column and the row where each trail ends, and whether its crab moved there.
+pub fn trail_ends(colony: Colony) -> List<(Int, Int, Bool)> {
+  colony.trails().map(trail => {
+    (trail.to.x.to_int_clamped(), trail.to.y.to_int_clamped(), trail.is_empty)
+  })
+}
+
 // ## Shadows
 
 pub fn cast_shadow(edit colony: Colony, at: Vec2, size: F32) {
