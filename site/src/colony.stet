@@ -212,14 +212,14 @@ fn Colony.find_spoke(edit self, id: CrabId) {
   claim keeps_pellets(old @beach, @beach)
 
   @ask_for_room(id)
-  @crabs[id].choose_spoke(edit @beach, @territories, @land, edit @rng)
+  @crabs[id].choose_spoke(edit @beach, @territories, edit @rng)
 }
 
 fn Colony.step_crab(edit self, id: CrabId, seconds: F32) {
   proved require id < @crabs.size
   claim keeps_pellets(old @beach, @beach)
 
-  if @crabs[id].step(seconds, edit @beach, @land, edit @rng) is some(mark) {
+  if @crabs[id].step(seconds, edit @beach, edit @rng) is some(mark) {
     furrows.record(edit @furrows[id], mark)
     @marks.push(mark)
   }
@@ -286,7 +286,7 @@ fn Colony.set_out(edit self, id: CrabId, walk: Walk) {
   claim identical(@beach.sand, old @beach.sand)
 
   if not @homes.reserve(id, walk.site()) { return }
-  if not @crabs[id].set_out(walk, edit @beach, @land) { @homes.free_site(id) }
+  if not @crabs[id].set_out(walk, edit @beach) { @homes.free_site(id) }
 }
 
 // A crab that has turned for home has no more use for its site.

@@ -144,25 +144,19 @@ pub fn Crab.spoke_ahead(self, turns: Int) -> Spoke {
 
 // Looks over the next few bearings, and sets out along the best. If none is worth the walk, it
 // waits a little and looks farther round.
-pub fn Crab.choose_spoke(
-  edit self,
-  edit beach: Beach,
-  claims: Territories,
-  land: Shore,
-  edit rng: Rng,
-) {
-  proved require @wants_spoke() and @id < beach.lanes.size and @holds(beach.lanes[@id], land)
-  claim @holds(beach.lanes[@id], land) and leaves_others_alone(@id, old beach, beach)
+pub fn Crab.choose_spoke(edit self, edit beach: Beach, claims: Territories, edit rng: Rng) {
+  proved require @wants_spoke() and @id < beach.lanes.size and @holds(beach.lanes[@id], beach.land)
+  claim @holds(beach.lanes[@id], beach.land) and leaves_others_alone(@id, old beach, beach)
 
   wanted = @reach() * between(0.8, 1, edit rng)
   var best = Lane {}, best_turns = 0
   for turns in 0..bearings_per_look {
-    invariant @spoke_ahead(best_turns).runs_over(best.cells, land)
+    invariant @spoke_ahead(best_turns).runs_over(best.cells, beach.land)
     invariant best.cells.is_empty() or best.next > 0
 
     spoke = @spoke_ahead(turns)
     (allowed, _) = claims.limit(@id, spoke.outward, wanted)
-    lane = spoke.survey(spoke.dry_length(allowed), beach, land)
+    lane = spoke.survey(spoke.dry_length(allowed), beach)
 
     // A later bearing has to be much better, or fans would be full of gaps.
     if lane.left_to_sift() > best.left_to_sift() * 2 { (best, best_turns) = (lane, turns) }
@@ -210,10 +204,10 @@ pub fn Crab.finish_look(edit self) {
 }
 
 // Takes the whole walk as its lane. Returns false, and stays at home, if the beach refuses that.
-pub fn Crab.set_out(edit self, walk: Walk, edit beach: Beach, land: Shore) -> Bool {
-  proved require @is_looking() and @id < beach.lanes.size and @holds(beach.lanes[@id], land)
-  proved require walk.spoke.leads_from(@spoke.burrow, walk.lane, land)
-  claim @holds(beach.lanes[@id], land) and leaves_others_alone(@id, old beach, beach)
+pub fn Crab.set_out(edit self, walk: Walk, edit beach: Beach) -> Bool {
+  proved require @is_looking() and @id < beach.lanes.size and @holds(beach.lanes[@id], beach.land)
+  proved require walk.spoke.leads_from(@spoke.burrow, walk.lane, beach.land)
+  claim @holds(beach.lanes[@id], beach.land) and leaves_others_alone(@id, old beach, beach)
   claim identical(beach.sand, old beach.sand)
   claim result == @is_bound_for_site() and if result { beach.lanes[@id] == walk.lane }
 
@@ -241,9 +235,9 @@ pub fn Crab.settle(edit self, burrow: Vec2, edit beach: Beach) {
 
 // ## Working
 
-pub fn Crab.step(edit self, seconds: F32, edit beach: Beach, land: Shore, edit rng: Rng) -> Mark? {
-  proved require @id < beach.lanes.size and @holds(beach.lanes[@id], land)
-  claim @holds(beach.lanes[@id], land) and leaves_others_alone(@id, old beach, beach)
+pub fn Crab.step(edit self, seconds: F32, edit beach: Beach, edit rng: Rng) -> Mark? {
+  proved require @id < beach.lanes.size and @holds(beach.lanes[@id], beach.land)
+  claim @holds(beach.lanes[@id], beach.land) and leaves_others_alone(@id, old beach, beach)
 
   // The lane stays as it is until the crab is back at its burrow.
   claim @distance == 0
@@ -264,7 +258,7 @@ pub fn Crab.step(edit self, seconds: F32, edit beach: Beach, land: Shore, edit r
     :sifting => {
       (next, last) = (beach.lanes[@id].next, beach.lanes[@id].cells.size - 1)
       _ = @move_to(@spoke.distance_of(last), @spoke.stride * seconds / mouthful_seconds)
-      if @distance >= @spoke.distance_of(next) { return @sift(edit beach, land, edit rng) }
+      if @distance >= @spoke.distance_of(next) { return @sift(edit beach, edit rng) }
     }
     :walking_home => if @move_to(0, walking_speed * seconds) {
       beach.release(@id)
@@ -304,23 +298,23 @@ fn Crab.move_to(edit self, goal: F32, length: F32) -> Bool {
   @distance == goal
 }
 
-fn Crab.sift(edit self, edit beach: Beach, land: Shore, edit rng: Rng) -> Mark? {
+fn Crab.sift(edit self, edit beach: Beach, edit rng: Rng) -> Mark? {
   proved require @activity == :sifting
 
-  mark = @roll_pellet(edit beach, land, edit rng)
+  mark = @roll_pellet(edit beach, edit rng)
   if mark is none { beach.skip(@id) } else { @hunger.eat() }
   if beach.lanes[@id].is_finished() { @activity = :walking_home }
   mark
 }
 
 // Kicks the pellet a little harder each time that the place where it would land is taken.
-fn Crab.roll_pellet(self, edit beach: Beach, land: Shore, edit rng: Rng) -> Mark? {
+fn Crab.roll_pellet(self, edit beach: Beach, edit rng: Rng) -> Mark? {
   distance = @spoke.distance_of(beach.lanes[@id].next)
   (from, to) = (@spoke.point(distance - @spoke.stride), @spoke.point(distance))
   grains = (@size * between(60, 170, edit rng)).to_int_clamped()
   for kick in 0..3 {
     pellet = to - @facing() * (between(1.1, 1.5 + distance * 0.05, edit rng) + F32(kick) * 0.7)
-    if land.cell_at(pellet) is some(cell) and beach.sift(@id, cell, grains) {
+    if beach.land.cell_at(pellet) is some(cell) and beach.sift(@id, cell, grains) {
       return Mark { from, to, pellet, grains: F32(grains) }
     }
   }

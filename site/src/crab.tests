@@ -15,8 +15,8 @@ fn Hermit.new(seed: u8) -> Hermit {
 fn Hermit.run_for(edit self, seconds: Int) {
   claims = Territories([home])
   for _ in 0..seconds * 20 {
-    if @crab.wants_spoke() { @crab.choose_spoke(edit @beach, claims, plot, edit @rng) }
-    if @crab.step(0.05, edit @beach, plot, edit @rng) is some(mark) { @marks.push(mark) }
+    if @crab.wants_spoke() { @crab.choose_spoke(edit @beach, claims, edit @rng) }
+    if @crab.step(0.05, edit @beach, edit @rng) is some(mark) { @marks.push(mark) }
   }
 }
 
@@ -68,7 +68,7 @@ test "a crab that would sleep in doesn't when it's hungry, and does again once i
     crab.sit_out_tide()
     crab.digest(median_meal)
     crab.sit_out_tide()
-    for _ in 0..13 { _ = crab.step(0.25, edit beach, plot, edit rng) }
+    for _ in 0..13 { _ = crab.step(0.25, edit beach, edit rng) }
     expect (crab.activity == :watching) == is_up
   }
 }

@@ -60,10 +60,26 @@ pub fn Spoke.dry_length(self, wanted: F32) -> F32 {
   length
 }
 
+// Adds the spoke's next cell to those of a lane, with the corner that it cuts to get there, if any.
+// It adds neither, and returns false, if one is off the beach or has a pellet or a rival's lane.
+fn Spoke.take_step(self, edit cells: List<Cell>, edit corners: List<Cell>, beach: Beach) -> Bool {
+  cell = beach.land.cell_at(@point(@distance_of(cells.size))) else return false
+  if not beach.is_open(cell) { return false }
+
+  if cells.last() is some(last) and not beach.land.share_an_edge(last, cell) {
+    corner = beach.land.cell_at(@corner_before(cells.size)) else return false
+    if not beach.is_open(corner) { return false }
+    corners.push(corner)
+  }
+
+  cells.push(cell)
+  true
+}
+
 // Looks along the spoke as far as `reach`, or the first pellet or rival's lane. Returns the lane
 // that leads to the longest stretch of fresh sand there, which is empty if there's none.
-pub fn Spoke.survey(self, reach: F32, beach: Beach, land: Shore) -> Lane {
-  claim @runs_over(result.cells, land)
+pub fn Spoke.survey(self, reach: F32, beach: Beach) -> Lane {
+  claim @runs_over(result.cells, beach.land)
   claim result.cells.is_empty() or result.next > 0  // The burrow's own cell is never sifted.
 
   var cells = List<Cell>(), corners = List<Cell>()
@@ -71,18 +87,13 @@ pub fn Spoke.survey(self, reach: F32, beach: Beach, land: Shore) -> Lane {
   while @distance_of(cells.size) < reach {
     invariant (cells.is_empty() or fresh_from > 0) and (best_to == 0 or best_from > 0)
 
-    distance = @distance_of(cells.size)
-    cell = land.cell_at(@point(distance)) else break
-    if not beach.is_open(cell) { break }
+    step = cells.size
+    if not @take_step(edit cells, edit corners, beach) { break }
 
-    if cells.last() is some(last) and not land.share_an_edge(last, cell) {
-      corner = land.cell_at(@corner_before(cells.size)) else break
-      if not beach.is_open(corner) { break }
-      corners.push(corner)
+    if @distance_of(step) < doorstep or not beach.sand.is_fresh(cells[step]) {
+      fresh_from = cells.size
     }
 
-    cells.push(cell)
-    if distance < doorstep or not beach.sand.is_fresh(cell) { fresh_from = cells.size }
     if cells.size - fresh_from > best_to - best_from {
       (best_from, best_to, best_corners) = (fresh_from, cells.size, corners.size)
     }
@@ -99,16 +110,7 @@ pub fn Spoke.clear_way(self, steps: Size, beach: Beach) -> Lane? {
 
   var cells = List<Cell>(), corners = List<Cell>()
   while cells.size <= steps {
-    cell = try beach.land.cell_at(@point(@distance_of(cells.size)))
-    if not beach.is_open(cell) { return none }
-
-    if cells.last() is some(last) and not beach.land.share_an_edge(last, cell) {
-      corner = try beach.land.cell_at(@corner_before(cells.size))
-      if not beach.is_open(corner) { return none }
-      corners.push(corner)
-    }
-
-    cells.push(cell)
+    if not @take_step(edit cells, edit corners, beach) { return none }
   }
 
   Lane { next: cells.size, cells, corners }
