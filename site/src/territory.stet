@@ -2,6 +2,7 @@
 import random { Rng }
 import shading { Vec2, noise, vec2 }
 import ./border { Border, Request, Side }
+import ./homes { least_gap }
 import ./sand { CrabId }
 import ./shore { Shore }
 
@@ -26,7 +27,7 @@ pub fn dig_burrows(land: Shore, edit rng: Rng) -> List<Vec2> {
     at = vec2(F32(rng.below(land.columns)), F32(rng.below(land.rows))) + 0.5
     if not can_have_burrow(at) { continue }
 
-    spacing = 30 + noise(at * 0.003) * 14
+    spacing = least_gap + noise(at * 0.003) * 14
     if burrows.all(other => (other - at).length_squared() > spacing * spacing) { burrows.push(at) }
   }
 

@@ -5,6 +5,7 @@ import shading { Camera2d, Rgb, Vec2, black }
 import ./burrows
 import ./claims
 import ./colony { Colony, longest_step }
+import ./crab { Crab }
 import ./daylight
 import ./figures
 import ./ground
@@ -15,6 +16,7 @@ import ./scene { Scene }
 import ./shadow
 import ./shore { Shore }
 import ./site { longest_walk }
+import ./territory { longest_reach }
 import ./traces { Traces }
 import ./trails
 import ./viewpoint
@@ -22,6 +24,9 @@ import ./water { Sea }
 
 // The viewer arrives this many seconds after high water, when there are already patterns to see.
 const head_start = 137
+
+// The largest crab, with its legs and its shadow, is drawn within this many cells of its middle.
+const crab_margin = 8
 
 pub type World { pub readonly colony: Colony, traces: Traces, hand: Hand = Hand() }
 
@@ -31,12 +36,14 @@ pub fn World.new(land: Shore) -> World {
 
 pub fn colony_on_arrival(land: Shore) -> Colony {
   var colony = Colony(land, 1)
-  for _ in 0..head_start * 4 { colony.step(0.25) }
+  for _ in 0..steps_in(head_start) { colony.step(longest_step) }
   colony
 }
 
+fn steps_in(seconds: F32) -> Int { (seconds / longest_step).ceil().to_int_clamped() }
+
 pub fn World.step(edit self, seconds: F32) {
-  steps = (seconds / longest_step).ceil().to_int_clamped()
+  steps = steps_in(seconds)
   for _ in 0..steps {
     for passing in @hand.passing_shadows() { @colony.startle(passing) }
     @colony.step(seconds / F32(steps))
@@ -74,6 +81,12 @@ pub data Framing { camera: Camera2d, shows_claims: Bool, watched: CrabId? }
 
 fn Framing.outlines(self, id: CrabId) -> Bool { @shows_claims or @watched == id }
 
+// A crab goes no farther from its burrow than the longest spoke, or on a trip the longest walk.
+fn Framing.may_show(self, crab: Crab) -> Bool {
+  farthest: F32 = if crab.is_on_trip { longest_walk } else { longest_reach }
+  viewpoint.is_near(@camera, crab.spoke.burrow, farthest + crab_margin)
+}
+
 pub fn World.draw(edit self, canvas: HTMLCanvasElement, framing: Framing) {
   @traces.stamp(@colony.take_marks())
 
@@ -88,14 +101,7 @@ pub fn World.draw(edit self, canvas: HTMLCanvasElement, framing: Framing) {
 
 fn World.draw_layers(self, edit pass: RenderPass, framing: Framing, scene: Scene) {
   sea = Sea(@colony.tide)
-  in_view = @colony.crabs.filter(crab => {
-    viewpoint.is_near(
-      framing.camera,
-      crab.spoke.burrow,
-      if crab.is_on_trip { longest_walk + 8 } else { 50 },
-    )
-  })
-
+  in_view = @colony.crabs.filter(crab => framing.may_show(crab))
   trails_left = @colony.trails()
   outlined = in_view.filter(crab => framing.outlines(crab.id) and not @colony.is_flooded(crab.id))
 
