@@ -6,7 +6,7 @@ import ./crab { Crab, Trail, digging_seconds }
 import ./ground
 import ./scene { Scene }
 import ./shore
-import ./water { Sea }
+import ./tide { Sea }
 
 const rim_color = srgb(0xc2a57a)
 

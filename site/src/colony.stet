@@ -12,18 +12,10 @@ import ./shadow { Shadow }
 import ./shore { Shore }
 import ./site { Outlook, Walk }
 import ./territory { Territories }
-import ./tide { Tide, wave_reach }
-import ./water { Sea }
+import ./tide { Sea, Tide, washing_depth }
 
 // A crab takes at most one mouthful in a step, so steps of more seconds than this would slow it.
 pub const longest_step: F32 = 0.25
-
-// Crabs go to ground when the flood is this far below them.
-const flood_warning = 160
-
-// When a burrow is this deep between two waves, even the uphill end of its pattern stays under
-// water, however uneven the sand is there.
-const washing_depth = 110
 
 // `marks` are those that have been made since they were last taken, and `old_trails` those of
 // this tide's trips that are over. Each crab's `furrows` are those that haven't been brushed away.
@@ -253,29 +245,25 @@ fn Colony.meet_tide(edit self) {
     }
   }
 
-  (level, trough) = (@tide.level(), Sea(@tide).trough())
-  warning: F32 = if @tide.stage == :flooding { flood_warning } else { 0 }
+  (warning_line, washing_line) = (@tide.warning_line(), @tide.washing_line())
   for id in 0..@crabs.size {
     // A crab that's moving toward the sea would meet the water before its burrow did.
     height = @burrow_heights[id]
     site_height = @homes.sites[id].map(site => shore.height(@land.middle_of(site))) else height
-    if level + warning > min(height, site_height) {
+    if warning_line > min(height, site_height) {
       @crabs[id].sit_out_tide()
       @free_site(id)
     }
 
-    if trough - washing_depth > height { @beach.wash(id) }
+    if washing_line > height { @beach.wash(id) }
   }
 }
 
-// A crab doesn't set out for sand that the waves still reach, or that the flood would send it home
-// from at once.
 fn Colony.look_for_site(edit self, id: CrabId) {
   proved require id < @crabs.size and @crabs[id].is_looking()
   claim identical(@beach.sand, old @beach.sand)
 
-  waterline = @tide.level() + if @tide.stage == :flooding { flood_warning } else { wave_reach }
-  found = Outlook(id, @homes, waterline).find_walk(@crabs[id].looks, @beach)
+  found = Outlook(id, @homes, @tide.waterline()).find_walk(@crabs[id].looks, @beach)
   @crabs[id].finish_look()
   if found is some(walk) { @set_out(id, walk) }
 }

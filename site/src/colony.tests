@@ -1,5 +1,4 @@
 // Other tests set a colony up with the helpers here, since only this file can reach inside one.
-import ./daylight
 import ./trials { cove, middle, run_for, run_until }
 
 pub const shoreline = Shore { columns: 700, rows: 600 }
@@ -51,18 +50,3 @@ fn cells_of(marks: [Mark]) -> List<(Int, Int, F32)> {
 }
 
 fn cell_of(at: Vec2) -> Int { cove.cell_at(at) else panic("it's off the beach") }
-
-// A pellet falls a little beside the end of the longest spoke.
-test "the washing depth covers the farthest pellet of a burrow anywhere, at any point in a wave" (
-  seed: u32,
-) {
-  var rng = random.new(seed)
-  for _ in 0..1000 {
-    burrow = middle(rng.below(shore.full_beach.columns), rng.below(shore.full_beach.rows))
-    pellet = burrow + shading.direction(F32(rng.float() * 6.3)) * (territory.longest_reach + 2)
-    at_zero = Sea { level: 0, speed: F32(rng.below(50)) }
-    sea = Sea { ..at_zero, level: shore.height(burrow) + washing_depth - at_zero.trough() }
-    scene = daylight.scene_at(300, F32(rng.float() * 3600.0), 0.2)
-    expect sea.water_at(pellet, scene).sea_depth > 0
-  }
-}

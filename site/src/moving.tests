@@ -5,8 +5,8 @@ import ./colony {
 import ./crab { Activity }
 import ./sand { Sand }
 import ./shore { Shore }
+import ./tide { Sea }
 import ./trials { cove, frighten, middle, rooms_of, run_until, trail_ends, watch_flood }
-import ./water { Sea }
 
 test "a meal is the pellets of one tide, and hunger lasts from one high tide to the next" (
   seed: u8,

@@ -1,4 +1,5 @@
-// The tide, which goes out, stays out, comes in and turns every six minutes.
+// The tide, which goes out, stays out, comes in and turns every six minutes, and how far its water
+// reaches.
 import shading { mix, smoothstep }
 import ./shore { Shore }
 
@@ -10,9 +11,6 @@ pub table Stage | seconds: F32 {
 }
 
 pub const low_level = 106
-
-// Even when the tide isn't rising, its waves run this far above its level.
-pub const wave_reach = 18
 
 // How far the tide rises past the last row, so that it covers the highest bar there.
 const overshoot = 330
@@ -72,3 +70,42 @@ pub fn Tide.speed(self) -> F32 {
     :low | :high => 0
   }
 }
+
+// ## How far the water reaches
+//
+// The rules and the picture both go by this. Each line is a height of the ground, as the level is.
+
+// Even when the tide isn't rising, its waves run this far above its level.
+const wave_reach = 18
+
+// Crabs go to ground when the flood is this far below them.
+const flood_warning = 160
+
+// When a burrow is this deep between two waves, even the uphill end of its pattern stays under
+// water, however uneven the sand is there.
+pub const washing_depth = 110
+
+// `speed` is how fast the level is rising, and is negative on the ebb.
+pub data Sea { level: F32, speed: F32 }
+
+pub fn Sea.new(tide: Tide) -> Sea { Sea { level: tide.level(), speed: tide.speed() } }
+
+// How far a wave runs above the tide's level.
+pub fn Sea.swing(self) -> F32 { wave_reach + max(@speed, 0) * 1.3 }
+
+// The lowest that the sea's edge falls between two waves.
+pub fn Sea.trough(self) -> F32 { @level - @swing() }
+
+// Crabs go to ground below this.
+pub fn Tide.warning_line(self) -> F32 {
+  @level() + if @stage == :flooding { flood_warning } else { 0 }
+}
+
+// Crabs only set out for sand above this, which the waves don't reach, and which the flood won't
+// send them home from at once.
+pub fn Tide.waterline(self) -> F32 {
+  @level() + if @stage == :flooding { flood_warning } else { wave_reach }
+}
+
+// A pattern is washed away when its crab's burrow is below this.
+pub fn Tide.washing_line(self) -> F32 { Sea(self).trough() - washing_depth }

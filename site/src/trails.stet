@@ -7,7 +7,8 @@ import ./burrows { slumping_seconds }
 import ./crab { Trail }
 import ./scene { Scene }
 import ./shapes
-import ./water { Sea }
+import ./tide { Sea }
+import ./water
 
 const hollow_tint = srgb(0xa89884)
 
@@ -26,7 +27,7 @@ pub fn draw(edit pass: RenderPass, trails: [Trail], sea: Sea, scene: Scene) {
     (pixel, trail) => {
       at = pixel.position_2d()
       shade = max(footprint_shade(trail, at, scene), dimple_shade(trail, at, scene))
-      white.mix(hollow_tint, shade * sea.spares(at, scene)).opaque()
+      white.mix(hollow_tint, shade * water.spares(sea, at, scene)).opaque()
     },
   )
 }

@@ -7,7 +7,8 @@ import ./report { Report }
 import ./sand { CrabId }
 import ./shadow { Shadow }
 import ./shore { Shore }
-import ./water { Sea }
+import ./tide { Sea }
+import ./water { Water }
 
 // These beaches are quick to run. The inlet is for tests that do more at each step.
 pub const cove = Shore { columns: 240, rows: 400 }
@@ -67,7 +68,7 @@ pub fn frighten_by_chance(edit colony: Colony, edit rng: Rng) {
 pub fn are_under_sea(places: [Vec2], colony: Colony) -> Bool {
   scene = daylight.scene_at(colony.tide.seconds_since_high(), colony.time(), 0.2)
   sea = Sea(colony.tide)
-  places.all(at => sea.water_at(at, scene).sea_depth > 0)
+  places.all(at => Water(sea, at, scene).sea_depth > 0)
 }
 
 // Runs a colony to its next high tide, by calling `step`. Each pattern that leaves the counts must

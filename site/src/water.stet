@@ -1,4 +1,4 @@
-// The look of the sea, its surf, and the pools that it leaves.
+// The look of the sea, its surf, and the pools that it leaves. tide.stet says how far it reaches.
 import math
 import shading {
   Rgb, Vec2, direction, exp, floor, fract, mix, noise, rgb, saturate, sin, smoothstep, srgb, tanh,
@@ -8,7 +8,7 @@ import ./ground { Surface }
 import ./scene { Scene }
 import ./shapes
 import ./shore
-import ./tide { Tide, wave_reach }
+import ./tide { Sea }
 
 const wave_seconds = 6
 const draining_seconds = 3.5
@@ -25,31 +25,20 @@ const plankton_glow = rgb(0.05, 0.7, 0.8)
 // How much of each color is lost for each unit of depth.
 const absorption = rgb(0.02, 0.006, 0.0065)
 
-// `speed` is how fast the level is rising, and is negative on the ebb.
-pub data Sea { level: F32, speed: F32 }
-
-pub fn Sea.new(tide: Tide) -> Sea { Sea { level: tide.level(), speed: tide.speed() } }
-
-// How far a wave runs above the tide's level.
-pub fn Sea.swing(self) -> F32 { wave_reach + max(@speed, 0) * 1.3 }
-
-// The lowest that the sea's edge falls between two waves.
-pub fn Sea.trough(self) -> F32 { @level - @swing() }
-
 // The water at one place. The depths are negative where it's dry. `wave` counts the waves that have
 // come in here, and `smoothed` is how far they have melted the pellets, from 0 to 1.
 pub data Water { sea_depth: F32, pool_depth: F32, wave: F32, smoothed: F32, wetness: F32 }
 
-pub fn Sea.water_at(self, at: Vec2, scene: Scene) -> Water {
+pub fn Water.new(sea: Sea, at: Vec2, scene: Scene) -> Water {
   wave = scene.time / wave_seconds + noise(vec2(at.x * 0.005, 0.5)) * 0.45 + at.x * 0.0005
-  swing = @swing()
+  swing = sea.swing()
   surge = smoothstep(0, run_up, fract(wave)) * smoothstep(1, run_up, fract(wave))
-  edge = @level + swing * (surge * 2 - 1)
+  edge = sea.level + swing * (surge * 2 - 1)
 
   // The last wave's crest reached up from wherever the tide stood then. On the ebb, what matters
   // is how long the sand takes to drain.
-  seconds_ago = if @speed < 0 { draining_seconds } else { fract(wave - run_up) * wave_seconds }
-  last_crest = @level - @speed * seconds_ago + swing
+  seconds_ago = if sea.speed < 0 { draining_seconds } else { fract(wave - run_up) * wave_seconds }
+  last_crest = sea.level - sea.speed * seconds_ago + swing
   unevenness = noise(at * vec2(0.035, 0.02)) * 14 + noise(at * 0.15) * 2.5
   height = shore.height(at) + unevenness
   soaking = max(edge, last_crest) - height
@@ -58,13 +47,13 @@ pub fn Sea.water_at(self, at: Vec2, scene: Scene) -> Water {
     pool_depth: tanh(shore.pool_depth(at) * 0.11 - unevenness * 0.018) * 48,
     wave,
     smoothed: smoothstep(0, 36, soaking),
-    wetness: smoothstep(-6, 2 - min(@speed, 0) * 3, soaking),
+    wetness: smoothstep(-6, 2 - min(sea.speed, 0) * 3, soaking),
   }
 }
 
 // How much is left here of a mark that has been made since the ebb, from 0 to 1.
-pub fn Sea.spares(self, at: Vec2, scene: Scene) -> F32 {
-  if @speed < 0 { 1 } else { 1 - @water_at(at, scene).smoothed }
+pub fn spares(sea: Sea, at: Vec2, scene: Scene) -> F32 {
+  if sea.speed < 0 { 1 } else { 1 - Water(sea, at, scene).smoothed }
 }
 
 fn Water.depth(self) -> F32 { max(@sea_depth, @pool_depth) }

@@ -17,10 +17,11 @@ import ./shadow
 import ./shore { Shore }
 import ./site { longest_walk }
 import ./territory { longest_reach }
+import ./tide { Sea }
 import ./traces { Traces }
 import ./trails
 import ./viewpoint
-import ./water { Sea }
+import ./water { Water }
 
 // The viewer arrives this many seconds after high water, when there are already patterns to see.
 const head_start = 137
@@ -115,7 +116,7 @@ fn World.draw_layers(self, edit pass: RenderPass, framing: Framing, scene: Scene
 }
 
 fn beach_color(at: Vec2, traces: Traces, sea: Sea, scene: Scene) -> Rgb {
-  water = sea.water_at(at, scene)
+  water = Water(sea, at, scene)
   bottom = water.bottom_under(at, scene)
   bare = pool_life.over(ground.surface_at(bottom, scene), bottom, scene)
   water.over(traces.over(bare, bottom, scene).mix(bare, water.smoothed), at, scene)
