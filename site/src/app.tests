@@ -351,7 +351,7 @@ test "a move shows as a lane, a crab that digs, a new hole, and footprints back 
   for _ in 0..60 * 4 { later.step(0.25) }
   trail = later.trails().first_where(trail => {
     walk = trail.to - trail.from
-    trail.is_empty
+    trail.has_moved_out
       and walk.length() > 55
       and walk.y.abs() < 45
       and trail.from.x > 100

@@ -94,7 +94,7 @@ fn pellets_of(crab: Crab, colony: Colony) -> List<Vec2> {
 
 // A place for each cell that a crab has sifted, where the scrape is deepest.
 fn scrapes_of(crab: Crab, colony: Colony) -> List<Vec2> {
-  colony.furrows[crab.id].flat_map(furrow => {
+  colony.imprints.furrows[crab.id].flat_map(furrow => {
     steps = (furrow.to - furrow.from).max_abs_component().round().to_int_clamped()
     List.filled_by(steps, step => furrow.from.mix(furrow.to, F32(step + 1) / F32(steps)))
   })

@@ -27,8 +27,8 @@ pub fn draw(edit pass: RenderPass, crabs: [Crab], trails: [Trail], sea: Sea, sce
   }
 
   for trail in trails {
-    if not trail.is_empty or trail.seconds_empty >= slumping_seconds { continue }
-    burrows.push(Burrow(trail.from, trail.size, 1 - trail.seconds_empty / slumping_seconds))
+    if not trail.has_moved_out or trail.seconds_since_move >= slumping_seconds { continue }
+    burrows.push(Burrow(trail.from, trail.size, 1 - trail.seconds_since_move / slumping_seconds))
   }
 
   pass.draw_quads(

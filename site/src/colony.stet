@@ -7,6 +7,7 @@ import ./furrows { Furrow }
 import ./gulls
 import ./homes { Homes }
 import ./hunger
+import ./imprints { Imprints, differ_only_in_furrows }
 import ./sand { CrabId, is_brushed_away }
 import ./shadow { Shadow }
 import ./shore { Shore }
@@ -17,8 +18,6 @@ import ./tide { Sea, Tide, washing_depth }
 // A crab takes at most one mouthful in a step, so steps of more seconds than this would slow it.
 pub const longest_step: F32 = 0.25
 
-// `marks` are those that have been made since they were last taken, and `old_trails` those of
-// this tide's trips that are over. Each crab's `furrows` are those that haven't been brushed away.
 pub type Colony {
   pub readonly land: Shore,
   pub readonly beach: Beach,
@@ -26,11 +25,9 @@ pub type Colony {
   pub readonly homes: Homes,
   pub readonly territories: Territories,
   pub readonly tide: Tide,
-  pub readonly furrows: List<List<Furrow>>,
+  pub readonly imprints: Imprints,
   seconds_lived: F64 = 0.0,
   burrow_heights: List<F32>,
-  marks: List<Mark> = [],
-  old_trails: List<Trail> = [],
   rng: Rng,
 }
   claim @burrow_heights.size == @crabs.size and @beach.sand.patterns.size == @crabs.size
@@ -90,14 +87,11 @@ pub fn Colony.living_in(burrows: [Vec2], land: Shore, take rng: Rng) -> Colony {
     homes,
     territories: Territories(burrows),
     tide: Tide(land),
-    furrows: List.filled(burrows.size, List<Furrow>()),
+    imprints: Imprints(burrows.size),
     burrow_heights: burrows.map(shore.height),
     rng,
   }
 }
-
-// The shaders' clock. It starts over each hour, so that an F32 can tell one frame from the next.
-pub fn Colony.time(self) -> F32 { F32(@seconds_lived % 3600.0) }
 
 pub fn Colony.gull_shadows(self) -> List<Shadow> {
   gulls.shadows_over(@land, @seconds_lived, @tide)
@@ -128,60 +122,27 @@ pub fn Colony.mover_to_watch(self) -> Crab? {
   })
 }
 
-pub fn Colony.take_marks(edit self) -> List<Mark> { replace(edit @marks, []) }
-
-// A mark for each pellet that's on the beach. The sand only knows their cells, so these lie in the
-// middles of those, and not quite where the first marks did. Their scrapes have no length, since
-// the furrows have those.
-pub fn Colony.retrace_marks(self) -> List<Mark> {
-  @crabs.flat_map(crab => {
-    @beach.sand.patterns[crab.id].map(pellet => {
-      to = @land.middle_of(pellet.from)
-      Mark { from: to, to, pellet: @land.middle_of(pellet.at), grains: F32(pellet.grains) }
-    })
-  })
-}
-
-// The furrows of every crab that lives near enough for them to touch this one's. That takes in more
-// than its neighbors, since a scrape spreads past the end of its spoke.
-pub fn Colony.furrows_near(self, id: CrabId) -> List<Furrow> {
-  home = @crabs[id].spoke.burrow
-  @crabs
-    .filter(crab => (crab.spoke.burrow - home).length() < territory.longest_reach * 3)
-    .flat_map(crab => @furrows[crab.id])
-}
-
-pub fn Colony.trails(self) -> List<Trail> {
-  @old_trails + @crabs.filter(crab => crab.is_bound_for_site()).map(crab => crab.trail())
-}
-
 pub fn Colony.call_tide(edit self) { @tide.call() }
 
 pub fn Colony.brush(edit self, id: CrabId) {
   claim is_brushed_away(id, old @beach.sand, @beach.sand)
 
   // No crab's meal, nerves or spoke changes, and nor does any burrow, border or trail.
-  claim identical(self, Colony { ..old self, beach: @beach, furrows: @furrows })
-  claim @beach.lanes == old @beach.lanes
+  claim identical(self, Colony { ..old self, beach: @beach, imprints: @imprints })
+  claim @beach.lanes == old @beach.lanes and differ_only_in_furrows(old @imprints, @imprints)
 
   @beach.brush(id)
-  @furrows[id].clear()
+  @imprints.brush(id)
 }
 
 pub fn Colony.step(edit self, seconds: F32) {
   @seconds_lived += seconds
   floods = @tide.floods
   @tide.step(seconds)
-  if @tide.floods > floods {
-    @compare_meals()
-    @old_trails.clear()
-    for edit own in @furrows { own.clear() }
-  }
+  has_flooded = @tide.floods > floods
+  @imprints.step(seconds, has_flooded)
 
-  for edit trail in @old_trails {
-    if trail.is_empty { trail.seconds_empty += seconds }
-  }
-
+  if has_flooded { @compare_meals() }
   if @tide.stage != :low { @meet_tide() }
   for gull in @gull_shadows() { @startle(gull) }
 
@@ -211,10 +172,7 @@ fn Colony.step_crab(edit self, id: CrabId, seconds: F32) {
   proved require id < @crabs.size
   claim keeps_pellets(old @beach, @beach)
 
-  if @crabs[id].step(seconds, edit @beach, edit @rng) is some(mark) {
-    furrows.record(edit @furrows[id], mark)
-    @marks.push(mark)
-  }
+  if @crabs[id].step(seconds, edit @beach, edit @rng) is some(mark) { @imprints.add_mark(id, mark) }
 }
 
 pub fn Colony.startle(edit self, shadow: Shadow) {
@@ -281,7 +239,7 @@ fn Colony.set_out(edit self, id: CrabId, walk: Walk) {
 fn Colony.free_site(edit self, id: CrabId) {
   proved require id < @crabs.size and not @crabs[id].is_bound_for_site()
 
-  if @homes.sites[id] is not none { @old_trails.push(@crabs[id].trail()) }
+  if @homes.sites[id] is not none { @imprints.add_trail(@crabs[id].trail()) }
   @homes.free_site(id)
 }
 
@@ -290,7 +248,7 @@ fn Colony.settle(edit self, id: CrabId) {
   proved require id < @crabs.size and @crabs[id].has_dug()
   claim identical(@beach.sand, old @beach.sand)
 
-  @old_trails.push(Trail { ..@crabs[id].trail(), is_empty: true })
+  @imprints.add_trail(Trail { ..@crabs[id].trail(), has_moved_out: true })
   @beach.fill_in(@homes.burrows[id])
   @homes.settle(id)
   @beach.dig(@homes.burrows[id])
@@ -321,4 +279,37 @@ fn Colony.ask_for_room(edit self, id: CrabId) {
 // From a crab's burrow to the far end of its lane.
 pub fn Colony.lane_span(self, crab: Crab) -> Vec2 {
   crab.spoke.outward * crab.spoke.distance_of(max(@beach.lanes[crab.id].cells.size - 1, 0))
+}
+
+// ## For the picture
+
+// The shaders' clock. It starts over each hour, so that an F32 can tell one frame from the next.
+pub fn Colony.time(self) -> F32 { F32(@seconds_lived % 3600.0) }
+
+pub fn Colony.take_marks(edit self) -> List<Mark> { @imprints.take_marks() }
+
+// A mark for each pellet that's on the beach. The sand only knows their cells, so these lie in the
+// middles of those, and not quite where the first marks did. Their scrapes have no length, since
+// the furrows have those.
+pub fn Colony.retrace_marks(self) -> List<Mark> {
+  @crabs.flat_map(crab => {
+    @beach.sand.patterns[crab.id].map(pellet => {
+      to = @land.middle_of(pellet.from)
+      Mark { from: to, to, pellet: @land.middle_of(pellet.at), grains: F32(pellet.grains) }
+    })
+  })
+}
+
+// The furrows of every crab that lives near enough for them to touch this one's. That takes in more
+// than its neighbors, since a scrape spreads past the end of its spoke.
+pub fn Colony.furrows_near(self, id: CrabId) -> List<Furrow> {
+  home = @crabs[id].spoke.burrow
+  @crabs
+    .filter(crab => (crab.spoke.burrow - home).length() < territory.longest_reach * 3)
+    .flat_map(crab => @imprints.furrows[crab.id])
+}
+
+pub fn Colony.trails(self) -> List<Trail> {
+  under_way = @crabs.filter(crab => crab.is_bound_for_site()).map(crab => crab.trail())
+  @imprints.old_trails + under_way
 }

@@ -44,9 +44,15 @@ pub type Activity =
 // What a mouthful leaves to be seen: a scrape between two places, and a pellet beside it.
 pub data Mark { from: Vec2, to: Vec2, pellet: Vec2, grains: F32 }
 
-// What a trip leaves to be seen: footprints from a burrow to as far as the crab got. If it moved,
-// the burrow `is_empty`, and has been for `seconds_empty`.
-pub data Trail { from: Vec2, to: Vec2, size: F32, is_empty: Bool = false, seconds_empty: F32 = 0 }
+// What a trip leaves to be seen: footprints from a burrow to as far as the crab got. If it settled
+// there, it `has_moved_out` of that burrow.
+pub data Trail {
+  from: Vec2,
+  to: Vec2,
+  size: F32,
+  has_moved_out: Bool = false,
+  seconds_since_move: F32 = 0,
+}
 
 // `turning` is 1 if the crab works clockwise, and -1 if not. It's `distance` along its spoke, and
 // stays home until `pause` has run out. That and `waving` count down in seconds. `emergence` goes

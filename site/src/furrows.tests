@@ -19,7 +19,7 @@ test "the furrows hold every scrape and no more, until they're brushed or the ti
   set_time_limit(2m)
   var colony = Colony(inlet, seed)
   run_for(edit colony, 150)
-  (marks, before) = (colony.take_marks(), colony.furrows)
+  (marks, before) = (colony.take_marks(), colony.imprints.furrows)
   furrows = before.flat_map(own => own)
   expect 0 < furrows.size * 4 < marks.size
   for mark in marks {
@@ -32,7 +32,7 @@ test "the furrows hold every scrape and no more, until they're brushed or the ti
   expect (furrows.map(furrow => (furrow.to - furrow.from).length()).sum() - scraped).abs() < 0.1
 
   colony.brush(0)
-  expect colony.furrows[0].is_empty() and colony.furrows[1..] == before[1..]
+  expect colony.imprints.furrows[0].is_empty() and colony.imprints.furrows[1..] == before[1..]
   while colony.tide.stage != :high { colony.step(0.25) }
-  expect colony.furrows.all(own => own.is_empty())
+  expect colony.imprints.furrows.all(own => own.is_empty())
 }

@@ -48,5 +48,5 @@ fn footprint_shade(trail: Trail, at: Vec2, scene: Scene) -> F32 {
 fn dimple_shade(trail: Trail, at: Vec2, scene: Scene) -> F32 {
   offset = (at - trail.from) / (dimple_radius * trail.size)
   smoothstep(1, 0.55, offset.length()) * (0.55 + offset.dot(scene.sunward) * 0.6)
-    * smoothstep(0, slumping_seconds, trail.seconds_empty)
+    * smoothstep(0, slumping_seconds, trail.seconds_since_move)
 }

@@ -37,7 +37,7 @@ pub fn rooms_of(colony: Colony, id: CrabId) -> List<F32> {
 // The column and the row where each trail ends, and whether its crab moved there.
 pub fn trail_ends(colony: Colony) -> List<(Int, Int, Bool)> {
   colony.trails().map(trail => {
-    (trail.to.x.to_int_clamped(), trail.to.y.to_int_clamped(), trail.is_empty)
+    (trail.to.x.to_int_clamped(), trail.to.y.to_int_clamped(), trail.has_moved_out)
   })
 }
 

@@ -54,7 +54,7 @@ pub fn World.step(edit self, seconds: F32) {
 // The traces are kept on the GPU, so they have to be made again for a new one.
 pub fn World.restore_traces(edit self) {
   @traces = Traces(@colony.land)
-  @traces.restore(@colony.retrace_marks(), @colony.furrows.flat_map(own => own))
+  @traces.restore(@colony.retrace_marks(), @colony.imprints.furrows.flat_map(own => own))
 }
 
 pub fn World.call_tide(edit self) { @colony.call_tide() }
@@ -63,7 +63,7 @@ pub fn World.call_tide(edit self) { @colony.call_tide() }
 pub fn World.brush(edit self, id: CrabId) {
   @traces.stamp(@colony.take_marks())
   pellets = @colony.beach.sand.patterns[id].map(pellet => @colony.land.middle_of(pellet.at))
-  furrows = @colony.furrows[id]
+  furrows = @colony.imprints.furrows[id]
   @colony.brush(id)
   @traces.erase_pellets(pellets)
   @traces.erase_furrows(furrows, @colony.furrows_near(id))
