@@ -7,7 +7,7 @@ import ./furrows { Furrow }
 import ./gulls
 import ./homes { Homes }
 import ./hunger
-import ./imprints { Imprints, differ_only_in_furrows }
+import ./imprints { Ball, Imprints, differ_only_in_furrows }
 import ./sand { CrabId, is_brushed_away }
 import ./shadow { Shadow }
 import ./shore { Shore }
@@ -288,15 +288,11 @@ pub fn Colony.time(self) -> F32 { F32(@seconds_lived % 3600.0) }
 
 pub fn Colony.take_marks(edit self) -> List<Mark> { @imprints.take_marks() }
 
-// A mark for each pellet that's on the beach. The sand only knows their cells, so these lie in the
-// middles of those, and not quite where the first marks did. Their scrapes have no length, since
-// the furrows have those.
-pub fn Colony.retrace_marks(self) -> List<Mark> {
-  @crabs.flat_map(crab => {
-    @beach.sand.patterns[crab.id].map(pellet => {
-      to = @land.middle_of(pellet.from)
-      Mark { from: to, to, pellet: @land.middle_of(pellet.at), grains: F32(pellet.grains) }
-    })
+// A ball for each pellet that's on the beach. The sand only knows their cells, so these lie in the
+// middles of those, and not quite where their marks did.
+pub fn Colony.balls(self) -> List<Ball> {
+  @beach.sand.patterns.flat_map(pattern => {
+    pattern.map(pellet => Ball { at: @land.middle_of(pellet.at), grains: F32(pellet.grains) })
   })
 }
 

@@ -36,17 +36,20 @@ pub fn replace_pellets(edit colony: Colony, id: CrabId, sizes: [Int]) {
   for at, grains in sizes { expect colony.beach.sift(id, at, grains) }
 }
 
-test "marks that are retraced from the sand are in the same cells as the first ones" (seed: u8) {
+test "the sand's pellets, and the balls that are made from them, are where the marks were" (
+  seed: u8,
+) {
   var colony = Colony(cove, seed)
   run_for(edit colony, 100)
-  (first, retraced) = (colony.take_marks(), colony.retrace_marks())
-  expect first.size > 100 and cells_of(retraced) == cells_of(first)
-}
+  marks = colony.take_marks().map(mark => (cell_of(mark.to), cell_of(mark.pellet), mark.grains))
+  pellets = colony.beach.sand.patterns.flat_map(pattern => {
+    pattern.map(pellet => (Int(pellet.from), Int(pellet.at), F32(pellet.grains)))
+  })
 
-fn cells_of(marks: [Mark]) -> List<(Int, Int, F32)> {
-  marks
-    .map(mark => (cell_of(mark.to), cell_of(mark.pellet), mark.grains))
-    .sorted_by(cells => cells.0)
+  balls = colony.balls().map(ball => (cell_of(ball.at), ball.grains))
+  expect marks.size > 100
+    and pellets.sorted_by(cells => cells.0) == marks.sorted_by(cells => cells.0)
+  expect balls == pellets.map(((_, at, grains)) => (at, grains))
 }
 
 fn cell_of(at: Vec2) -> Int { cove.cell_at(at) else panic("it's off the beach") }

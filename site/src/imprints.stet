@@ -1,8 +1,12 @@
 // What the crabs have left on the sand to be seen. A colony keeps this for the picture, and none of
 // its rules depends on it.
+import shading { Vec2 }
 import ./crab { Mark, Trail }
 import ./furrows { Furrow }
 import ./sand { CrabId }
+
+// All that the picture needs to know of a pellet.
+pub data Ball { at: Vec2, grains: F32 }
 
 // `marks` are those that have been made since they were last taken, and `old_trails` those of
 // this tide's trips that are over. Each crab's `furrows` are those that haven't been brushed away.

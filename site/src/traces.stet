@@ -10,6 +10,7 @@ import shading {
 import ./crab { Mark }
 import ./furrows { Furrow }
 import ./ground { Surface }
+import ./imprints { Ball }
 import ./scene { Scene }
 import ./shapes
 import ./shore { Shore }
@@ -50,14 +51,23 @@ pub fn Traces.stamp(self, new_marks: [Mark]) {
   if new_marks.is_empty() { return }
 
   (marks, camera) = (gpu.Buffer.of(new_marks), @camera())
-  @pellets.redraw(none, (edit pass) => stamp_pellets(edit pass, marks, camera))
+  @pellets.redraw(none, (edit pass) => {
+    stamp_pellets(edit pass, marks.size, camera, index => {
+      mark = marks.items()[index]
+      Ball { at: mark.pellet, grains: mark.grains }
+    })
+  })
+
   @scrapes.redraw(none, (edit pass) => stamp_scrapes(edit pass, marks, camera))
 }
 
-// Puts back the pellets of these marks, and the scrapes of these furrows.
-pub fn Traces.restore(self, old_marks: [Mark], furrows: [Furrow]) {
-  (marks, camera) = (gpu.Buffer.of(old_marks), @camera())
-  @pellets.redraw(none, (edit pass) => stamp_pellets(edit pass, marks, camera))
+// Puts these pellets back, and the scrapes of these furrows.
+pub fn Traces.restore(self, old_balls: [Ball], furrows: [Furrow]) {
+  (balls, camera) = (gpu.Buffer.of(old_balls), @camera())
+  @pellets.redraw(none, (edit pass) => {
+    stamp_pellets(edit pass, balls.size, camera, index => balls.items()[index])
+  })
+
   @scrapes.redraw(none, (edit pass) => stamp_furrows(edit pass, furrows, camera))
 }
 
@@ -92,17 +102,17 @@ pub fn Traces.erase_furrows(self, gone: [Furrow], kept: [Furrow]) {
 fn Traces.camera(self) -> Camera2d { Camera2d { top_left: Vec2.zero(), size: @size } }
 
 // These two draw all the marks as one instance, which is far quicker than an instance for each.
-fn stamp_pellets(edit pass: RenderPass, marks: gpu.Buffer<Mark>, camera: Camera2d) {
+fn stamp_pellets(edit pass: RenderPass, count: Size, camera: Camera2d, ball_at: fn(Int) -> Ball) {
   pass.draw(
     :points,
-    marks.size,
+    count,
     1,
     :replace,
     (index, _) => {
-      mark = marks.items()[index]
-      within = mark.pellet.map(fract)
-      radius = 0.3 + mark.grains * 0.003
-      (camera.project(mark.pellet.map(floor) + 0.5), rgba(within.x, within.y, radius, 1))
+      ball = ball_at(index)
+      within = ball.at.map(fract)
+      radius = 0.3 + ball.grains * 0.003
+      (camera.project(ball.at.map(floor) + 0.5), rgba(within.x, within.y, radius, 1))
     },
     (_, texel, _) => texel,
   )

@@ -54,7 +54,7 @@ pub fn World.step(edit self, seconds: F32) {
 // The traces are kept on the GPU, so they have to be made again for a new one.
 pub fn World.restore_traces(edit self) {
   @traces = Traces(@colony.land)
-  @traces.restore(@colony.retrace_marks(), @colony.imprints.furrows.flat_map(own => own))
+  @traces.restore(@colony.balls(), @colony.imprints.furrows.flat_map(own => own))
 }
 
 pub fn World.call_tide(edit self) { @colony.call_tide() }
