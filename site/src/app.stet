@@ -6,7 +6,6 @@ import shading { Camera2d, vec2 }
 import ./controls
 import ./panels
 import ./report { Portrait, Report }
-import ./viewpoint { Cover }
 import ./world { Framing, World }
 
 const most_pixels = 2_600_000
@@ -53,8 +52,7 @@ task play {
     @report = Report(world.colony)
     @portrait = controls.watched.map(id => Portrait(world.colony, id))
 
-    controls.watch_tide(world.colony.tide)
-    move_camera(edit camera, world, seconds)
+    controls.move_camera(edit camera, world.colony, seconds)
     graphics.resize_to_display(canvas, most_pixels)
     world.draw(canvas, Framing {
       camera,
@@ -80,34 +78,6 @@ fn pass_input(edit world: World, camera: Camera2d, seconds: F32) {
   if controls.take_tide_call() { world.call_tide() }
   if controls.take_brush_request() is some(id) { world.brush(id) }
   controls.answer_picks(at => world.colony.crab_near(at))
-}
-
-// The view goes along with a watched crab while it moves house. Otherwise it only keeps the burrow
-// clear of the panels, until the viewer looks elsewhere.
-fn move_camera(edit camera: Camera2d, world: World, seconds: F32) {
-  watched = controls.watched.map(id => world.colony.crabs[id])
-  if watched is some(crab) and (crab.is_on_trip or controls.sight.is_leaning) {
-    (at, covers) = (crab.whereabouts(), measure_covers())
-    controls.keep_in_sight(at, covers, crab.is_on_trip)
-    viewpoint.glide(edit camera, controls.sight.camera(), seconds)
-
-    // A crab that's running, or hurried, would outpace the glide.
-    if crab.is_on_trip {
-      camera.top_left += controls.sight.slide_to_show(at, camera, covers)
-    }
-  } else {
-    viewpoint.glide(edit camera, controls.sight.camera(), seconds)
-  }
-}
-
-fn measure_covers() -> List<Cover> {
-  document.query_selector_all(".panel:not(.hint), button:not(.panel *)").map(element => {
-    box = element.get_bounding_client_rect()
-    Cover {
-      top_left: vec2(F32(box.left), F32(box.top)),
-      bottom_right: vec2(F32(box.right), F32(box.bottom)),
-    }
-  })
 }
 
 fn listen_to_pointers() {

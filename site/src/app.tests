@@ -122,7 +122,7 @@ test "the pool has a red starfish, a pale shell and a yellow minnow" {
   set_time_limit(12m)
   var visit = Visit()
   visit.tab.press("down")
-  visit.sight.follow(Motion { x: 0.0, y: 0.0, dy: -50.0 })
+  visit.sight.steer(Motion { x: 0.0, y: 0.0, dy: -50.0 })
   visit.play(4)
   (starfish, shell) = (visit.color_at(vec2(685, 304)), visit.color_at(vec2(682, 351)))
   expect starfish.r > starfish.g + 30 and shell.r > 190
@@ -328,7 +328,7 @@ test "a shadow that sweeps quickly over a crab frightens it, even on a slow scre
 
   // Otherwise the sweep would end on the card.
   visit.tab.press("up")
-  visit.sight.follow(Motion { x: 0.0, y: 0.0, dy: 50.0 })
+  visit.sight.steer(Motion { x: 0.0, y: 0.0, dy: 50.0 })
   visit.tab.set_frame_rate(10)
   visit.point_at(crab.at() - vec2(16, 8))
   wait(1s)
@@ -407,7 +407,7 @@ test "on a phone, a crab is in sight for all of its walk and its digging, and th
   expect not is_first or mover.at().y > 560
   visit.tab.click("Pause")
   visit.tab.click("Watch one")
-  visit.sight.lean_over(mover.id, mover.at())
+  visit.sight.watch(mover.id, mover.at())
   visit.skip_ahead(1500ms)
   expect visit.tab.is_visible("Crab {mover.id + 1}") and visit.follows_in_the_clear(mover)
 

@@ -50,7 +50,7 @@ test "on a phone, the button is in view and clear of the burrow, and a tap or th
   (x, y) = visit.pixel_of(crab.at())
   visit.tab.finger_down(css("canvas"), x, y)
   visit.tab.finger_up()
-  visit.sight.lean_over(crab.id, crab.spoke.burrow)
+  visit.sight.watch(crab.id, crab.spoke.burrow)
   visit.skip_ahead(1500ms)
   expect visit.follows_in_the_clear(crab) and visit.color_at(crab.spoke.burrow).r < 70
   button = visit.tab.bounding_box("Brush away")

@@ -1,12 +1,13 @@
 // What the viewer has asked for, by pointer, finger, key or button.
+import browser
 import shading { Camera2d, Vec2, vec2 }
 import extra/gestures
 import widgets/shortcuts { Command }
+import ./colony { Colony }
 import ./crab { Crab }
 import ./sand { CrabId }
 import ./shore { full_beach, small_beach }
 import ./taps { Pick, Tap, Taps }
-import ./tide { Tide }
 import ./viewpoint { Cover, Viewpoint }
 
 pub table Pace | rate: F32 {
@@ -33,7 +34,7 @@ pub var pace = Pace.natural
 pub var shows_claims = false
 pub var land = if Window.address().ends_with("?small") { small_beach } else { full_beach }
 pub var sight = Viewpoint(@land, window_size())
-pub live watched = @sight.watched
+pub live watched = @sight.watched()
 
 var has_called_tide = false
 var wants_mover = false
@@ -103,7 +104,7 @@ pub fn move(event: PointerEvent) {
 
   // Sand that's dragged along with the pointer isn't swept over.
   before = @sight.place_under(pixel_of(event))
-  @sight.follow(motion)
+  @sight.steer(motion)
   add_stroke(@sight.place_under(pixel_of(event)) - before)
 }
 
@@ -124,22 +125,14 @@ pub fn may_press_button() -> Bool { @taps.may_press_button(@last_press) }
 
 pub fn answer_picks(crab_near: fn(Vec2) -> Crab?) {
   while @taps.take_pick() is some(pick) {
-    watch(crab_near(pick.at))
+    if crab_near(pick.at) is some(crab) { watch(crab) } else { stop_watching() }
     if @watched is not none and pick.tap is some(tap) { @taps.note_choice(tap) }
   }
 }
 
-pub fn watch(chosen: Crab?) {
-  if chosen is some(crab) {
-    @sight.lean_over(crab.id, crab.whereabouts())
-  } else {
-    @sight.stop_watching()
-  }
-}
+pub fn watch(crab: Crab) { @sight.watch(crab.id, crab.whereabouts()) }
 
-pub fn keep_in_sight(at: Vec2, covers: [Cover], is_centered: Bool) {
-  @sight.keep_in_sight(at, covers, is_centered)
-}
+pub fn stop_watching() { @sight.stop_watching() }
 
 // A key's click has a count of 0.
 pub fn ask_for_mover(event: PointerEvent) {
@@ -162,7 +155,7 @@ pub fn withdraw() { @pointer = none }
 
 pub fn cancel(event: PointerEvent) { @pointers.cancel(event) }
 
-pub fn turn_wheel(event: PointerEvent) { @sight.follow(gestures.wheel(event, always_zooms: true)) }
+pub fn turn_wheel(event: PointerEvent) { @sight.steer(gestures.wheel(event, always_zooms: true)) }
 
 // The keys do a pointer's work. They start from the middle of the window if there's no pointer.
 pub fn press_key(event: KeyEvent) {
@@ -175,7 +168,7 @@ pub fn press_key(event: KeyEvent) {
     }
     some(:watch) => @taps.add(Pick { at: @sight.place_under(pixel), tap: none })
     some(:withdraw) => {
-      watch(none)
+      stop_watching()
       withdraw()
     }
     none => @sight.press(event)
@@ -198,7 +191,21 @@ pub fn call_tide() {
 
 pub fn take_tide_call() -> Bool { replace(edit @has_called_tide, false) }
 
-// The setting can change during a visit, so this asks each time.
-pub fn watch_tide(tide: Tide) {
-  if not Window.matches_media("(prefers-reduced-motion: reduce)") { @sight.watch_tide(tide) }
+pub fn move_camera(edit camera: Camera2d, colony: Colony, seconds: F32) {
+  // The setting can change during a visit, so this asks each time.
+  if not Window.matches_media("(prefers-reduced-motion: reduce)") {
+    @sight.follow_tide(colony.tide)
+  }
+
+  @sight.move_camera(edit camera, colony.crabs, seconds, () => measure_covers())
+}
+
+fn measure_covers() -> List<Cover> {
+  document.query_selector_all(".panel:not(.hint), button:not(.panel *)").map(element => {
+    box = element.get_bounding_client_rect()
+    Cover {
+      top_left: vec2(F32(box.left), F32(box.top)),
+      bottom_right: vec2(F32(box.right), F32(box.bottom)),
+    }
+  })
 }

@@ -32,7 +32,7 @@ pub view Ledger(report: Report) {
 
 pub view Card(portrait: Portrait) {
   <section class="panel portrait">
-    <button class="ghost icon small" aria-label="Stop watching" on.click={controls.watch(none)}>
+    <button class="ghost icon small" aria-label="Stop watching" on.click={controls.stop_watching()}>
       <Icon name={icons.x}/>
     </button>
     <h2>"Crab {portrait.number}"</h2>

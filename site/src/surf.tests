@@ -17,7 +17,7 @@ test "crab 1182's pellets are counted, drawn and there to brush while some are a
   tab.click(role(:button, "Pause"))
   tab.click("Show all")
   click_at(tab, 708.9, 282.7)
-  visit.sight.lean_over(1181, visit.twin.crabs[1181].spoke.burrow)
+  visit.sight.watch(1181, visit.twin.crabs[1181].spoke.burrow)
   tab.click("Call the tide")
   visit.twin.call_tide()
   own = visit.twin.beach.sand.patterns[1181].map(pellet => land.middle_of(pellet.at))

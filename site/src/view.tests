@@ -95,7 +95,7 @@ test "the view follows the tide just while motion is allowed and the viewer hasn
     }
 
     visit.play(6 * 4)
-    if not is_reduced { visit.sight.watch_tide(visit.twin.tide) }
+    if not is_reduced { visit.sight.follow_tide(visit.twin.tide) }
   }
 
   expect has_view_of_sight(visit)

@@ -3,7 +3,7 @@ const land = Shore { columns: 3000, rows: 2000 }
 test "zooming keeps the sand under the pointer where it is" {
   var viewpoint = Viewpoint(land, vec2(800, 500))
   before = viewpoint
-  viewpoint.follow(Motion { x: 600.0, y: 100.0, scale: 2.0 })
+  viewpoint.steer(Motion { x: 600.0, y: 100.0, scale: 2.0 })
   expect (viewpoint.place_under(vec2(600, 100)) - before.place_under(vec2(600, 100))).length()
     < 0.01
   expect (viewpoint.camera().size * 2 - before.camera().size).length() < 0.01
@@ -18,7 +18,7 @@ test "a window of any shape is filled by the beach" (
 ) {
   var viewpoint = Viewpoint(land, vec2(800, 500))
   for (dx, dy, scale) in moves {
-    viewpoint.follow(Motion { x: 9.0, y: 9.0, dx: F64(dx), dy: F64(dy), scale: F64(scale) / 20.0 })
+    viewpoint.steer(Motion { x: 9.0, y: 9.0, dx: F64(dx), dy: F64(dy), scale: F64(scale) / 20.0 })
   }
 
   viewpoint.resize(vec2(F32(width), F32(height)))
@@ -35,10 +35,20 @@ test "the view takes in the whole beach at high tide, unless the viewer has move
   steered.zoom_by(2.0)
   chosen = steered.camera()
 
-  idle.watch_tide(Tide(land))
-  steered.watch_tide(Tide(land))
+  idle.follow_tide(Tide(land))
+  steered.follow_tide(Tide(land))
   expect (idle.camera().size - vec2(3000, 2000)).length() < 0.1
   expect steered.camera() == chosen
+}
+
+test "the view follows the tide until a crab is chosen, and not again when watching stops" {
+  var viewpoint = Viewpoint(land, vec2(600, 400))
+  has_watched = each(false, true)
+  if has_watched { viewpoint.watch(0, vec2(1000, 1000)) }
+  viewpoint.stop_watching()
+  before = viewpoint.camera()
+  viewpoint.follow_tide(Tide(land))
+  expect (viewpoint.camera() == before) == has_watched
 }
 
 // These are roughly the top panel, the card and the buttons, on a phone that's upright or on its
@@ -60,17 +70,17 @@ type Row = Int where 0 <= it < 2000
 
 test "a crab is kept clear of the panels wherever it goes, even in the beach's corners" (
   is_upright: Bool,
-  is_centered: Bool,
+  is_on_trip: Bool,
   walk: [(Column, Row, u8)],
 ) {
   (window, covers) = phone(is_upright)
   var viewpoint = Viewpoint(land, window)
-  viewpoint.lean_over(0, vec2(1000, 1000))
+  viewpoint.watch(0, vec2(1000, 1000))
   for (column, row, zoom) in walk {
     at = vec2(F32(column), F32(row))
     if zoom % 2 == 1 { viewpoint.zoom_by(F64(zoom) / 20.0) }
     before = viewpoint.camera()
-    viewpoint.keep_in_sight(at, covers, is_centered)
+    viewpoint.keep_in_sight(at, covers, is_on_trip)
 
     camera = viewpoint.camera()
     pixel = (at - camera.top_left) / camera.size * window
@@ -85,7 +95,7 @@ test "a crab is kept clear of the panels wherever it goes, even in the beach's c
 test "the view slides no farther than it has to, and is back on the beach once the viewer moves it" {
   (window, covers) = phone(true)
   var viewpoint = Viewpoint(land, window)
-  viewpoint.lean_over(0, vec2(1000, 1000))
+  viewpoint.watch(0, vec2(1000, 1000))
   before = viewpoint.camera()
   viewpoint.keep_in_sight(vec2(1000, 980), covers, false)
   expect viewpoint.camera() == before
@@ -96,12 +106,12 @@ test "the view slides no farther than it has to, and is back on the beach once t
   viewpoint.keep_in_sight(vec2(2999, 1999), covers, false)
   expect viewpoint.place_under(window).y > 2000
   viewpoint.zoom_by(1.0)
-  expect viewpoint.place_under(window).y < 2000.01 and not viewpoint.is_leaning
+  expect viewpoint.place_under(window).y < 2000.01 and viewpoint.mode == :looking_away(0)
 }
 
 test "a crab is shown in a gap between the panels, however narrow" {
   var viewpoint = Viewpoint(land, vec2(320, 400))
-  viewpoint.lean_over(0, vec2(1000, 1000))
+  viewpoint.watch(0, vec2(1000, 1000))
   viewpoint.keep_in_sight(vec2(1000, 1000), [cover(0, 0, 320, 200), cover(0, 230, 320, 400)], false)
   expect viewpoint.place_under(vec2(0, 210)).y < 1000 < viewpoint.place_under(vec2(0, 220)).y
 }
@@ -109,7 +119,7 @@ test "a crab is shown in a gap between the panels, however narrow" {
 test "a crab that's centered stays in one part of the window, wherever on the beach it is" {
   (window, covers) = phone(true)
   var viewpoint = Viewpoint(land, window)
-  viewpoint.lean_over(0, vec2(1000, 1000))
+  viewpoint.watch(0, vec2(1000, 1000))
   for at in [vec2(1000, 1000), vec2(1005, 998), vec2(2999, 1999), vec2(0, 0)] {
     viewpoint.keep_in_sight(at, covers, true)
     expect (viewpoint.place_under(vec2(187.5, 352 - 56)) - at).length() < 0.01
@@ -136,8 +146,8 @@ test "the view is only past the edge for a watched crab, and Show all can then b
   var viewpoint = Viewpoint(land, phone(is_upright).0)
   for act in acts {
     match act {
-      :watch(column, row) => viewpoint.lean_over(0, vec2(F32(column), F32(row)))
-      :follow(column, row, is_moving) => if viewpoint.watched is not none {
+      :watch(column, row) => viewpoint.watch(0, vec2(F32(column), F32(row)))
+      :follow(column, row, is_moving) => if viewpoint.watched() is not none {
         is_on_trip = is_moving
         viewpoint.keep_in_sight(vec2(F32(column), F32(row)), phone(is_upright).1, is_on_trip)
       }
@@ -154,7 +164,7 @@ test "the view is only past the edge for a watched crab, and Show all can then b
     }
 
     if is_past_edge(viewpoint.camera()) {
-      expect viewpoint.watched is not none and (is_on_trip or viewpoint.can_zoom_out())
+      expect viewpoint.watched() is not none and (is_on_trip or viewpoint.can_zoom_out())
     }
   }
 }

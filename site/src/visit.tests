@@ -136,7 +136,7 @@ pub fn Visit.tap_crab(edit self, crab: Crab) {
   @point_at(crab.at())
   @tab.pointer_down()
   @tab.pointer_up()
-  @sight.lean_over(crab.id, crab.spoke.burrow)
+  @sight.watch(crab.id, crab.spoke.burrow)
   @skip_ahead(1s)
 }
 
