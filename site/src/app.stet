@@ -6,6 +6,7 @@ import shading { Camera2d, vec2 }
 import ./controls
 import ./panels
 import ./report { Portrait, Report }
+import ./requests
 import ./world { Framing, World }
 
 const most_pixels = 2_600_000
@@ -48,7 +49,7 @@ task play {
     if replace(edit gpu_in_use, @gpus_found) != @gpus_found { world.restore_traces() }
 
     pass_input(edit world, camera, seconds)
-    world.step(seconds * controls.pace.rate)
+    world.step(seconds * requests.pace.rate)
     @report = Report(world.colony)
     @portrait = controls.watched.map(id => Portrait(world.colony, id))
 
@@ -56,15 +57,17 @@ task play {
     graphics.resize_to_display(canvas, most_pixels)
     world.draw(canvas, Framing {
       camera,
-      shows_claims: controls.shows_claims,
+      shows_claims: requests.shows_claims,
       watched: controls.watched,
     })
   }
 }
 
 fn pass_input(edit world: World, camera: Camera2d, seconds: F32) {
+  asked = requests.take_waiting()
+
   // The shadow is taken away first, so that it can't startle the crab.
-  if controls.take_mover_request() and world.colony.mover_to_watch() is some(mover) {
+  if asked.watch_mover and world.colony.mover_to_watch() is some(mover) {
     controls.withdraw()
     world.withdraw_hand()
     controls.watch(mover)
@@ -75,8 +78,8 @@ fn pass_input(edit world: World, camera: Camera2d, seconds: F32) {
     world.move_hand(controls.place_pointed_at(camera), controls.take_stroke(), camera, seconds)
   }
 
-  if controls.take_tide_call() { world.call_tide() }
-  if controls.take_brush_request() is some(id) { world.brush(id) }
+  if asked.call_tide { world.call_tide() }
+  if asked.brush is some(id) { world.brush(id) }
   controls.answer_picks(at => world.colony.crab_near(at))
 }
 

@@ -5,16 +5,10 @@ import extra/gestures
 import widgets/shortcuts { Command }
 import ./colony { Colony }
 import ./crab { Crab }
-import ./sand { CrabId }
+import ./requests
 import ./shore { full_beach, small_beach }
 import ./taps { Pick, Tap, Taps }
 import ./viewpoint { Cover, Viewpoint }
-
-pub table Pace | rate: F32 {
-  paused       | 0
-  natural      | 1
-  hurried      | 5
-}
 
 // A key moves the shadow by this many pixels.
 const nudge_length = 20
@@ -30,15 +24,10 @@ const commands = [
   Command { id: Shortcut.withdraw, label: "Leave the crabs alone", keys: "escape" },
 ]
 
-pub var pace = Pace.natural
-pub var shows_claims = false
 pub var land = if Window.address().ends_with("?small") { small_beach } else { full_beach }
 pub var sight = Viewpoint(@land, window_size())
 pub live watched = @sight.watched()
 
-var has_called_tide = false
-var wants_mover = false
-var to_brush: CrabId? = none
 var taps = Taps()
 var last_press = Tap { pixel: Vec2.zero(), pressed: 0, lifted: 0 }
 var pointers = gestures.Pointers()
@@ -136,15 +125,9 @@ pub fn stop_watching() { @sight.stop_watching() }
 
 // A key's click has a count of 0.
 pub fn ask_for_mover(event: PointerEvent) {
-  @wants_mover = true
+  requests.watch_mover()
   if event.click_count > 0 { @taps.note_choice(tap_ended_by(event)) }
 }
-
-pub fn take_mover_request() -> Bool { replace(edit @wants_mover, false) }
-
-pub fn ask_to_brush() { @to_brush = @watched }
-
-pub fn take_brush_request() -> CrabId? { @to_brush.take() }
 
 pub fn leave(event: PointerEvent) {
   if has_moved(event) { add_stroke(Vec2.zero()) }
@@ -176,20 +159,6 @@ pub fn press_key(event: KeyEvent) {
 }
 
 pub fn zoom_by(factor: F64) { @sight.zoom_by(factor) }
-
-pub fn toggle_claims() { @shows_claims = not @shows_claims }
-
-pub fn toggle_pace(chosen: Pace) {
-  @pace = if @pace == chosen { :natural } else { chosen }
-}
-
-// The tide couldn't answer while the beach was paused.
-pub fn call_tide() {
-  @has_called_tide = true
-  if @pace == :paused { @pace = :natural }
-}
-
-pub fn take_tide_call() -> Bool { replace(edit @has_called_tide, false) }
 
 pub fn move_camera(edit camera: Camera2d, colony: Colony, seconds: F32) {
   // The setting can change during a visit, so this asks each time.

@@ -4,6 +4,7 @@ import extra/zoomable/buttons
 import widgets/tooltips
 import ./controls
 import ./report { Portrait, Report }
+import ./requests
 
 pub view Ledger(report: Report) {
   <p class="tide">{report.tide}</p>
@@ -54,7 +55,7 @@ pub view Card(portrait: Portrait) {
     <button
       class="small brush"
       disabled={not portrait.can_brush}
-      on.click={controls.ask_to_brush()}
+      on.click={requests.brush(controls.watched)}
     >
       <Icon name={icons.brush_cleaning}/>"Brush away"
     </button>
@@ -85,24 +86,24 @@ pub view Toolbar(can_call_tide: Bool) {
     <Toggle
       label="Pause"
       icon={icons.pause}
-      is_on={controls.pace == :paused}
-      on.toggle={controls.toggle_pace(:paused)}
+      is_on={requests.pace == :paused}
+      on.toggle={requests.toggle_pace(:paused)}
     />
     <Toggle
       label="Hurry"
       icon={icons.fast_forward}
-      is_on={controls.pace == :hurried}
-      on.toggle={controls.toggle_pace(:hurried)}
+      is_on={requests.pace == :hurried}
+      on.toggle={requests.toggle_pace(:hurried)}
     />
     <button
       class="ghost"
-      aria-pressed={controls.shows_claims}
+      aria-pressed={requests.shows_claims}
       data-tip="Bold crabs are blue, nervous ones pink, and lanes home green"
-      on.click={controls.toggle_claims()}
+      on.click={requests.toggle_claims()}
     >
       <Icon name={icons.hexagon}/>"Claims"
     </button>
-    <button class="ghost" disabled={not can_call_tide} on.click={controls.call_tide()}>
+    <button class="ghost" disabled={not can_call_tide} on.click={requests.call_tide()}>
       <Icon name={icons.waves_arrow_up}/>"Call the tide"
     </button>
   </div>
