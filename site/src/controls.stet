@@ -5,6 +5,7 @@ import extra/gestures
 import widgets/shortcuts { Command }
 import ./colony { Colony }
 import ./crab { Crab }
+import ./pointer { Pointer, pixel_of }
 import ./requests
 import ./shore { full_beach, small_beach }
 import ./taps { Pick, Tap, Taps }
@@ -30,15 +31,8 @@ pub live watched = @sight.watched()
 
 var taps = Taps()
 var last_press = Tap { pixel: Vec2.zero(), pressed: 0, lifted: 0 }
-var pointers = gestures.Pointers()
-var pointer: Vec2? = none
+var pointer = Pointer()
 var keys = shortcuts.Listener()
-
-// Where a mouse or a finger last was, whether over the beach or over a panel.
-var last_pixel = Vec2.zero()
-
-// How far the viewer has moved the pointer over the sand since the last frame, if at all.
-var stroke: Vec2? = none
 
 fn window_size() -> Vec2 {
   (width, height) = Window.size()
@@ -52,53 +46,20 @@ task follow_window {
   }
 }
 
-pub fn place_pointed_at(camera: Camera2d) -> Vec2? { @sight.place_shown_by(camera, try @pointer) }
-
-pub fn take_stroke() -> Vec2? { @stroke.take() }
-
-fn add_stroke(way: Vec2) { @stroke = (@stroke else Vec2.zero()) + way }
-
-fn stroke_between(from: Vec2, to: Vec2) {
-  add_stroke(@sight.place_under(to) - @sight.place_under(from))
+pub fn place_pointed_at(camera: Camera2d) -> Vec2? {
+  @sight.place_shown_by(camera, try @pointer.pixel)
 }
 
-fn pixel_of(event: PointerEvent) -> Vec2 { vec2(F32(event.x), F32(event.y)) }
+pub fn take_stroke() -> Vec2? { @pointer.take_stroke() }
 
-pub fn track(pixel: Vec2) { @last_pixel = pixel }
+pub fn track(pixel: Vec2) { @pointer.track(pixel) }
 
-// A mouse that's held still has events too, as when it's clicked or a panel opens under it.
-fn has_moved(event: PointerEvent) -> Bool {
-  event.touch or event.pen or pixel_of(event) != @last_pixel
-}
+pub fn press(event: PointerEvent) { @pointer.press(event, @sight) }
 
-// Two fingers are moving the view, and cast no shadow.
-fn point(event: PointerEvent) {
-  if has_moved(event) { stroke_between(@pointer else @last_pixel, pixel_of(event)) }
-  @pointer = if @pointers.count() < 2 { pixel_of(event) } else { none }
-  track(pixel_of(event))
-}
-
-pub fn press(event: PointerEvent) {
-  if event.button != 0 { return }
-
-  @pointers.press(event)
-  point(event)
-}
-
-// A finger can't hover, so dragging one moves the shadow and not the view.
-pub fn move(event: PointerEvent) {
-  point(event)
-  motion = @pointers.move(event) else return
-  if event.touch and motion.pointer_count <= 1 { return }
-
-  // Sand that's dragged along with the pointer isn't swept over.
-  before = @sight.place_under(pixel_of(event))
-  @sight.steer(motion)
-  add_stroke(@sight.place_under(pixel_of(event)) - before)
-}
+pub fn move(event: PointerEvent) { @pointer.move(event, edit @sight) }
 
 pub fn lift(event: PointerEvent) {
-  if @pointers.lift(event) and @pointer is some(pixel) {
+  if @pointer.lift(event) is some(pixel) {
     @taps.add(Pick { at: @sight.place_under(pixel), tap: tap_ended_by(event) })
   }
 }
@@ -129,25 +90,21 @@ pub fn ask_for_mover(event: PointerEvent) {
   if event.click_count > 0 { @taps.note_choice(tap_ended_by(event)) }
 }
 
-pub fn leave(event: PointerEvent) {
-  if has_moved(event) { add_stroke(Vec2.zero()) }
-  withdraw()
-}
+pub fn leave(event: PointerEvent) { @pointer.leave(event) }
 
-pub fn withdraw() { @pointer = none }
+pub fn withdraw() { @pointer.withdraw() }
 
-pub fn cancel(event: PointerEvent) { @pointers.cancel(event) }
+pub fn cancel(event: PointerEvent) { @pointer.cancel(event) }
 
 pub fn turn_wheel(event: PointerEvent) { @sight.steer(gestures.wheel(event, always_zooms: true)) }
 
 // The keys do a pointer's work. They start from the middle of the window if there's no pointer.
 pub fn press_key(event: KeyEvent) {
-  pixel = @pointer else window_size() / 2
+  pixel = @pointer.pixel else window_size() / 2
   match @keys.press(event, commands) {
     some(:nudge(way)) => {
       nudged = (pixel + way * nudge_length).max(Vec2.zero()).min(window_size())
-      stroke_between(pixel, nudged)
-      @pointer = nudged
+      @pointer.slide(pixel, nudged, @sight)
     }
     some(:watch) => @taps.add(Pick { at: @sight.place_under(pixel), tap: none })
     some(:withdraw) => {
