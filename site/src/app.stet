@@ -2,11 +2,13 @@
 import browser
 import gpu
 import graphics
-import shading { Camera2d, vec2 }
+import shading { Camera2d, Vec2 }
+import ./colony { Colony }
 import ./controls
 import ./panels
 import ./report { Portrait, Report }
 import ./requests
+import ./taps
 import ./world { Framing, World }
 
 const most_pixels = 2_600_000
@@ -80,34 +82,27 @@ fn pass_input(edit world: World, camera: Camera2d, seconds: F32) {
 
   if asked.call_tide { world.call_tide() }
   if asked.brush is some(id) { world.brush(id) }
-  controls.answer_picks(at => world.colony.crab_near(at))
+  taps.answer_picks(at => watch_crab_near(at, world.colony))
 }
 
-fn listen_to_pointers() {
-  // This hears the moves over panels. It can't be a handler on <main>, since an element that hears
-  // both presses and moves takes the pointer from the buttons inside it.
-  window.on_pointermove(event => controls.track(vec2(F32(event.client_x), F32(event.client_y))))
-
-  // These come before any control's own handler, so no control has to think about double taps. A
-  // mousedown would move the focus to a button, or select a word of the card.
-  window.on_mousedown(event => drop_if_repeated(event), capture: true)
-  window.on_click(event => drop_if_repeated(event), capture: true)
+// A pick that finds no crab closes the card.
+fn watch_crab_near(at: Vec2, colony: Colony) -> Bool {
+  found = colony.crab_near(at)
+  if found is some(crab) { controls.watch(crab) } else { controls.stop_watching() }
+  found is not none
 }
 
-// `detail` is 0 if a key made the click.
-fn drop_if_repeated(event: MouseEvent) {
-  if event.detail == 0 or controls.may_press_button() { return }
-
-  event.prevent_default()
-  event.stop_propagation()
+fn listen_to_window() {
+  controls.track_pointer()
+  taps.guard_panels()
 }
 
 view Page() {
   <main
     class="light"
-    on.mount={listen_to_pointers()}
+    on.mount={listen_to_window()}
     on.keydown={controls.press_key(event)}
-    on.pointerdown={controls.note_press(event)}
+    on.pointerdown={taps.note_press(event)}
   >
     <canvas
       role="img"

@@ -1,15 +1,53 @@
-// What the viewer has asked for, by pointer, finger, key or button.
+// The pointer and the view, and how the page's events move them.
 import browser
 import shading { Camera2d, Vec2, vec2 }
 import extra/gestures
 import widgets/shortcuts { Command }
 import ./colony { Colony }
 import ./crab { Crab }
-import ./pointer { Pointer, pixel_of }
-import ./requests
+import ./pointer { Pointer }
 import ./shore { full_beach, small_beach }
-import ./taps { Pick, Tap, Taps }
+import ./taps
 import ./viewpoint { Cover, Viewpoint }
+
+pub var land = if Window.address().ends_with("?small") { small_beach } else { full_beach }
+pub var sight = Viewpoint(@land, window_size())
+pub live watched = @sight.watched()
+
+var pointer = Pointer()
+var keys = shortcuts.Listener()
+
+// ## The mouse and fingers
+
+// This hears the moves over panels. It can't be a handler on <main>, since an element that hears
+// both presses and moves takes the pointer from the buttons inside it.
+pub fn track_pointer() {
+  window.on_pointermove(event => @pointer.track(vec2(F32(event.client_x), F32(event.client_y))))
+}
+
+pub fn press(event: PointerEvent) { @pointer.press(event, @sight) }
+
+pub fn move(event: PointerEvent) { @pointer.move(event, edit @sight) }
+
+pub fn lift(event: PointerEvent) {
+  if @pointer.lift(event) is some(pixel) { taps.pick_by_tap(@sight.place_under(pixel), event) }
+}
+
+pub fn cancel(event: PointerEvent) { @pointer.cancel(event) }
+
+pub fn leave(event: PointerEvent) { @pointer.leave(event) }
+
+pub fn turn_wheel(event: PointerEvent) { @sight.steer(gestures.wheel(event, always_zooms: true)) }
+
+pub fn withdraw() { @pointer.withdraw() }
+
+pub fn take_stroke() -> Vec2? { @pointer.take_stroke() }
+
+pub fn place_pointed_at(camera: Camera2d) -> Vec2? {
+  @sight.place_shown_by(camera, try @pointer.pixel)
+}
+
+// ## The keys
 
 // A key moves the shadow by this many pixels.
 const nudge_length = 20
@@ -25,14 +63,24 @@ const commands = [
   Command { id: Shortcut.withdraw, label: "Leave the crabs alone", keys: "escape" },
 ]
 
-pub var land = if Window.address().ends_with("?small") { small_beach } else { full_beach }
-pub var sight = Viewpoint(@land, window_size())
-pub live watched = @sight.watched()
+// The keys do a pointer's work. They start from the middle of the window if there's no pointer.
+pub fn press_key(event: KeyEvent) {
+  pixel = @pointer.pixel else window_size() / 2
+  match @keys.press(event, commands) {
+    some(:nudge(way)) => {
+      nudged = (pixel + way * nudge_length).max(Vec2.zero()).min(window_size())
+      @pointer.slide(pixel, nudged, @sight)
+    }
+    some(:watch) => taps.pick_by_key(@sight.place_under(pixel))
+    some(:withdraw) => {
+      stop_watching()
+      withdraw()
+    }
+    none => @sight.press(event)
+  }
+}
 
-var taps = Taps()
-var last_press = Tap { pixel: Vec2.zero(), pressed: 0, lifted: 0 }
-var pointer = Pointer()
-var keys = shortcuts.Listener()
+// ## The view
 
 fn window_size() -> Vec2 {
   (width, height) = Window.size()
@@ -46,74 +94,9 @@ task follow_window {
   }
 }
 
-pub fn place_pointed_at(camera: Camera2d) -> Vec2? {
-  @sight.place_shown_by(camera, try @pointer.pixel)
-}
-
-pub fn take_stroke() -> Vec2? { @pointer.take_stroke() }
-
-pub fn track(pixel: Vec2) { @pointer.track(pixel) }
-
-pub fn press(event: PointerEvent) { @pointer.press(event, @sight) }
-
-pub fn move(event: PointerEvent) { @pointer.move(event, edit @sight) }
-
-pub fn lift(event: PointerEvent) {
-  if @pointer.lift(event) is some(pixel) {
-    @taps.add(Pick { at: @sight.place_under(pixel), tap: tap_ended_by(event) })
-  }
-}
-
-// This hears each press, whether it's on the beach or on a panel.
-pub fn note_press(event: PointerEvent) {
-  @last_press = Tap { pixel: pixel_of(event), pressed: event.time_stamp, lifted: event.time_stamp }
-}
-
-fn tap_ended_by(event: PointerEvent) -> Tap { Tap { ..@last_press, lifted: event.time_stamp } }
-
-pub fn may_press_button() -> Bool { @taps.may_press_button(@last_press) }
-
-pub fn answer_picks(crab_near: fn(Vec2) -> Crab?) {
-  while @taps.take_pick() is some(pick) {
-    if crab_near(pick.at) is some(crab) { watch(crab) } else { stop_watching() }
-    if @watched is not none and pick.tap is some(tap) { @taps.note_choice(tap) }
-  }
-}
-
 pub fn watch(crab: Crab) { @sight.watch(crab.id, crab.whereabouts()) }
 
 pub fn stop_watching() { @sight.stop_watching() }
-
-// A key's click has a count of 0.
-pub fn ask_for_mover(event: PointerEvent) {
-  requests.watch_mover()
-  if event.click_count > 0 { @taps.note_choice(tap_ended_by(event)) }
-}
-
-pub fn leave(event: PointerEvent) { @pointer.leave(event) }
-
-pub fn withdraw() { @pointer.withdraw() }
-
-pub fn cancel(event: PointerEvent) { @pointer.cancel(event) }
-
-pub fn turn_wheel(event: PointerEvent) { @sight.steer(gestures.wheel(event, always_zooms: true)) }
-
-// The keys do a pointer's work. They start from the middle of the window if there's no pointer.
-pub fn press_key(event: KeyEvent) {
-  pixel = @pointer.pixel else window_size() / 2
-  match @keys.press(event, commands) {
-    some(:nudge(way)) => {
-      nudged = (pixel + way * nudge_length).max(Vec2.zero()).min(window_size())
-      @pointer.slide(pixel, nudged, @sight)
-    }
-    some(:watch) => @taps.add(Pick { at: @sight.place_under(pixel), tap: none })
-    some(:withdraw) => {
-      stop_watching()
-      withdraw()
-    }
-    none => @sight.press(event)
-  }
-}
 
 pub fn zoom_by(factor: F64) { @sight.zoom_by(factor) }
 

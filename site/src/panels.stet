@@ -5,6 +5,7 @@ import widgets/tooltips
 import ./controls
 import ./report { Portrait, Report }
 import ./requests
+import ./taps
 
 pub view Ledger(report: Report) {
   <p class="tide">{report.tide}</p>
@@ -25,10 +26,15 @@ pub view Ledger(report: Report) {
     <p class="moves">
       <span>{moves}</span>
       if report.can_watch_mover {
-        <button class="small" on.click={controls.ask_for_mover(event)}>"Watch one"</button>
+        <button class="small" on.click={watch_mover(event)}>"Watch one"</button>
       }
     </p>
   }
+}
+
+fn watch_mover(event: PointerEvent) {
+  requests.watch_mover()
+  taps.note_choice_by_button(event)
 }
 
 pub view Card(portrait: Portrait) {
