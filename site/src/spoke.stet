@@ -85,6 +85,7 @@ pub fn Spoke.survey(self, reach: F32, beach: Beach) -> Lane {
   var cells = List<Cell>(), corners = List<Cell>()
   var fresh_from = 0, best_from = 0, best_to = 0, best_corners = 0
   while @distance_of(cells.size) < reach {
+    invariant @runs_over(cells, beach.land)
     invariant (cells.is_empty() or fresh_from > 0) and (best_to == 0 or best_from > 0)
 
     step = cells.size

@@ -31,7 +31,8 @@ type Mode =
 
 // `window` is in CSS pixels. At a scale of 1 the beach just covers it.
 pub type Viewpoint { land: Vec2, window: Vec2, zoom: Zoom = Zoom(), mode: Mode = :following_tide }
-  // The view is only past the beach's edge while a crab is watched.
+  // The view is only past the beach's edge while a crab is watched. Mode's cases see to that today,
+  // and this holds any new case to it.
   claim @watched() is not none or @overhang() == Vec2.zero()
 
 pub fn Viewpoint.new(land: Shore, window: Vec2) -> Viewpoint {
@@ -82,10 +83,14 @@ pub fn Viewpoint.watch(edit self, crab: CrabId, at: Vec2) {
 }
 
 pub fn Viewpoint.stop_watching(edit self) {
+  claim @watched() is none and @overhang() == Vec2.zero()
+
   if @watched() is not none { @mode = :still }
 }
 
 pub fn Viewpoint.steer(edit self, motion: Motion) {
+  claim @watched() == old @watched() and @overhang() == Vec2.zero()
+
   @mode = if @watched() is some(crab) { :looking_away(crab) } else { :still }
   @move(motion)
 }
