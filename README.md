@@ -143,7 +143,7 @@ The view goes along with a watched crab for the whole of a trip to a new home, c
     stet prove          # proves the claims
     stet test           # runs the tests, some of them in Chromium
 
-The tests take a quarter of an hour or more, so name a file as you work, as in `stet test site/src/moving.tests`. The code is all in site/src, and each file begins by saying what it's for.
+The tests can take a quarter of an hour, so name a file as you work, as in `stet test site/src/moving.tests`. The code is all in site/src, and each file begins by saying what it's for.
 
 | Part | Files |
 |-|-|
